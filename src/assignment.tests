@@ -1,0 +1,62 @@
+type SmallCost = Int where 0 <= it <= 9
+type SmallCount = Int where 0 <= it <= 5
+
+// Tries every assignment, and returns the least total with the least sum of squares for that total.
+fn best_by_trying_all(costs: Costs, taken: List<Int>) -> (Int, Int)? {
+  if taken.size == costs.size { return (0, 0) }
+  var totals = List<(Int, Int)>()
+  for place in 0..costs.size {
+    if taken.has(place) { continue }
+    cost = costs[place][taken.size] else continue
+    (total, squares) = best_by_trying_all(costs, taken + [place]) else continue
+    totals.push((total + cost, squares + cost * cost))
+  }
+
+  totals.min()
+}
+
+test "matches trying every assignment" (count: SmallCount, cells: [SmallCost?; 25]) {
+  var rows = List<List<Int?>>()
+  for place in 0..count {
+    rows.push(
+      List.filled_by(count, performer => cells[5 * place + performer].map(cost => Int(cost)))
+    )
+  }
+
+  best = best_by_trying_all(rows, []) else {
+    expect cheapest(rows) fails Shortage { .. }
+    return
+  }
+
+  place_of = cheapest(rows)
+  paid =
+    List.filled_by(count, performer => rows[place_of[performer]][performer] else panic("barred"))
+  expect place_of.sorted() == List.filled_by(count, place => Size(place))
+  expect (paid.sum(), paid.sum(cost => cost * cost)) == best
+}
+
+test "the cheapest pair is passed over when the total is less without it" {
+  expect cheapest([[1, 2], [2, 9]]) == [1, 0]
+}
+
+test "a tie goes to the assignment that shares the cost" {
+  expect cheapest([[1, 0], [2, 1]]) == [0, 1]
+  expect cheapest([[0, 1], [1, 2]]) == [1, 0]
+}
+
+test "a shortage names the places and who could take them" {
+  expect cheapest([[1, 1, 1], [none, 1, none], [none, 1, none]]) fails Shortage {
+    places: [2, 1],
+    performers: [1],
+  }
+}
+
+test "the checks reject wrong answers" {
+  costs: Costs = [[1, 2], [2, 9]]
+  right = Priced { place_of: [1, 0], place_prices: [0, 1], performer_prices: [1, 2] }
+  expect shows_least(costs, right)
+  expect not shows_least(costs, Priced { ..right, place_of: [0, 1] })
+  expect not shows_least(costs, Priced { ..right, place_of: [0, 0] })
+  expect not shows_least(costs, Priced { ..right, place_of: [0, 1], place_prices: [0, 7] })
+  expect not shows_shortage(costs, Shortage { places: [0, 1], performers: [0] })
+}
