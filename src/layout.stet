@@ -1,0 +1,197 @@
+// Fits the tutors' rows to a stage.
+//
+// An item's formations share one grid, so they share tape marks, and a place that's drawn the same
+// in two of them is the same spot. Rows are centred, and start from the front.
+import ./length { Point }
+import ./show { Item, Row, Stage, Who }
+
+// Spacing that's wider than the room is a multiple of this, which is easier to measure out.
+const round_spacing = 100
+
+// Unless the tutors give a spread, spacing grows to at most this many times the room.
+const default_spread = 2
+
+pub data Place { at: Point, who: Who }
+
+// An amount across the stage and from front to back, which may be more than any stage has.
+pub data Span { across: Size, deep: Size }
+
+// One formation on one stage. `item` and `formation` are positions in the show's lists.
+pub data Layout { item: Size, formation: Size, spacing: Span, places: List<Place> }
+
+// An item needs a stage of at least this size, counting its margins.
+pub data TooSmall { item: Size, needed: Span }
+
+// A place before it has a size. `column` counts half steps from the centre line, so that a row with
+// an even number of cells stands in the windows of a row with an odd number.
+data Slot { row: Size, column: Int, who: Who }
+
+pub spec fn are_clear(a: Point, b: Point, across: Int, deep: Int) -> Bool {
+  (a.left - b.left).abs() >= across or (a.back - b.back).abs() >= deep
+}
+
+// Whether a rectangle that's centred on `at` lies inside the stage's margins.
+pub spec fn is_on_stage(at: Point, across: Int, deep: Int, stage: Stage) -> Bool {
+  2 * at.left.abs() + across <= stage.size.across - 2 * stage.margin
+    and 2 * at.back - deep >= 2 * stage.margin
+    and 2 * at.back + deep <= 2 * (stage.size.deep - stage.margin)
+}
+
+// Whether each place has a rectangle of this size to itself, on the stage.
+pub spec fn all_have(places: [Place], across: Int, deep: Int, stage: Stage) -> Bool {
+  (every place in places { is_on_stage(place.at, across, deep, stage) })
+    and every i in 0..places.size {
+      every j in 0..i { are_clear(places[i].at, places[j].at, across, deep) }
+    }
+}
+
+pub spec fn keeps_room(layout: Layout, items: [Item], stage: Stage) -> Bool {
+  items.get(layout.item) is some(item)
+    and all_have(layout.places, item.room.across, item.room.deep, stage)
+    and all_have(layout.places, 2 * item.poi_reach, 2 * item.poi_reach, stage)
+}
+
+// Returns every formation of every item, in the order that they're performed.
+pub fn lay_out(items: [Item], stage: Stage) -> List<Layout> {
+  claim if succeeds {
+    every layout in result { keeps_room(layout, items, stage) }
+  }
+
+  var layouts = List<Layout>()
+  for index in 0..items.size {
+    invariant every layout in layouts { keeps_room(layout, items, stage) }
+
+    layouts.append(lay_out_item(items, index, stage))
+  }
+
+  layouts
+}
+
+fn lay_out_item(items: [Item], index: Size, stage: Stage) -> List<Layout> {
+  claim if succeeds {
+    every layout in result { keeps_room(layout, items, stage) }
+  }
+
+  item = items[index]
+  room = room_needed(item)
+  formations = item.formations.map(formation => slots_of(formation.rows))
+  steps = steps_to_hold(formations)
+  spread = widest_spacing(item)
+  edges = 2 * stage.margin
+  (some(across), some(deep)) = (
+    spacing_within(stage.size.across - edges, steps.across, room.across, spread.across),
+    spacing_within(stage.size.deep - edges, steps.deep, room.deep, spread.deep),
+  ) else {
+    needed = Span {
+      across: steps.across * room.across + edges,
+      deep: steps.deep * room.deep + edges,
+    }
+
+    fail TooSmall { item: index, needed }
+  }
+
+  spacing = Span { across, deep }
+  var layouts = List<Layout>()
+  for formation, slots in formations {
+    invariant every layout in layouts { keeps_room(layout, items, stage) }
+
+    places = places_of(slots, spacing, steps, stage)
+    layouts.push(Layout { item: index, formation, spacing, places })
+  }
+
+  layouts
+}
+
+// The room that the tutors asked for, widened to hold a full swing of the poi.
+pub fn room_needed(item: Item) -> Span {
+  swing = 2 * item.poi_reach
+  Span { across: max(item.room.across, swing), deep: max(item.room.deep, swing) }
+}
+
+fn widest_spacing(item: Item) -> Span {
+  if item.spread is some(spread) { return Span { across: spread.across, deep: spread.deep } }
+  room = room_needed(item)
+  Span { across: default_spread * room.across, deep: default_spread * room.deep }
+}
+
+// Returns the spacing for `steps` places in `available` floor, or none if they can't all have room.
+fn spacing_within(available: Int, steps: Size, room: Size, spread: Size) -> Size? {
+  require steps > 0
+  claim (result is none) == (steps * room > available)
+  claim if result is some(spacing) {
+    room <= spacing <= max(room, spread) and steps * spacing <= available
+  }
+
+  claim if result is some(spacing) and room % 2 == 0 and spread % 2 == 0 { spacing % 2 == 0 }
+
+  if steps * room > available { return none }
+  max(room, min(spread, available / steps / round_spacing * round_spacing))
+}
+
+spec fn are_apart(slots: [Slot]) -> Bool {
+  every i in 0..slots.size {
+    every j in 0..i {
+      slots[j].row < slots[i].row
+        or slots[j].row == slots[i].row and slots[j].column + 2 <= slots[i].column
+    }
+  }
+}
+
+fn slots_of(rows: [Row]) -> List<Slot> {
+  claim are_apart(result)
+
+  var slots = List<Slot>()
+  for row, drawn in rows {
+    invariant are_apart(slots) and every slot in slots { slot.row < row }
+
+    for position, cell in drawn.cells {
+      invariant are_apart(slots)
+      invariant every slot in slots {
+        slot.row < row or slot.row == row and slot.column + 2 <= 2 * position + 1 - drawn.cells.size
+      }
+
+      if cell is some(who) {
+        slots.push(Slot { row, column: 2 * position + 1 - drawn.cells.size, who })
+      }
+    }
+  }
+
+  slots
+}
+
+spec fn holds(steps: Span, slots: [Slot]) -> Bool {
+  every slot in slots { slot.column.abs() < steps.across and slot.row < steps.deep }
+}
+
+// How many steps wide and deep a grid has to be for all of these formations.
+fn steps_to_hold(formations: [List<Slot>]) -> Span {
+  claim result.across > 0 and result.deep > 0
+  claim every slots in formations { holds(result, slots) }
+
+  var steps = Span { across: 1, deep: 1 }
+  for slots in formations {
+    for slot in slots {
+      steps.across = max(steps.across, slot.column.abs() + 1)
+      steps.deep = max(steps.deep, slot.row + 1)
+    }
+  }
+
+  steps
+}
+
+// Each place is in the middle of its own cell of the grid.
+fn places_of(slots: [Slot], spacing: Span, steps: Span, stage: Stage) -> List<Place> {
+  proved require are_apart(slots) and holds(steps, slots)
+  proved require spacing.across % 2 == 0 and spacing.deep % 2 == 0
+  proved require steps.across * spacing.across <= stage.size.across - 2 * stage.margin
+  proved require steps.deep * spacing.deep <= stage.size.deep - 2 * stage.margin
+  claim all_have(result, spacing.across, spacing.deep, stage)
+
+  slots.map(slot => Place {
+    at: Point {
+      left: slot.column * (spacing.across / 2),
+      back: stage.margin + slot.row * spacing.deep + spacing.deep / 2,
+    },
+    who: slot.who,
+  })
+}

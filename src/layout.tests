@@ -1,0 +1,89 @@
+import ./length { Extent }
+import ./show { Formation }
+
+// Each string is a row, with `o` for a place and `.` for a gap.
+fn drawn(rows: [Str]) -> Formation {
+  Formation {
+    name: "Drawn",
+    rows: rows.map(row => Row {
+      cells: row.bytes.map(cell => if cell == 'o' { some(Who.anyone) } else { none }),
+    }),
+  }
+}
+
+fn item_of(formations: List<Formation>) -> Item {
+  Item { name: "Haka", room: Extent { across: 850, deep: 1000 }, formations }
+}
+
+fn stage_of(across: Int, deep: Int, margin: Int = 0) -> Stage {
+  Stage { name: "Hall", size: Extent { across, deep }, margin }
+}
+
+fn points(layout: Layout) -> List<(Int, Int)> {
+  layout.places.map(place => (place.at.left, place.at.back))
+}
+
+test "rows are centred, start at the front, and stand in each other's windows" {
+  layouts = lay_out([item_of([drawn(["o.o", "oo"])])], stage_of(4000, 3400, margin: 500))
+  expect points(layouts[0]) == [(-1000, 1100), (1000, 1100), (-500, 2300), (500, 2300)]
+}
+
+test "spacing follows the stage, from the room up to twice the room" {
+  items = [item_of([drawn(["oooo", "ooo"])])]
+  expect lay_out(items, stage_of(3400, 2000))[0].spacing == Span { across: 850, deep: 1000 }
+  expect lay_out(items, stage_of(5000, 3100))[0].spacing == Span { across: 1200, deep: 1500 }
+  expect lay_out(items, stage_of(30_000, 30_000))[0].spacing == Span { across: 1700, deep: 2000 }
+}
+
+test "the tutors' spread replaces the default" {
+  item = Item { ..item_of([drawn(["oo"])]), spread: Extent { across: 3050, deep: 1000 } }
+  expect lay_out([item], stage_of(30_000, 30_000))[0].spacing == Span { across: 3050, deep: 1000 }
+}
+
+test "a stage that's a centimetre short is refused, with the size that's needed" {
+  items = [item_of([drawn(["o"])]), item_of([drawn(["oooo", "ooo"])])]
+  stage = each(stage_of(3590, 2200, margin: 100), stage_of(3600, 2190, margin: 100))
+  expect lay_out(items, stage) fails TooSmall { item: 1, needed: Span { across: 3600, deep: 2200 } }
+}
+
+test "poi widen the room" {
+  item = Item { ..item_of([drawn(["oo", "oo"])]), poi_reach: 700 }
+  expect lay_out([item], stage_of(2800, 2800))[0].spacing == Span { across: 1400, deep: 1400 }
+  expect lay_out([item], stage_of(2790, 2800)) fails TooSmall { .. }
+}
+
+test "an item's formations share one grid" {
+  layouts = lay_out([item_of([drawn(["ooooo"]), drawn(["ooo", "o.o"])])], stage_of(5000, 2000))
+  expect points(layouts[1])[..3] == points(layouts[0])[1..4]
+}
+
+test "gaps at the ends and at the back need no floor" {
+  expect points(lay_out([item_of([drawn(["..o..", "."])])], stage_of(850, 1000))[0]) == [(0, 500)]
+}
+
+type Decimetres = Int where 1 <= it <= 90
+
+test "a stage is refused only if someone would be off it at the closest spacing" (
+  rows: List<Row>,
+  across: Decimetres,
+  deep: Decimetres,
+) {
+  stage = stage_of(800 + 100 * across, 900 + 100 * deep)
+  var fits = true, cells = List<Who>()
+  for number, row in rows {
+    for position, cell in row.cells {
+      who = cell else continue
+      cells.push(who)
+      left_side = (stage.size.across - 850 * row.cells.size) / 2 + 850 * position
+      if left_side < 0 or left_side + 850 > stage.size.across { fits = false }
+      if 1000 * (number + 1) > stage.size.deep { fits = false }
+    }
+  }
+
+  items = [item_of([Formation { name: "Generated", rows }])]
+  if fits {
+    expect lay_out(items, stage)[0].places.map(place => place.who) == cells
+  } else {
+    expect lay_out(items, stage) fails TooSmall { .. }
+  }
+}

@@ -1,0 +1,34 @@
+// What the tutors ask for: their performers, stages, items and formations.
+import ./length { Extent, Length }
+
+// A performer is known by their position in `performers`, and a group by its position in `groups`.
+pub data Show {
+  title: Text,
+  performers: List<Text>,
+  groups: List<Group>,
+  stages: List<Stage>,
+  items: List<Item>,
+}
+
+pub data Group { name: Text, members: Set<Size> }
+
+// `margin` is kept clear along all four edges.
+pub data Stage { name: Text, size: Extent, margin: Length = 0 }
+
+// One song or dance.
+pub data Item {
+  name: Text,
+  room: Extent,            // The floor that each performer has to themself.
+  poi_reach: Length = 0,   // From a performer's mark to the far side of their swinging poi.
+  spread: Extent? = none,  // The widest spacing that the tutors want.
+  formations: List<Formation>,
+}
+
+// The first row is at the front.
+pub data Formation { name: Text, rows: List<Row> }
+
+// Cells go from left to right as the audience sees them, and a gap is none.
+pub data Row { cells: List<Who?> }
+
+// Who may stand in a place.
+pub type Who = anyone | group(Size) | fixed(Size)
