@@ -1,0 +1,190 @@
+// Reads the tutors' show file. README.md describes its lines.
+import unicode
+import ./entries { Entry, Mistake, Section, read_entries, sections, take_all, take_single }
+import ./show { Formation, Group, Item, Row, Show, Stage, Who }
+
+// How many times a cell is repeated, as in `4 wāhine`.
+type Count = Int where 1 <= it <= 1000
+
+// Everyone that a row can name. The map's keys ignore case, and how a macron was typed.
+type Cast { performers: List<Text> = [], groups: List<Group> = [], by_key: Map<Text, Who> = Map() }
+
+pub fn read_show(text: Str) -> Show {
+  var rest = read_entries(text)
+  title = take_single(edit rest, :title)
+  cast = read_cast(edit rest)
+
+  var stages = List<Stage>(), items = List<Item>()
+  for section in sections(rest, [:stage, :item]) {
+    if section.heading.keyword is :item {
+      items.push(read_item(section, cast))
+      continue
+    }
+
+    stage = read_stage(section)
+    if stages.any(other => unicode.name_key(other.name) == unicode.name_key(stage.name)) {
+      fail section.heading.mistake("there's already a stage called {stage.name}")
+    }
+
+    stages.push(stage)
+  }
+
+  if stages.is_empty() { fail nothing_of("stage") }
+  if items.is_empty() { fail nothing_of("item") }
+  Show {
+    title: title?.value else "Floor sheets",
+    performers: cast.performers,
+    groups: cast.groups,
+    stages,
+    items,
+  }
+}
+
+fn nothing_of(keyword: Str) -> Mistake {
+  Mistake { line: none, message: "there's no '{keyword}' line" }
+}
+
+fn read_cast(edit rest: List<Entry>) -> Cast {
+  var cast = Cast {}
+  lists = take_all(edit rest, :performers)
+  if lists.is_empty() { fail nothing_of("performers") }
+  for entry in lists {
+    for name in entry.list() {
+      cast.add_name(entry, name, :fixed(cast.performers.size))
+      cast.performers.push(name)
+    }
+
+    if not entry.label.is_empty() { cast.add_members(entry) }
+  }
+
+  for entry in take_all(edit rest, :group) {
+    if entry.label.is_empty() {
+      fail entry.mistake("name the group, as in 'group altos: Hana'")
+    }
+
+    cast.add_members(entry)
+  }
+
+  cast
+}
+
+fn Cast.add_name(edit self, entry: Entry, name: Str, who: Who) {
+  key = unicode.name_key(name)
+  if key is "anyone" | "gap" | "gaps" or key.has(',') or split_count(key) is not none {
+    fail entry.mistake("'{name}' can't be a name, since it means something else in a row")
+  }
+
+  if @by_key.has(key) {
+    fail entry.mistake("there's already a performer or group called {name}")
+  }
+
+  @by_key[key] = who
+}
+
+// Adds the entry's performers to the group that it names, which may be new.
+fn Cast.add_members(edit self, entry: Entry) {
+  var index = @groups.size
+  if @find(entry.label) is some(:group(known)) {
+    index = known
+  } else {
+    @add_name(entry, entry.label, :group(index))
+    @groups.push(Group { name: entry.label, members: Set() })
+  }
+
+  for name in entry.list() {
+    some(:fixed(performer)) = @find(name) else fail entry.mistake("no performer is called {name}")
+    _ = @groups[index].members.add(performer)
+  }
+}
+
+fn Cast.find(self, name: Str) -> Who? { @by_key.get(unicode.name_key(name)) }
+
+fn read_stage(section: Section) -> Stage {
+  var rest = section.body
+  (size, margin) = (take_single(edit rest, :size), take_single(edit rest, :margin))
+  if rest.first() is some(stray) { fail stray.misplaced() }
+
+  size_entry = size else fail section.heading.mistake("this stage needs a line like 'size: 12 x 8'")
+  Stage {
+    name: section.heading.value,
+    size: size_entry.extent(),
+    margin: if margin is some(entry) { entry.length() } else { 0 },
+  }
+}
+
+fn read_item(section: Section, cast: Cast) -> Item {
+  var rest = section.body
+  room = take_single(edit rest, :room)
+    else fail section.heading.mistake("this item needs a line like 'room: 0.9 x 1'")
+  var item = Item { name: section.heading.value, room: room.extent(), formations: [] }
+  if take_single(edit rest, :poi) is some(entry) { item.poi_reach = entry.length() }
+  if take_single(edit rest, :spread) is some(entry) {
+    spread = entry.extent()
+    swing = 2 * item.poi_reach
+    if spread.across < max(item.room.across, swing) or spread.deep < max(item.room.deep, swing) {
+      fail entry.mistake("the spread is less than the room that this item needs")
+    }
+
+    item.spread = spread
+  }
+
+  for formation in sections(rest, [:formation]) {
+    item.formations.push(read_formation(formation, cast))
+  }
+
+  if item.formations.is_empty() { fail section.heading.mistake("this item has no formation") }
+  item
+}
+
+fn read_formation(section: Section, cast: Cast) -> Formation {
+  var rows = List<Row>(), fixed = Set<Size>(), places = 0
+  for entry in section.body {
+    if entry.keyword is not :row { fail entry.misplaced() }
+    row = read_row(entry, cast)
+    for cell in row.cells {
+      if cell is not none { places += 1 }
+      if cell is some(:fixed(performer)) and not fixed.add(performer) {
+        fail entry.mistake("{cast.performers[performer]} already has a place in this formation")
+      }
+    }
+
+    rows.push(row)
+  }
+
+  if places != cast.performers.size {
+    fail section.heading.mistake(
+      "this formation has {places.with_noun("place", "places")} for {cast.performers.size.with_noun("performer", "performers")}"
+    )
+  }
+
+  Formation { name: section.heading.value, rows }
+}
+
+fn read_row(entry: Entry, cast: Cast) -> Row {
+  var cells = List<Who?>()
+  for part in entry.list() {
+    (digits, name) = split_count(part) else ("1", part[..])
+    count =
+      read_count(digits) else fail entry.mistake("the count in '{part}' has to be from 1 to 1000")
+
+    cell: Who? = match unicode.name_key(name) {
+      "gap" | "gaps" => none
+      "anyone" => some(:anyone)
+      else =>
+        some(cast.find(name) else fail entry.mistake("no performer or group is called {name}"))
+    }
+
+    cells.grow_by(count, cell)
+  }
+
+  Row { cells }
+}
+
+// Splits "4 wāhine" into "4" and "wāhine".
+fn split_count(part: Str) -> (Str, Str)? {
+  (first, rest) = part.cut(' ')
+  if not first.bytes.all(byte => byte.is_digit()) { return none }
+  (first, try rest)
+}
+
+fn read_count(digits: Str) -> Count? { Count.of(try digits.to_int()) }

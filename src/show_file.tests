@@ -1,0 +1,117 @@
+import ./length { Extent }
+
+const sample = """
+  title: Te Rōpū
+  performers wāhine: Hana, Te Aroha
+  performers: Tama
+  group poi: Hana, Tama
+  stage: Hall
+  size: 10 x 6
+  margin: 0.5
+  item: Poi
+  room: 0.9 x 1
+  poi: 0.7
+  spread: 2 x 1.5
+  formation: Opening
+  row: Te Aroha, 2 gaps, poi
+  row: anyone
+  """
+
+test "reads every kind of line" {
+  expect read_show(sample) == Show {
+    title: "Te Rōpū",
+    performers: ["Hana", "Te Aroha", "Tama"],
+    groups: [
+      Group { name: "wāhine", members: Set.of([0, 1]) },
+      Group { name: "poi", members: Set.of([0, 2]) },
+    ],
+    stages: [Stage { name: "Hall", size: Extent { across: 10_000, deep: 6000 }, margin: 500 }],
+    items: [
+      Item {
+        name: "Poi",
+        room: Extent { across: 900, deep: 1000 },
+        poi_reach: 700,
+        spread: Extent { across: 2000, deep: 1500 },
+        formations: [
+          Formation {
+            name: "Opening",
+            rows: [
+              Row { cells: [some(:fixed(1)), none, none, some(:group(1))] },
+              Row { cells: [some(:anyone)] },
+            ],
+          },
+        ],
+      },
+    ],
+  }
+}
+
+test "a name matches whatever its case, and however its macron was typed" {
+  show = read_show(sample.replace("row: anyone", "row: WA\u{304}HINE"))
+  expect show.items[0].formations[0].rows[1].cells == [some(:group(0))]
+}
+
+test "a group may be listed over several lines" {
+  show = read_show(sample.replace("performers: Tama", "performers wāhine: Tama"))
+  expect show.groups[0].members == Set.of([0, 1, 2])
+}
+
+// What's said about the sample after one change to it.
+fn complaint(before: Str, after: Str) -> Text {
+  _ = read_show(sample.replace(before, after)) catch mistake {
+    return if mistake.line is some(line) { "{line}: {mistake.message}" } else { mistake.message }
+  }
+
+  "accepted"
+}
+
+test "mistakes in names" {
+  expect complaint("performers: Tama", "performers: HANA")
+    == "3: there's already a performer or group called HANA"
+  expect complaint("group poi", "group Tama")
+    == "4: there's already a performer or group called Tama"
+  expect complaint("group poi", "group") == "4: name the group, as in 'group altos: Hana'"
+  expect complaint("Hana, Tama", "Hana, Tana") == "4: no performer is called Tana"
+  name = each("Anyone", "gap", "2 Hana")
+  expect complaint("performers: Tama", "performers: {name}")
+    == "3: '{name}' can't be a name, since it means something else in a row"
+}
+
+test "mistakes in rows" {
+  expect complaint("row: anyone", "row: wahine") == "14: no performer or group is called wahine"
+  expect complaint("row: anyone", "row: Te Aroha")
+    == "14: Te Aroha already has a place in this formation"
+  expect complaint("row: anyone", "row: gap") == "12: this formation has 2 places for 3 performers"
+  expect complaint("row: anyone", "row: 2 anyone")
+    == "12: this formation has 4 places for 3 performers"
+  count = each("0", "1001", "99999999999999999999")
+  expect complaint("2 gaps", "{count} gaps")
+    == "13: the count in '{count} gaps' has to be from 1 to 1000"
+}
+
+test "lines that are missing, repeated or out of place" {
+  expect complaint("size:", "# size:") == "5: this stage needs a line like 'size: 12 x 8'"
+  expect complaint("room:", "# room:") == "8: this item needs a line like 'room: 0.9 x 1'"
+  expect complaint("margin: 0.5", "size: 1 x 1") == "7: 'size' was already given on line 6"
+  expect complaint("margin: 0.5", "poi: 1") == "7: 'poi' belongs under an 'item' line"
+  expect complaint("row: anyone", "margin: 1") == "14: 'margin' belongs under a 'stage' line"
+  expect complaint("formation:", "# formation:") == "13: 'row' belongs under a 'formation' line"
+  expect complaint("item: Poi", "item: Haka\nroom: 1 x 1\nitem: Poi")
+    == "8: this item has no formation"
+  expect complaint("margin: 0.5", "stage: HALL\nsize: 1 x 1")
+    == "7: there's already a stage called HALL"
+  expect complaint("2 x 1.5", "2 x 1.3")
+    == "11: the spread is less than the room that this item needs"
+  expect complaint("stage: Hall\nsize: 10 x 6\nmargin: 0.5", "") == "there's no 'stage' line"
+  expect complaint(sample, "") == "there's no 'performers' line"
+}
+
+test "a damaged file is read or refused, and never crashes" (at: u16, cut: u8, inserted: Text) {
+  start = Int(at) % sample.size
+  end = min(start + Int(cut), sample.size)
+  _ = read_show(
+    concat([sample.bytes[..start], inserted, sample.bytes[end..]]).utf8_lossy()
+  ) catch _ {
+    return
+  }
+}
