@@ -8,7 +8,9 @@ pub data Extent { across: Length, deep: Length } where across > 0 and deep > 0
 
 // `left` is measured from the centre line, toward the left hand of a performer who faces the
 // audience. `back` is measured from the front edge.
-pub data Point { left: Int, back: Int }
+pub data Point { left: Coordinate, back: Coordinate }
+
+pub type Coordinate = Int where -1_000_000 <= it <= 1_000_000
 
 // The straight walk between two points, to the nearest millimetre.
 pub fn distance(from: Point, to: Point) -> Size {

@@ -1,0 +1,172 @@
+// Decides where everyone stands in each formation, on one stage.
+import ./assignment { Costs, Shortage, cheapest, is_one_each }
+import ./layout { Layout, Place, keeps_room, lay_out }
+import ./length { Point, distance }
+import ./show { Group, Show, Stage, Who }
+
+// A formation with its performers in it. `place_of[performer]` is a position in the layout's
+// places.
+pub data Scene { layout: Layout, place_of: List<Size> }
+
+// The fixed places and groupings of this formation can't all be kept.
+pub data Unfillable { layout: Layout, shortage: Shortage }
+
+spec fn may_stand(groups: [Group], who: Who, performer: Size) -> Bool {
+  (if who is :fixed(leader) { performer == leader } else { true })
+    and if who is :group(index) {
+      groups.get(index) is some(group) and group.members.has(performer)
+    } else {
+      true
+    }
+}
+
+// Whether everyone has exactly one place, and it's one that the tutors allow them.
+spec fn is_lineup(show: Show, places: [Place], place_of: [Size]) -> Bool {
+  places.size == show.performers.size
+    and is_one_each(show.performers.size, place_of)
+    and every performer, place in place_of {
+      places.get(place) is some(found) and may_stand(show.groups, found.who, performer)
+    }
+}
+
+spec fn spot_of(places: [Place], place_of: [Size], performer: Int) -> Point {
+  places.get(place_of.get(performer) else 0)?.at else Point { left: 0, back: 0 }
+}
+
+spec fn walking(from: Scene, places: [Place], place_of: [Size]) -> Int {
+  range_list(0, place_of.size).sum(
+    performer => distance(
+      spot_of(from.layout.places, from.place_of, performer),
+      spot_of(places, place_of, performer),
+    )
+  )
+}
+
+spec fn is_least_walking(show: Show, from: Scene, to: Scene) -> Bool {
+  every other: List<Size> {
+    if is_lineup(show, to.layout.places, other) {
+      walking(from, to.layout.places, to.place_of) <= walking(from, to.layout.places, other)
+    }
+  }
+}
+
+// Returns a scene for each of the show's formations, in order.
+pub fn plan_stage(show: Show, stage: Stage) -> List<Scene> {
+  claim if succeeds {
+    every scene in result { keeps_room(scene.layout, show.items, stage) }
+  }
+
+  claim if succeeds {
+    every scene in result { is_lineup(show, scene.layout.places, scene.place_of) }
+  }
+
+  claim if succeeds {
+    every at in 1..result.size { is_least_walking(show, result[at - 1], result[at]) }
+  }
+
+  layouts = lay_out(show.items, stage)
+  var scenes = List<Scene>()
+  for layout in layouts {
+    invariant every scene in scenes { keeps_room(scene.layout, show.items, stage) }
+    invariant every scene in scenes { is_lineup(show, scene.layout.places, scene.place_of) }
+    invariant every at in 1..scenes.size { is_least_walking(show, scenes[at - 1], scenes[at]) }
+
+    scene = if scenes.last() is some(previous) {
+      change_to(show, previous, layout)
+    } else {
+      opening(show, layout, layouts.get(1))
+    }
+
+    scenes.push(scene)
+  }
+
+  scenes
+}
+
+// Nobody walks to the first formation, so its places are free to suit the second. This starts with
+// the performers in their listed order, and works back from the second while that saves walking.
+fn opening(show: Show, first: Layout, second: Layout?) -> Scene {
+  claim if succeeds {
+    result.layout == first and is_lineup(show, first.places, result.place_of)
+  }
+
+  listed = Scene { layout: first, place_of: List.filled_by(first.places.size, place => place) }
+  var best = change_to(show, listed, first)
+  next_layout = second else return best
+  loop {
+    invariant best.layout == first and is_lineup(show, first.places, best.place_of)
+
+    next = change_to(show, best, next_layout)
+    worked_back = change_to(show, next, first)
+    if total_walk(worked_back, next) >= total_walk(best, next) { return best }
+    best = worked_back
+  }
+}
+
+fn change_to(show: Show, from: Scene, layout: Layout) -> Scene {
+  require layout.places.size == show.performers.size
+  claim if succeeds {
+    result.layout == layout and is_lineup(show, layout.places, result.place_of)
+  }
+
+  claim if succeeds { is_least_walking(show, from, result) }
+  claim if fails {
+    every other: List<Size> { not is_lineup(show, layout.places, other) }
+  }
+
+  costs = walks(show.groups, from, layout.places)
+  prove every other: List<Size> {
+    is_lineup(show, layout.places, other) == assignment.is_allowed(costs, other)
+  }
+
+  prove every other: List<Size> {
+    if is_lineup(show, layout.places, other) {
+      walking(from, layout.places, other) == assignment.total_cost(costs, other)
+    }
+  }
+
+  place_of = cheapest(costs) catch shortage { fail Unfillable { layout, shortage } }
+  Scene { layout, place_of }
+}
+
+// How far each performer would walk to each place that they're allowed.
+fn walks(groups: [Group], from: Scene, places: [Place]) -> Costs {
+  claim result.size == places.size
+  claim every at, place in places {
+    every performer in 0..places.size {
+      assignment.cost_of(result, at, performer)
+        == if may_stand(groups, place.who, performer) {
+          some(Int(distance(spot_of(from.layout.places, from.place_of, performer), place.at)))
+        } else {
+          none
+        }
+    }
+  }
+
+  places.map(place => List.filled_by(places.size, performer => {
+    if admits(groups, place.who, performer) {
+      some(Int(distance(from.spot(performer), place.at)))
+    } else {
+      none
+    }
+  }))
+}
+
+fn admits(groups: [Group], who: Who, performer: Size) -> Bool {
+  match who {
+    :anyone => true
+    :group(index) => groups[index].members.has(performer)
+    :fixed(leader) => performer == leader
+  }
+}
+
+pub fn Scene.place(self, performer: Size) -> Place { @layout.places[@place_of[performer]] }
+
+pub fn Scene.spot(self, performer: Size) -> Point { @place(performer).at }
+
+// How far each performer walks at a change.
+pub fn each_walk(from: Scene, to: Scene) -> List<Size> {
+  List.filled_by(to.place_of.size, performer => distance(from.spot(performer), to.spot(performer)))
+}
+
+pub fn total_walk(from: Scene, to: Scene) -> Size { each_walk(from, to).sum() }

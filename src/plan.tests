@@ -1,0 +1,115 @@
+import ./show_file { read_show }
+
+// Four performers, on a grid of one metre. Each string is a formation, with `/` between its rows.
+fn show_of(formations: [Text]) -> Show {
+  var text = """
+    performers: Ana, Hemi, Kiri, Tama
+    group poi: Ana, Kiri
+    group altos: Kiri, Tama
+    stage: Hall
+    size: 30 x 30
+    item: Waiata
+    room: 1 x 1
+    spread: 1 x 1
+    """
+  for rows in formations {
+    text.add("\nformation: Next\nrow: {rows.replace("/", "\nrow:")}")
+  }
+
+  read_show(text)
+}
+
+fn planned(formations: [Text]) -> List<Scene> {
+  show = show_of(formations)
+  plan_stage(show, show.stages[0])
+}
+
+test "a lone formation is filled in the listed order" {
+  expect planned(["2 anyone / 2 anyone"])[0].place_of == [0, 1, 2, 3]
+}
+
+test "someone in two groups stands where they're needed" {
+  expect planned(["altos, poi, Ana, anyone"])[0].place_of == [2, 3, 1, 0]
+}
+
+test "a leader starts near the place that's fixed for them next" {
+  scenes = planned(["4 anyone", "3 anyone, Ana"])
+  expect total_walk(scenes[0], scenes[1]) == 0
+}
+
+test "a row that shifts along takes one step each" {
+  scenes = planned(["Ana, Hemi, Kiri, Tama, 2 gaps", "gap, 4 anyone, gap"])
+  expect each_walk(scenes[0], scenes[1]) == [1000, 1000, 1000, 1000]
+}
+
+test "a group can't fill its places while a member is fixed elsewhere" {
+  expect planned(["4 anyone", "2 poi, Kiri, anyone"]) fails Unfillable {
+    layout: Layout { formation: 1, .. },
+    ..,
+  }
+}
+
+// A place in a generated formation, with the performers who may take it.
+table Mark | word: Str | allowed: List<Int> {
+  anyone   | "anyone"  | [0, 1, 2, 3]
+  free     | "anyone"  | [0, 1, 2, 3]
+  poi      | "poi"     | [0, 2]
+  altos    | "altos"   | [2, 3]
+  hemi     | "Hemi"    | [1]
+}
+
+data Drawn { mark: Mark, after_gap: Bool, starts_row: Bool }
+
+fn written(places: [Drawn]) -> Text {
+  var text = "gap"
+  for place in places {
+    text.add(if place.starts_row { " / " } else { ", " })
+    text.add(if place.after_gap { "gap, {place.mark.word}" } else { place.mark.word })
+  }
+
+  text
+}
+
+fn all_lineups(places: [Drawn]) -> List<List<Size>> {
+  var lineups = List<List<Size>>()
+  for code in 0..256 {
+    lineup: List<Size> = [code % 4, code / 4 % 4, code / 16 % 4, code / 64]
+    is_kept = [0, 1, 2, 3].all(performer => places[lineup[performer]].mark.allowed.has(performer))
+    if is_kept and Set.of(lineup).size == 4 { lineups.push(lineup) }
+  }
+
+  lineups
+}
+
+fn true_walking(from: Scene, places: [Place], lineup: [Size]) -> F64 {
+  var total = 0.0
+  for performer, place in lineup {
+    start = from.layout.places[from.place_of[performer]].at
+    total += F64(places[place].at.left - start.left).hypot(F64(places[place].at.back - start.back))
+  }
+
+  total
+}
+
+test "matches trying every lineup" (formations: [[Drawn; 4]; 3]) {
+  if formations.any(places => places.count(place => place.mark is :hemi) > 1) { return }
+  texts = formations.map(places => written(places))
+  if formations.any(places => all_lineups(places).is_empty()) {
+    expect planned(texts) fails Unfillable { .. }
+    return
+  }
+
+  scenes = planned(texts)
+  expect scenes.size == 3
+  for at, scene in scenes {
+    lineups = all_lineups(formations[at])
+    expect lineups.has(scene.place_of)
+    if at == 0 { continue }
+
+    // Each of the four walks in each total was rounded by up to half a millimetre.
+    chosen = true_walking(scenes[at - 1], scene.layout.places, scene.place_of)
+    expect lineups.all(
+      other => chosen <= true_walking(scenes[at - 1], scene.layout.places, other) + 4.0
+    )
+  }
+}
