@@ -2,7 +2,7 @@
 //
 // An item's formations share one grid, so they share tape marks, and a place that's drawn the same
 // in two of them is the same spot. Rows are centred, and start from the front.
-import ./length { Point }
+import ./length { Point, in_metres }
 import ./show { Item, Row, Stage, Who }
 
 // Spacing that's wider than the room is a multiple of this, which is easier to measure out.
@@ -15,6 +15,10 @@ pub data Place { at: Point, who: Who }
 
 // An amount across the stage and from front to back, which may be more than any stage has.
 pub data Span { across: Size, deep: Size }
+
+pub Span is Shown {
+  fn text(self) -> Text { "{in_metres(@across)} x {in_metres(@deep)} m" }
+}
 
 // One formation on one stage. `item` and `formation` are positions in the show's lists.
 pub data Layout { item: Size, formation: Size, spacing: Span, places: List<Place> }

@@ -30,6 +30,9 @@ pub fn in_metres(millimetres: Size) -> Text {
   "{millimetres / 1000}.{(millimetres % 1000).zero_pad(3).trim_suffix("0")}"
 }
 
+// For a walk, which nobody measures as finely as a mark.
+pub fn in_rounded_metres(millimetres: Size) -> Text { in_metres((millimetres + 5) / 10 * 10) }
+
 pub Extent is Shown {
   fn text(self) -> Text { "{in_metres(@across)} x {in_metres(@deep)} m" }
 }
@@ -37,3 +40,4 @@ pub Extent is Shown {
 expect distance(Point { left: -1000, back: 500 }, Point { left: 2000, back: 4500 }) == 5000
 expect distance(Point { left: 0, back: 0 }, Point { left: 2, back: 2 }) == 3
 expect [0, 50, 425, 12_000].map(length => in_metres(length)) == ["0.00", "0.05", "0.425", "12.00"]
+expect in_rounded_metres(1414) == "1.41" and in_rounded_metres(995) == "1.00"

@@ -32,3 +32,17 @@ pub data Row { cells: List<Who?> }
 
 // Who may stand in a place.
 pub type Who = anyone | group(Size) | fixed(Size)
+
+// The word that the tutors wrote for a place.
+pub fn Show.name_of(self, who: Who) -> Str {
+  match who {
+    :anyone => "anyone"
+    :group(index) => @groups[index].name
+    :fixed(performer) => @performers[performer]
+  }
+}
+
+// A formation's name after its item's, as in "Haka: Wedge".
+pub fn Show.heading(self, item: Size, formation: Size) -> Text {
+  "{@items[item].name}: {@items[item].formations[formation].name}"
+}
