@@ -14,6 +14,9 @@ stage: Town Hall
   size: 12 x 8
   margin: 0.5
 
+stage: Marae ātea
+  size: 10 x 7
+
 item: Whakaeke
   room: 0.9 x 1
   formation: Wedge
@@ -30,8 +33,7 @@ item: Whakaeke
 item: Waiata-ā-ringa
   room: 1 x 1.1
   formation: Long rows
-    row: 11 wāhine
-    row: gap
+    row may fold: 11 wāhine
     row: 4 tāne, Tama, 4 tāne
   formation: Open windows
     row: 3 wāhine, Hinewai, 3 wāhine

@@ -50,7 +50,7 @@ fn read_entry(line: Size, text: Str) -> Entry {
   }
 
   entry = Entry { line, keyword, label: label else "", value: value.trim() }
-  if label is not none and keyword is not :performers | :group {
+  if label is not none and keyword is not :performers | :group | :row {
     fail entry.mistake("the colon goes straight after '{word}'")
   }
 

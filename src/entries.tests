@@ -4,7 +4,7 @@ test "skips comments and blank lines, and tidies spaces and case" {
 }
 
 test "a line that can't be read is refused by its number" {
-  line = each("row 4 anyone", "rows: Hana", "row one: Hana", "row:", "title: a\u{1b}b")
+  line = each("row 4 anyone", "rows: Hana", "item one: Haka", "row:", "title: a\u{1b}b")
   expect read_entries("title: Ours\n{line}") fails Mistake { line: some(2), .. }
 }
 

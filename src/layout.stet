@@ -78,10 +78,11 @@ fn lay_out_item(items: [Item], index: Size, stage: Stage) -> List<Layout> {
 
   item = items[index]
   room = room_needed(item)
-  formations = item.formations.map(formation => slots_of(formation.rows))
+  edges = 2 * stage.margin
+  most_across = (stage.size.across - edges) / room.across
+  formations = item.formations.map(formation => slots_of(folded(formation.rows, most_across)))
   steps = steps_to_hold(formations)
   spread = widest_spacing(item)
-  edges = 2 * stage.margin
   (some(across), some(deep)) = (
     spacing_within(stage.size.across - edges, steps.across, room.across, spread.across),
     spacing_within(stage.size.deep - edges, steps.deep, room.deep, spread.deep),
@@ -130,6 +131,24 @@ fn spacing_within(available: Int, steps: Size, room: Size, spread: Size) -> Size
 
   if steps * room > available { return none }
   max(room, min(spread, available / steps / round_spacing * round_spacing))
+}
+
+// Splits each row that's too wide, if it may fold. Every second cell steps back into a new row.
+fn folded(rows: [Row], most_across: Int) -> List<Row> {
+  var fitted = List<Row>()
+  for row in rows {
+    if not row.may_fold
+        or row.cells.size < 2
+        or steps_to_hold([slots_of([row])]).across <= most_across {
+      fitted.push(row)
+      continue
+    }
+
+    fitted.push(Row { cells: List.filled_by((row.cells.size + 1) / 2, at => row.cells[2 * at]) })
+    fitted.push(Row { cells: List.filled_by(row.cells.size / 2, at => row.cells[2 * at + 1]) })
+  }
+
+  fitted
 }
 
 spec fn are_apart(slots: [Slot]) -> Bool {

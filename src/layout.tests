@@ -61,13 +61,43 @@ test "gaps at the ends and at the back need no floor" {
   expect points(lay_out([item_of([drawn(["..o..", "."])])], stage_of(850, 1000))[0]) == [(0, 500)]
 }
 
+fn folding(cells: Int) -> Item {
+  row = Row { cells: List.filled_by(cells, index => some(Who.group(index))), may_fold: true }
+  item_of([Formation { name: "Folding", rows: [row, Row { cells: [some(:fixed(0))] }] }])
+}
+
+test "a row folds only where it has to, and the rows behind it move back" {
+  expect lay_out([folding(5)], stage_of(4250, 3000))[0].places.map(place => place.at.back)
+    == [750, 750, 750, 750, 750, 2250]
+
+  narrow = lay_out([folding(5)], stage_of(4240, 3000))[0]
+  expect points(narrow)
+    == [(-1400, 500), (0, 500), (1400, 500), (-700, 1500), (700, 1500), (0, 2500)]
+  expect narrow.places.map(place => place.who)
+    == [:group(0), :group(2), :group(4), :group(1), :group(3), :fixed(0)]
+}
+
+test "an even row folds into pairs, one behind the other" {
+  expect points(lay_out([folding(4)], stage_of(2000, 3000))[0])
+    == [(-500, 500), (500, 500), (-500, 1500), (500, 1500), (0, 2500)]
+}
+
+test "a folded row still needs its room" {
+  stage = each(stage_of(2540, 3000), stage_of(2550, 2990))
+  expect lay_out([folding(5)], stage) fails TooSmall {
+    needed: Span { across: 2550, deep: 3000 },
+    ..,
+  }
+}
+
 type Decimetres = Int where 1 <= it <= 90
 
 test "a stage is refused only if someone would be off it at the closest spacing" (
-  rows: List<Row>,
+  drawing: List<List<Who?>>,
   across: Decimetres,
   deep: Decimetres,
 ) {
+  rows = drawing.map(cells => Row { cells })
   stage = stage_of(800 + 100 * across, 900 + 100 * deep)
   var fits = true, cells = List<Who>()
   for number, row in rows {

@@ -28,7 +28,10 @@ pub data Item {
 pub data Formation { name: Text, rows: List<Row> }
 
 // Cells go from left to right as the audience sees them, and a gap is none.
-pub data Row { cells: List<Who?> }
+pub data Row {
+  cells: List<Who?>,
+  may_fold: Bool = false,  // It may become two rows on a stage that's too narrow for it.
+}
 
 // Who may stand in a place.
 pub type Who = anyone | group(Size) | fixed(Size)

@@ -161,6 +161,11 @@ fn read_formation(section: Section, cast: Cast) -> Formation {
 }
 
 fn read_row(entry: Entry, cast: Cast) -> Row {
+  may_fold = entry.label.lower_ascii() == "may fold"
+  if not may_fold and not entry.label.is_empty() {
+    fail entry.mistake("expected 'row:' or 'row may fold:'")
+  }
+
   var cells = List<Who?>()
   for part in entry.list() {
     (digits, name) = split_count(part) else ("1", part[..])
@@ -174,10 +179,14 @@ fn read_row(entry: Entry, cast: Cast) -> Row {
         some(cast.find(name) else fail entry.mistake("no performer or group is called {name}"))
     }
 
+    if may_fold and cell is some(:fixed(_)) {
+      fail entry.mistake("this row can't fold, since that could move {name}'s fixed place")
+    }
+
     cells.grow_by(count, cell)
   }
 
-  Row { cells }
+  Row { cells, may_fold }
 }
 
 // Splits "4 wāhine" into "4" and "wāhine".

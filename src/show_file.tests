@@ -89,6 +89,15 @@ test "mistakes in rows" {
     == "13: the count in '{count} gaps' has to be from 1 to 1000"
 }
 
+test "a row may fold unless it has a fixed place" {
+  expect read_show(
+    sample.replace("row: anyone", "row may fold: anyone")
+  ).items[0].formations[0].rows[1].may_fold
+  expect complaint("row: Te", "row may fold: Te")
+    == "13: this row can't fold, since that could move Te Aroha's fixed place"
+  expect complaint("row: Te", "row one: Te") == "13: expected 'row:' or 'row may fold:'"
+}
+
 test "lines that are missing, repeated or out of place" {
   expect complaint("size:", "# size:") == "5: this stage needs a line like 'size: 12 x 8'"
   expect complaint("room:", "# room:") == "8: this item needs a line like 'room: 0.9 x 1'"
