@@ -1,4 +1,4 @@
-// The command: reads a show file, plans it for each stage, and reports the result.
+// The command: reads a show file, plans it for each stage, and saves the sheets.
 import cli
 import io
 import system
@@ -6,16 +6,20 @@ import unicode
 import ./layout { TooSmall }
 import ./plan { Scene, Unfillable, plan_stage }
 import ./report
+import ./sheets
 import ./show { Show, Stage }
 import ./show_file { read_show }
 
 // Fits a performing group's formations to each stage, and gives everyone their places.
 data Options {
   show: cli.File,
-  stage: Text?,  // plan only this stage
+  stage: Text?,    // plan only this stage
+  out: cli.File?,  // save the sheets here, in a folder for each stage
 }
 
-Options is cli.Cli { show as "SHOW", stage as "-s --stage NAME" }
+Options is cli.Cli {
+  show as "SHOW", stage as "-s --stage NAME", out as "-o --out FOLDER"
+}
 
 table Trouble  | exit_code: u8 {
   cannot_stage | 1
@@ -66,9 +70,27 @@ fn plan_all(show: Show, stages: [Stage]) -> List<(Stage, List<Scene>)> {
   plans
 }
 
+fn save_sheets(folder: Path, show_path: Path, show: Show, stage: Stage, scenes: [Scene]) {
+  io.make_folders(folder)
+  sheets.each_sheet(show, stage, scenes, (name, contents) => {
+    path: Path = "{folder}/{name}"
+    if io.is_same_file(path, show_path) { fail io.error(path, :exists) }
+    io.save(path, contents, durable: false)
+  })
+}
+
 fn run(options: Options) {
   show = load_show(options.show.path())
   plans = plan_all(show, chosen_stages(show, options.stage))
+  if options.out is some(out) {
+    for (stage, scenes) in plans {
+      folder: Path = "{out.path()}/{sheets.folder_name(show, stage)}"
+      save_sheets(folder, options.show.path(), show, stage, scenes) catch e {
+        fail failure(:output_lost, "{e}")
+      }
+    }
+  }
+
   output = plans.map(((stage, scenes)) => report.summary(show, stage, scenes)).join("\n")
   io.with_stdout(add => add(output)) catch e { fail failure(:output_lost, "{e}") }
 }

@@ -1,5 +1,5 @@
 // These tests run the real main on a simulated machine.
-import server/scenarios { CommandResult, run_command, write_file }
+import server/scenarios { CommandResult, read_file, run_command, write_file }
 
 const trio = """
   performers wāhine: Hana, Mere
@@ -72,5 +72,48 @@ test "groupings that can't be kept are explained" with scenarios {
     expect run_command("show") == refusal(1, [
       "Haka: Line has 3 places (2 for wāhine, 1 for Mere) that only 2 can fill (Hana, Mere)",
     ])
+  })
+}
+
+test "saves each stage's tape marks" with scenarios {
+  with_tool(() => {
+    expect run_command("show --out sheets").exit_code == 0
+    expect read_file("sheets/hall/tape-marks.txt") is not none
+    expect read_file("sheets/porch/tape-marks.txt") == """
+      Floor sheets
+      Tape marks for Porch, 3.00 x 2.00 m
+
+      Run a centre line straight back from the middle of the front edge, and measure from those two.
+      Left and right are the performers' own, as they face the audience.
+      Each item has its own marks, so give each its own colour of tape.
+
+      Haka: 5 marks
+      Mark  From the front  Across                  Formations
+      A1            0.50 m  1.00 m right of centre  1
+      A2            0.50 m  on the centre line      1, 2
+      A3            0.50 m  1.00 m left of centre   1
+      B1            1.50 m  0.50 m right of centre  2
+      B2            1.50 m  0.50 m left of centre   2
+
+      """
+  })
+}
+
+test "nothing is saved unless every chosen stage fits" with scenarios {
+  with_tool(() => {
+    write_file("show", trio.replace("3 x 2", "2 x 2"))
+    expect run_command("show --out sheets").exit_code == 1
+    expect read_file("sheets/hall/tape-marks.txt") is none
+    expect run_command("show --out sheets --stage Hall").exit_code == 0
+    expect read_file("sheets/hall/tape-marks.txt") is not none
+  })
+}
+
+test "output that can't be saved exits with 3, and never replaces the show" with scenarios {
+  with_tool(() => {
+    expect run_command("show --out show").exit_code == 3
+    write_file("sheets/hall/tape-marks.txt", trio)
+    expect run_command("sheets/hall/tape-marks.txt --out sheets").exit_code == 3
+    expect read_file("sheets/hall/tape-marks.txt") == trio
   })
 }
