@@ -108,7 +108,7 @@ fn lay_out_item(items: [Item], index: Size, stage: Stage) -> List<Layout> {
 }
 
 // The room that the tutors asked for, widened to hold a full swing of the poi.
-pub fn room_needed(item: Item) -> Span {
+fn room_needed(item: Item) -> Span {
   swing = 2 * item.poi_reach
   Span { across: max(item.room.across, swing), deep: max(item.room.deep, swing) }
 }

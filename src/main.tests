@@ -117,3 +117,15 @@ test "output that can't be saved exits with 3, and never replaces the show" with
     expect read_file("sheets/hall/tape-marks.txt") == trio
   })
 }
+
+test "saves a floor plan of each formation" with scenarios {
+  with_tool(() => {
+    expect run_command("show --out sheets").exit_code == 0
+    wedge = read_file("sheets/porch/plan-02.svg") else panic("there's no second plan")
+    words =
+      each("2. Haka: Wedge", "Hana", "Mere", "Tama", "A2", "B1", "B2", "1.50 m", "fixed place")
+    expect wedge.contains(">{words}</text>")
+    expect wedge.contains("Total walk 2.24 m")
+    expect read_file("sheets/porch/plan-03.svg") is none
+  })
+}

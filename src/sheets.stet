@@ -1,6 +1,7 @@
 // The files that are saved for a stage, and their names.
 import unicode
-import ./marks { tape_sheet }
+import ./floor_plan
+import ./marks { Marks, tape_sheet }
 import ./plan { Scene }
 import ./show { Show, Stage }
 
@@ -10,6 +11,12 @@ const max_slug_bytes = 100
 // Passes each file's name and contents to `save`.
 pub fn each_sheet<E>(show: Show, stage: Stage, scenes: [Scene], save: fn(Str, Str) fails E) {
   save("tape-marks.txt", tape_sheet(show, stage, scenes))
+
+  marks = List.filled_by(show.items.size, item => Marks(scenes, item))
+  for at, scene in scenes {
+    drawn = floor_plan.draw(show, stage, scenes, at, marks[scene.layout.item])
+    save("plan-{(at + 1).zero_pad(2)}.svg", drawn)
+  }
 }
 
 pub fn folder_name(show: Show, stage: Stage) -> Text {
