@@ -129,3 +129,15 @@ test "saves a floor plan of each formation" with scenarios {
     expect read_file("sheets/porch/plan-03.svg") is none
   })
 }
+
+test "saves a card for everyone, with more pages for a long bracket" with scenarios {
+  with_tool(() => {
+    write_file("show", trio + "\nformation: Again\nrow: 3 anyone".repeat(5))
+    expect run_command("show --out sheets").exit_code == 0
+    name = each("hana", "mere", "tama")
+    first = read_file("sheets/hall/card-{name}.svg") else panic("there's no card")
+    second = read_file("sheets/hall/card-{name}.2.svg") else panic("there's no second page")
+    expect first.count(">Mark ") == 6 and first.contains("Page 1 of 2")
+    expect second.count(">Mark ") == 1 and second.contains(">7. Haka: Again<")
+  })
+}

@@ -1,5 +1,6 @@
 // The files that are saved for a stage, and their names.
 import unicode
+import ./card { Card }
 import ./floor_plan
 import ./marks { Marks, tape_sheet }
 import ./plan { Scene }
@@ -16,6 +17,14 @@ pub fn each_sheet<E>(show: Show, stage: Stage, scenes: [Scene], save: fn(Str, St
   for at, scene in scenes {
     drawn = floor_plan.draw(show, stage, scenes, at, marks[scene.layout.item])
     save("plan-{(at + 1).zero_pad(2)}.svg", drawn)
+  }
+
+  for performer, name in file_names(show.performers) {
+    card = Card { show, stage, scenes, marks, performer }
+    for page in 0..card.page_count() {
+      suffix = if page == 0 { "" } else { ".{page + 1}" }
+      save("card-{name}{suffix}.svg", card.draw(page))
+    }
   }
 }
 

@@ -1,0 +1,122 @@
+// A performer's own card, with a panel for each formation. It's drawn and worded as they see the
+// stage, facing the audience.
+import markup
+import ./drawing { Frame, Lettering, Spot, View, arrow, dot, faint_ink, label, mm, red }
+import ./length { Point, distance, in_metres, in_rounded_metres }
+import ./marks { Marks, from_centre }
+import ./plan { Scene }
+import ./show { Show, Stage }
+
+// An A4 page has two columns of panels.
+const panels_per_page = 6
+const panel_width = 91.0
+const panel_height = 82.0
+const gutter = 4.0
+
+// `marks` has an entry for each item.
+pub data Card { show: read Show, stage: Stage, scenes: [Scene], marks: [Marks], performer: Size }
+
+pub fn Card.page_count(self) -> Size { @scenes.size.ceil_div(panels_per_page) }
+
+pub fn Card.draw(self, page: Size) -> Text {
+  name = @show.performers[@performer]
+  var about = "{@show.title} · {@stage.name}, {@stage.size}"
+  if @page_count() > 1 { about.add(" · Page {page + 1} of {@page_count()}") }
+  help =
+    "The audience is at the top of each picture. Left and right are your own, as you face them."
+  small = Lettering { size: 3.5, colour: faint_ink }
+  var parts: List<Html> = [
+    label(name, Spot { x: 12.0, y: 19.0 }, 186.0, Lettering { size: 10.0, is_bold: true }),
+    label(about, Spot { x: 12.0, y: 25.5 }, 186.0, small),
+    label(help, Spot { x: 12.0, y: 30.5 }, 186.0, small),
+  ]
+
+  first = page * panels_per_page
+  for panel in 0..min(panels_per_page, @scenes.size - first) {
+    x = 12.0 + F64(panel % 2) * (panel_width + gutter)
+    y = 34.0 + F64(panel / 2) * (panel_height + gutter)
+    parts.push(@panel(first + panel, Spot { x, y }))
+  }
+
+  drawing.page(210, 297, name, parts)
+}
+
+fn Card.panel(self, at: Size, corner: Spot) -> Html {
+  layout = @scenes[at].layout
+  (x, width) = (corner.x + 3.0, panel_width - 6.0)
+  heading = "{at + 1}. {@show.heading(layout.item, layout.formation)}"
+  var parts: List<Html> = [
+    label(heading, Spot { x, y: corner.y + 6.5 }, width, Lettering { size: 4.2, is_bold: true }),
+    @picture(at, Frame { x, y: corner.y + 10.0, width, height: 48.0 }),
+  ]
+
+  for line, words in @directions(at) {
+    style = if line == 0 {
+      Lettering { size: 3.8, colour: red, is_bold: true }
+    } else {
+      Lettering { size: 3.3 }
+    }
+
+    parts.push(label(words, Spot { x, y: corner.y + 64.0 + 4.9 * F64(line) }, width, style))
+  }
+
+  """
+    <rect x="{mm(corner.x)}" y="{mm(corner.y)}" width="{mm(panel_width)}" height="{mm(panel_height)}" rx="2" fill="none" stroke="#cfc6bc" stroke-width="0.3"/>
+    {parts}
+    """
+}
+
+fn Card.picture(self, at: Size, within: Frame) -> Html {
+  layout = @scenes[at].layout
+  view = View(@stage, within, :performer)
+  radius = min(1.3, 0.25 * view.on_paper(min(layout.spacing.across, layout.spacing.deep)))
+  var parts: List<Html> = [view.floor()]
+  for place in layout.places { parts.push(dot(view.spot(place.at), radius, "#cbc1b6")) }
+
+  here = view.spot(@scenes[at].spot(@performer))
+  if at > 0 {
+    before = view.spot(@scenes[at - 1].spot(@performer))
+    parts.push(arrow(before, here, 1.9, 0.5, red))
+    parts.push(dot(before, 1.0, "white", red))
+  }
+
+  parts.push(dot(here, 1.8, red))
+  "{parts}"
+}
+
+fn Card.directions(self, at: Size) -> List<Text> {
+  scene = @scenes[at]
+  place = scene.place(@performer)
+  mark = @marks[scene.layout.item].name(place.at)
+  kind = if place.who is :fixed(_) { ", your fixed place" } else { "" }
+  [
+    "Mark {mark}{kind}",
+    "{in_metres(place.at.back)} m from the front, {from_centre(place.at)}",
+    if at == 0 { "Start here" } else { move(@scenes[at - 1].spot(@performer), place.at) },
+    "Left: {@neighbour(scene, 1)} · Right: {@neighbour(scene, -1)}",
+  ]
+}
+
+fn move(from: Point, to: Point) -> Text {
+  if from == to { return "Stay where you are" }
+  (left, back) = (to.left - from.left, to.back - from.back)
+  deep = "{in_metres(back.abs())} m {if back > 0 { "back" } else { "forward" }}"
+  across = "{in_metres(left.abs())} m to your {if left > 0 { "left" } else { "right" }}"
+  if left == 0 { return "Walk {deep}" }
+  if back == 0 { return "Walk {across}" }
+  "Walk {in_rounded_metres(distance(from, to))} m: {deep}, {across}"
+}
+
+// The nearest performer in the same row. `leftward` is 1 to look left, and -1 to look right.
+fn Card.neighbour(self, scene: Scene, leftward: Int) -> Text {
+  here = scene.spot(@performer)
+  var beside = List<(Int, Size)>()
+  for other in 0..@show.performers.size {
+    there = scene.spot(other)
+    offset = leftward * (there.left - here.left)
+    if there.back == here.back and offset > 0 { beside.push((offset, other)) }
+  }
+
+  (_, nearest) = beside.min() else return "nobody"
+  @show.performers[nearest]
+}
