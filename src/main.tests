@@ -141,3 +141,14 @@ test "saves a card for everyone, with more pages for a long bracket" with scenar
     expect second.count(">Mark ") == 1 and second.contains(">7. Haka: Again<")
   })
 }
+
+test "one page holds every sheet, for printing" with scenarios {
+  with_tool(() => {
+    expect run_command("show --out sheets").exit_code == 0
+    page = read_file("sheets/hall/print.html") else panic("there's no page")
+    expect page.contains("Haka: 5 marks") and page.count("<img ") == 5
+    expect page.contains(
+      "./{each("plan-01", "plan-02", "card-hana", "card-mere", "card-tama")}.svg"
+    )
+  })
+}

@@ -1,4 +1,5 @@
 // The files that are saved for a stage, and their names.
+import markup
 import unicode
 import ./card { Card }
 import ./floor_plan
@@ -6,26 +7,46 @@ import ./marks { Marks, tape_sheet }
 import ./plan { Scene }
 import ./show { Show, Stage }
 
+const print_style: Html = embed "print_style.html"
+
 // This leaves room for a prefix and a suffix in the 255 bytes that a file's name may have.
 const max_slug_bytes = 100
 
 // Passes each file's name and contents to `save`.
 pub fn each_sheet<E>(show: Show, stage: Stage, scenes: [Scene], save: fn(Str, Str) fails E) {
-  save("tape-marks.txt", tape_sheet(show, stage, scenes))
+  tape = tape_sheet(show, stage, scenes)
+  save("tape-marks.txt", tape)
 
   marks = List.filled_by(show.items.size, item => Marks(scenes, item))
+  var pictures = List<Html>()
   for at, scene in scenes {
-    drawn = floor_plan.draw(show, stage, scenes, at, marks[scene.layout.item])
-    save("plan-{(at + 1).zero_pad(2)}.svg", drawn)
+    file = "plan-{(at + 1).zero_pad(2)}.svg"
+    save(file, floor_plan.draw(show, stage, scenes, at, marks[scene.layout.item]))
+    pictures.push("<img class='plan' src='./{file}' alt='Floor plan {at + 1}'>\n")
   }
 
   for performer, name in file_names(show.performers) {
     card = Card { show, stage, scenes, marks, performer }
     for page in 0..card.page_count() {
       suffix = if page == 0 { "" } else { ".{page + 1}" }
-      save("card-{name}{suffix}.svg", card.draw(page))
+      file = "card-{name}{suffix}.svg"
+      save(file, card.draw(page))
+      pictures.push("<img class='card' src='./{file}' alt='{show.performers[performer]}'>\n")
     }
   }
+
+  save("print.html", print_page("{show.title}: {stage.name}", tape, pictures).text())
+}
+
+// Every sheet in one document, so that they can all be printed at once.
+fn print_page(title: Str, tape: Str, pictures: [Html]) -> Html {
+  """
+    <!doctype html>
+    <meta charset="utf-8">
+    <title>{title}</title>
+    {print_style}<pre>{tape}</pre>
+    {pictures}
+    """
 }
 
 pub fn folder_name(show: Show, stage: Stage) -> Text {
