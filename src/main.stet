@@ -72,11 +72,20 @@ fn plan_all(show: Show, stages: [Stage]) -> List<(Stage, List<Scene>)> {
 
 fn save_sheets(folder: Path, show_path: Path, show: Show, stage: Stage, scenes: [Scene]) {
   io.make_folders(folder)
+  var saved = Set<Text>()
   sheets.each_sheet(show, stage, scenes, (name, contents) => {
     path: Path = "{folder}/{name}"
     if io.is_same_file(path, show_path) { fail io.error(path, :exists) }
     io.save(path, contents, durable: false)
+    _ = saved.add(unicode.name_key(name))
   })
+
+  // These could send someone to the wrong place, but a tutor may have kept them on purpose.
+  for name in io.list_names(folder) {
+    if sheets.is_picture_name(name) and not saved.has(unicode.name_key(name)) {
+      io.print_error("floor-sheets: {folder}/{name} is from an earlier run, so don't hand it out")
+    }
+  }
 }
 
 fn run(options: Options) {

@@ -152,3 +152,16 @@ test "one page holds every sheet, for printing" with scenarios {
     )
   })
 }
+
+test "a sheet that's left from an earlier run is pointed out, and kept" with scenarios {
+  with_tool(() => {
+    expect run_command("show --out sheets --stage Hall").stderr == ""
+    write_file("sheets/hall/notes.txt", "Bring tape")
+    write_file("show", trio.replace("Mere", "Kiri"))
+    again = run_command("show --out sheets --stage Hall")
+    expect again.exit_code == 0
+    expect again.stderr
+      == "floor-sheets: sheets/hall/card-mere.svg is from an earlier run, so don't hand it out\n"
+    expect read_file("sheets/hall/card-mere.svg") is not none
+  })
+}

@@ -49,6 +49,10 @@ fn print_page(title: Str, tape: Str, pictures: [Html]) -> Html {
     """
 }
 
+pub fn is_picture_name(name: Str) -> Bool {
+  (name.starts_with("plan-") or name.starts_with("card-")) and name.ends_with(".svg")
+}
+
 pub fn folder_name(show: Show, stage: Stage) -> Text {
   position = show.stages.find(stage) else panic("the stage is one of the show's")
   file_names(show.stages.map(each => each.name))[position]
