@@ -57,12 +57,14 @@ pub spec fn keeps_room(layout: Layout, items: [Item], stage: Stage) -> Bool {
 
 // Returns every formation of every item, in the order that they're performed.
 pub fn lay_out(items: [Item], stage: Stage) -> List<Layout> {
+  claim if succeeds { result.size == items.sum(item => item.formations.size) }
   claim if succeeds {
     every layout in result { keeps_room(layout, items, stage) }
   }
 
   var layouts = List<Layout>()
   for index in 0..items.size {
+    invariant layouts.size == items[..index].sum(item => item.formations.size)
     invariant every layout in layouts { keeps_room(layout, items, stage) }
 
     layouts.append(lay_out_item(items, index, stage))
@@ -72,6 +74,11 @@ pub fn lay_out(items: [Item], stage: Stage) -> List<Layout> {
 }
 
 fn lay_out_item(items: [Item], index: Size, stage: Stage) -> List<Layout> {
+  claim if succeeds { result.size == items[index].formations.size }
+  claim if succeeds {
+    every at, layout in result { layout.item == index and layout.formation == at }
+  }
+
   claim if succeeds {
     every layout in result { keeps_room(layout, items, stage) }
   }

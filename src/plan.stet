@@ -52,6 +52,7 @@ spec fn is_least_walking(show: Show, from: Scene, to: Scene) -> Bool {
 
 // Returns a scene for each of the show's formations, in order.
 pub fn plan_stage(show: Show, stage: Stage) -> List<Scene> {
+  claim if succeeds { result.size == show.items.sum(item => item.formations.size) }
   claim if succeeds {
     every scene in result { keeps_room(scene.layout, show.items, stage) }
   }
