@@ -21,3 +21,26 @@
 5. A show is only refused if it really can't be done, and then the tutors are told why.
 6. My card, the floor plan and the tape marks all send me to the same spot, with left and right as
    I see them when I face the audience.
+
+## Other rules
+- Formations follow each other in the file's order, and the step from one item to the next is a
+  change like any other. Walking on and off the stage isn't counted.
+- The first formation starts from the performers' listed order, and is rearranged while that shortens
+  the first change. This doesn't always find the best start.
+- Of the ways with the least walking, one that shares it most evenly is taken.
+- An item's formations share one spacing and one set of marks. Marks are lettered by row from the
+  front, and numbered from the audience's left, so a row in one formation may skip numbers.
+- Spacing that's between the room and the spread is rounded down to 10 cm.
+- The first row is half a step behind the front margin. A formation is never slid off the centre
+  line to make it fit, and gaps at its sides and back need no floor.
+- An item's poi reach applies to everyone in it.
+- A row that may fold can't have a fixed place. It folds once, and the rows behind it move back.
+- If any chosen stage is too small, nothing is saved. Each such stage is reported with the first item
+  that doesn't fit.
+- Sheets are replaced one at a time, and none is ever deleted. A plan or a card that's left in a
+  stage's folder from an earlier run is pointed out, and isn't in print.html.
+- A card has six formations to a page, and goes on in `card-NAME.2.svg`.
+- Names match whatever their case, but macrons count. A performer or a group can't be called
+  `anyone`, `gap` or `gaps`, have a comma, or begin with a number and a space.
+- Lengths are whole centimetres up to 1000 m, and a repeat in a row is from 1 to 1000.
+- Only a whole line can be a comment.
