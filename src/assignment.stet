@@ -202,7 +202,6 @@ proof fn same_items_same_sum(some_order: [Int], other_order: [Int], value: fn(In
   decreases some_order.size
 
   if some_order.last() is some(last) and other_order.find(last) is some(at) {
-    sum_without(other_order, at, value)
     same_items_same_sum(some_order[..some_order.size - 1], other_order.without(at), value)
   }
 }

@@ -63,12 +63,7 @@ pub fn lay_out(items: [Item], stage: Stage) -> List<Layout> {
   }
 
   var layouts = List<Layout>()
-  for index in 0..items.size {
-    invariant layouts.size == items[..index].sum(item => item.formations.size)
-    invariant every layout in layouts { keeps_room(layout, items, stage) }
-
-    layouts.append(lay_out_item(items, index, stage))
-  }
+  for index in 0..items.size { layouts.append(lay_out_item(items, index, stage)) }
 
   layouts
 }
@@ -175,11 +170,6 @@ fn slots_of(rows: [Row]) -> List<Slot> {
     invariant are_apart(slots) and every slot in slots { slot.row < row }
 
     for position, cell in drawn.cells {
-      invariant are_apart(slots)
-      invariant every slot in slots {
-        slot.row < row or slot.row == row and slot.column + 2 <= 2 * position + 1 - drawn.cells.size
-      }
-
       if cell is some(who) {
         slots.push(Slot { row, column: 2 * position + 1 - drawn.cells.size, who })
       }

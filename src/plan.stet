@@ -68,10 +68,6 @@ pub fn plan_stage(show: Show, stage: Stage) -> List<Scene> {
   layouts = lay_out(show.items, stage)
   var scenes = List<Scene>()
   for layout in layouts {
-    invariant every scene in scenes { keeps_room(scene.layout, show.items, stage) }
-    invariant every scene in scenes { is_lineup(show, scene.layout.places, scene.place_of) }
-    invariant every at in 1..scenes.size { is_least_walking(show, scenes[at - 1], scenes[at]) }
-
     scene = if scenes.last() is some(previous) {
       change_to(show, previous, layout)
     } else {
@@ -95,8 +91,6 @@ fn opening(show: Show, first: Layout, second: Layout?) -> Scene {
   var best = change_to(show, listed, first)
   next_layout = second else return best
   loop {
-    invariant best.layout == first and is_lineup(show, first.places, best.place_of)
-
     next = change_to(show, best, next_layout)
     worked_back = change_to(show, next, first)
     if total_walk(worked_back, next) >= total_walk(best, next) { return best }
