@@ -5,6 +5,8 @@
 import ./length { Point, in_metres }
 import ./show { Item, Row, Stage, Who }
 
+part layout_rules
+
 // Spacing that's wider than the room is a multiple of this, which is easier to measure out.
 const round_spacing = 100
 
@@ -30,40 +32,23 @@ pub data TooSmall { item: Size, needed: Span }
 // an even number of cells stands in the windows of a row with an odd number.
 data Slot { row: Size, column: Int, who: Who }
 
-pub spec fn are_clear(a: Point, b: Point, across: Int, deep: Int) -> Bool {
-  (a.left - b.left).abs() >= across or (a.back - b.back).abs() >= deep
-}
-
-// Whether a rectangle that's centred on `at` lies inside the stage's margins.
-pub spec fn is_on_stage(at: Point, across: Int, deep: Int, stage: Stage) -> Bool {
-  2 * at.left.abs() + across <= stage.size.across - 2 * stage.margin
-    and 2 * at.back - deep >= 2 * stage.margin
-    and 2 * at.back + deep <= 2 * (stage.size.deep - stage.margin)
-}
-
-// Whether each place has a rectangle of this size to itself, on the stage.
-pub spec fn all_have(places: [Place], across: Int, deep: Int, stage: Stage) -> Bool {
-  (every place in places { is_on_stage(place.at, across, deep, stage) })
-    and every i in 0..places.size {
-      every j in 0..i { are_clear(places[i].at, places[j].at, across, deep) }
-    }
-}
-
-pub spec fn keeps_room(layout: Layout, items: [Item], stage: Stage) -> Bool {
-  items.get(layout.item) is some(item)
-    and all_have(layout.places, item.room.across, item.room.deep, stage)
-    and all_have(layout.places, 2 * item.poi_reach, 2 * item.poi_reach, stage)
-}
-
 // Returns every formation of every item, in the order that they're performed.
 pub fn lay_out(items: [Item], stage: Stage) -> List<Layout> {
   claim if succeeds { result.size == items.sum(item => item.formations.size) }
+  claim if succeeds {
+    result.map(layout => position_of(layout)) == running_order(items)
+  }
+
   claim if succeeds {
     every layout in result { keeps_room(layout, items, stage) }
   }
 
   var layouts = List<Layout>()
-  for index in 0..items.size { layouts.append(lay_out_item(items, index, stage)) }
+  for index in 0..items.size {
+    invariant layouts.map(layout => position_of(layout)) == running_order(items[..index])
+
+    layouts.append(lay_out_item(items, index, stage))
+  }
 
   layouts
 }

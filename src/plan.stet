@@ -1,6 +1,6 @@
 // Decides where everyone stands in each formation, on one stage.
 import ./assignment { Costs, Shortage, cheapest, is_one_each }
-import ./layout { Layout, Place, keeps_room, lay_out }
+import ./layout { Layout, Place, keeps_room, lay_out, position_of, running_order }
 import ./length { Point, distance }
 import ./show { Group, Show, Stage, Who }
 
@@ -53,6 +53,10 @@ spec fn is_least_walking(show: Show, from: Scene, to: Scene) -> Bool {
 // Returns a scene for each of the show's formations, in order.
 pub fn plan_stage(show: Show, stage: Stage) -> List<Scene> {
   claim if succeeds { result.size == show.items.sum(item => item.formations.size) }
+  claim if succeeds {
+    result.map(scene => position_of(scene.layout)) == running_order(show.items)
+  }
+
   claim if succeeds {
     every scene in result { keeps_room(scene.layout, show.items, stage) }
   }

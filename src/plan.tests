@@ -1,3 +1,4 @@
+import ./show { Item }
 import ./show_file { read_show }
 
 // Four performers, on a grid of one metre. Each string is a formation, with `/` between its rows.
@@ -47,6 +48,14 @@ test "a group can't fill its places while a member is fixed elsewhere" {
     layout: Layout { formation: 1, .. },
     ..,
   }
+}
+
+test "scenes follow the show's order, each with its own item's room" {
+  var show = show_of(["4 anyone", "2 anyone / 2 anyone"])
+  show.items.push(Item { ..show.items[0], poi_reach: 800 })
+  layouts = plan_stage(show, show.stages[0]).map(scene => scene.layout)
+  expect layouts.map(layout => (layout.item, layout.formation, layout.spacing.across))
+    == [(0, 0, 1000), (0, 1, 1000), (1, 0, 1600), (1, 1, 1600)]
 }
 
 // A place in a generated formation, with the performers who may take it.
