@@ -36,7 +36,8 @@
 - An item's poi reach applies to everyone in it.
 - A row that may fold can't have a fixed place. It folds once, and the rows behind it move back.
 - If any chosen stage is too small, nothing is saved. Each such stage is reported with the first item
-  that doesn't fit.
+  that doesn't fit, and a size that would hold that item. If the stage is too narrow, that's the
+  least width, and otherwise the width that the rows take on it. The depth is the least at that width.
 - Sheets are replaced one at a time, and none is ever deleted. A plan or a card that's left in a
   stage's folder from an earlier run is pointed out, and isn't in print.html.
 - A card has six formations to a page, and goes on in `card-NAME.2.svg`.

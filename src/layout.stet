@@ -67,17 +67,16 @@ fn lay_out_item(items: [Item], index: Size, stage: Stage) -> List<Layout> {
   room = room_needed(item)
   edges = 2 * stage.margin
   most_across = (stage.size.across - edges) / room.across
-  formations = item.formations.map(formation => slots_of(folded(formation.rows, most_across)))
+  formations = slots_within(item, most_across)
   steps = steps_to_hold(formations)
   spread = widest_spacing(item)
   (some(across), some(deep)) = (
     spacing_within(stage.size.across - edges, steps.across, room.across, spread.across),
     spacing_within(stage.size.deep - edges, steps.deep, room.deep, spread.deep),
   ) else {
-    needed = Span {
-      across: steps.across * room.across + edges,
-      deep: steps.deep * room.deep + edges,
-    }
+    // A stage that's wide enough may fold fewer rows than this one, and so need less depth.
+    rows = steps_to_hold(slots_within(item, steps.across)).deep
+    needed = Span { across: steps.across * room.across + edges, deep: rows * room.deep + edges }
 
     fail TooSmall { item: index, needed }
   }
@@ -118,6 +117,11 @@ fn spacing_within(available: Int, steps: Size, room: Size, spread: Size) -> Size
 
   if steps * room > available { return none }
   max(room, min(spread, available / steps / round_spacing * round_spacing))
+}
+
+// The slots of each of an item's formations, on a stage that's `most_across` steps wide.
+fn slots_within(item: Item, most_across: Int) -> List<List<Slot>> {
+  item.formations.map(formation => slots_of(folded(formation.rows, most_across)))
 }
 
 // Splits each row that's too wide, if it may fold. Every second cell steps back into a new row.

@@ -90,6 +90,17 @@ test "a folded row still needs its room" {
   }
 }
 
+test "the size that's needed has no depth for a fold that its width would undo" {
+  var formation = drawn(["ooooo", "oooooo"])
+  formation.rows[0].may_fold = true
+  items = [item_of([formation])]
+  expect lay_out(items, stage_of(5100, 2000)) succeeds
+  expect lay_out(items, stage_of(each(500, 4000, 5090), 2000)) fails TooSmall {
+    item: 0,
+    needed: Span { across: 5100, deep: 2000 },
+  }
+}
+
 type Decimetres = Int where 1 <= it <= 90
 
 test "a stage is refused only if someone would be off it at the closest spacing" (
