@@ -5,7 +5,7 @@
 import ./length { Point, in_metres }
 import ./show { Item, Row, Stage, Who }
 
-part layout_rules
+part layout_rules, layout_proofs
 
 // Spacing that's wider than the room is a multiple of this, which is easier to measure out.
 const round_spacing = 100
@@ -40,7 +40,9 @@ pub fn lay_out(items: [Item], stage: Stage) -> List<Layout> {
   }
 
   claim if succeeds {
-    every layout in result { keeps_room(layout, items, stage) }
+    every layout in result {
+      keeps_room(layout, items, stage) and follows_rows(layout, items, stage)
+    }
   }
 
   var layouts = List<Layout>()
@@ -60,7 +62,9 @@ fn lay_out_item(items: [Item], index: Size, stage: Stage) -> List<Layout> {
   }
 
   claim if succeeds {
-    every layout in result { keeps_room(layout, items, stage) }
+    every layout in result {
+      keeps_room(layout, items, stage) and follows_rows(layout, items, stage)
+    }
   }
 
   item = items[index]
@@ -85,8 +89,11 @@ fn lay_out_item(items: [Item], index: Size, stage: Stage) -> List<Layout> {
   var layouts = List<Layout>()
   for formation, slots in formations {
     invariant every layout in layouts { keeps_room(layout, items, stage) }
+    invariant every layout in layouts { follows_rows(layout, items, stage) }
 
     places = places_of(slots, spacing, steps, stage)
+    spec rows = item.formations[formation].rows
+    proof placing_keeps_cells(places, slots, rows, folds_within(rows, most_across), spacing, stage)
     layouts.push(Layout { item: index, formation, spacing, places })
   }
 
@@ -121,16 +128,28 @@ fn spacing_within(available: Int, steps: Size, room: Size, spread: Size) -> Size
 
 // The slots of each of an item's formations, on a stage that's `most_across` steps wide.
 fn slots_within(item: Item, most_across: Int) -> List<List<Slot>> {
-  item.formations.map(formation => slots_of(folded(formation.rows, most_across)))
+  item.formations.map(formation => folded_slots(formation.rows, most_across))
+}
+
+fn folded_slots(rows: [Row], most_across: Int) -> List<Slot> {
+  claim are_apart(result) and are_slots_of(result, rows, folds_within(rows, most_across))
+
+  fitted = folded(rows, most_across)
+  slots = slots_of(fitted)
+  proof folding_keeps_cells(slots, fitted, rows, folds_within(rows, most_across))
+  slots
 }
 
 // Splits each row that's too wide, if it may fold. Every second cell steps back into a new row.
 fn folded(rows: [Row], most_across: Int) -> List<Row> {
+  spec folds = folds_within(rows, most_across)
+  claim is_folding(result, rows, folds, rows.size)
+
   var fitted = List<Row>()
-  for row in rows {
-    if not row.may_fold
-        or row.cells.size < 2
-        or steps_to_hold([slots_of([row])]).across <= most_across {
+  for index, row in rows {
+    invariant is_folding(fitted, rows, folds, index)
+
+    if not needs_folding(row, most_across) {
       fitted.push(row)
       continue
     }
@@ -140,6 +159,14 @@ fn folded(rows: [Row], most_across: Int) -> List<Row> {
   }
 
   fitted
+}
+
+fn needs_folding(row: Row, most_across: Int) -> Bool {
+  claim result == must_fold(row, most_across)
+
+  row.may_fold
+    and row.cells.size >= 2
+    and slots_of([row]).any(slot => slot.column.abs() >= most_across)
 }
 
 spec fn are_apart(slots: [Slot]) -> Bool {
@@ -152,13 +179,19 @@ spec fn are_apart(slots: [Slot]) -> Bool {
 }
 
 fn slots_of(rows: [Row]) -> List<Slot> {
-  claim are_apart(result)
+  claim are_apart(result) and are_cells_of(result, rows)
 
   var slots = List<Slot>()
   for row, drawn in rows {
     invariant are_apart(slots) and every slot in slots { slot.row < row }
+    invariant every slot in slots { slot.is_in(rows) }
+    invariant every done in 0..row { cover(slots, done, rows[done], rows[done].cells.size) }
 
     for position, cell in drawn.cells {
+      invariant every slot in slots { slot.is_in(rows) }
+      invariant every done in 0..row { cover(slots, done, rows[done], rows[done].cells.size) }
+      invariant cover(slots, row, drawn, position)
+
       if cell is some(who) {
         slots.push(Slot { row, column: 2 * position + 1 - drawn.cells.size, who })
       }
@@ -195,6 +228,7 @@ fn places_of(slots: [Slot], spacing: Span, steps: Span, stage: Stage) -> List<Pl
   proved require steps.across * spacing.across <= stage.size.across - 2 * stage.margin
   proved require steps.deep * spacing.deep <= stage.size.deep - 2 * stage.margin
   claim all_have(result, spacing.across, spacing.deep, stage)
+  claim are_places_of(result, slots, spacing, stage)
 
   slots.map(slot => Place {
     at: Point {

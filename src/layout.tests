@@ -82,6 +82,21 @@ test "an even row folds into pairs, one behind the other" {
     == [(-500, 500), (500, 500), (-500, 1500), (500, 1500), (0, 2500)]
 }
 
+test "gaps fold with their row" {
+  var formation = drawn([".oo.oo", "o.o.o", "o"])
+  for edit row in formation.rows { row.may_fold = true }
+  expect points(lay_out([item_of([formation])], stage_of(3000, 5000))[0]) == [
+    (0, 500),
+    (1000, 500),
+    (-1000, 1500),
+    (1000, 1500),
+    (-1000, 2500),
+    (0, 2500),
+    (1000, 2500),
+    (0, 4500),
+  ]
+}
+
 test "a folded row still needs its room" {
   stage = each(stage_of(2540, 3000), stage_of(2550, 2990))
   expect lay_out([folding(5)], stage) fails TooSmall {

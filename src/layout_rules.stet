@@ -34,3 +34,102 @@ pub spec fn running_order(items: [Item]) -> [(Int, Int)] {
 }
 
 pub spec fn position_of(layout: Layout) -> (Int, Int) { (layout.item, layout.formation) }
+
+// The closest spacing that an item allows.
+pub spec fn least_across(item: Item) -> Int { max(item.room.across, 2 * item.poi_reach) }
+
+pub spec fn least_deep(item: Item) -> Int { max(item.room.deep, 2 * item.poi_reach) }
+
+// How many half steps a cell is from the middle of its row, toward the audience's right.
+spec fn off_centre(position: Int, cells: Int) -> Int { position - (cells - 1 - position) }
+
+// The tutors have to allow it, and there have to be two cells to part.
+spec fn can_fold(row: Row) -> Bool { row.may_fold and row.cells.size >= 2 }
+
+spec fn must_fold(row: Row, most_across: Int) -> Bool {
+  can_fold(row) and any position, cell in row.cells {
+    cell is not none and off_centre(position, row.cells.size).abs() >= most_across
+  }
+}
+
+// Whether each row folds, if only `most_across` performers can stand side by side.
+spec fn folds_within(rows: [Row], most_across: Int) -> [Bool] {
+  rows.map(row => must_fold(row, most_across))
+}
+
+// How many rows stand in front of the tutors' row `index`.
+spec fn rows_before(folds: [Bool], index: Int) -> Int {
+  index + range_list(0, index).count(earlier => folds.get(earlier) == true)
+}
+
+// A row of the grid, counted from the front, and a number of half steps from the centre line.
+spec data OnGrid { row: Int, column: Int }
+
+// Where a cell of the tutors' row `index` belongs. If the row folds, every second cell steps back,
+// and each half is centred.
+spec fn on_grid(row: Row, index: Int, position: Int, folds: [Bool]) -> OnGrid {
+  front = rows_before(folds, index)
+  if folds.get(index) != true {
+    OnGrid { row: front, column: off_centre(position, row.cells.size) }
+  } else if position % 2 == 0 {
+    OnGrid { row: front, column: off_centre(position / 2, row.cells.size - row.cells.size / 2) }
+  } else {
+    OnGrid { row: front + 1, column: off_centre(position / 2, row.cells.size / 2) }
+  }
+}
+
+// Whether `at` is that point of the grid, whose first row is half a step behind the margin.
+spec fn is_at(at: Point, grid: OnGrid, spacing: Span, stage: Stage) -> Bool {
+  2 * at.left == grid.column * spacing.across
+    and 2 * (at.back - stage.margin) == (2 * grid.row + 1) * spacing.deep
+}
+
+// Whether the places are just those of the tutors' rows, each where they drew it and for whom.
+spec fn are_as_drawn(
+  places: [Place],
+  rows: [Row],
+  folds: [Bool],
+  spacing: Span,
+  stage: Stage,
+) -> Bool {
+  opaque
+
+  (every index, row in rows {
+    every position, cell in row.cells {
+      cell is none or any place in places {
+        cell == place.who and is_at(place.at, on_grid(row, index, position, folds), spacing, stage)
+      }
+    }
+  })
+    and every place in places {
+      any index, row in rows {
+        any position, cell in row.cells {
+          cell == place.who
+            and is_at(place.at, on_grid(row, index, position, folds), spacing, stage)
+        }
+      }
+    }
+}
+
+// How many performers can stand side by side in an item, on a floor of this width.
+spec fn most_abreast(item: Item, width: Int) -> Int { width / least_across(item) }
+
+// Whether spacing is at least the item's room, and grows no further than its spread.
+spec fn is_allowed_spacing(spacing: Span, item: Item) -> Bool {
+  (across, deep) = (least_across(item), least_deep(item))
+  if item.spread is some(spread) {
+    across <= spacing.across <= max(across, spread.across)
+      and deep <= spacing.deep <= max(deep, spread.deep)
+  } else {
+    across <= spacing.across <= 2 * across and deep <= spacing.deep <= 2 * deep
+  }
+}
+
+// Whether a layout is the formation that it names, with just the rows folded that have to be.
+pub spec fn follows_rows(layout: Layout, items: [Item], stage: Stage) -> Bool {
+  item = items.get(layout.item) else return false
+  formation = item.formations.get(layout.formation) else return false
+  folds = folds_within(formation.rows, most_abreast(item, stage.size.across - 2 * stage.margin))
+  is_allowed_spacing(layout.spacing, item)
+    and are_as_drawn(layout.places, formation.rows, folds, layout.spacing, stage)
+}

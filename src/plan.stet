@@ -1,6 +1,6 @@
 // Decides where everyone stands in each formation, on one stage.
 import ./assignment { Costs, Shortage, cheapest, is_one_each }
-import ./layout { Layout, Place, keeps_room, lay_out, position_of, running_order }
+import ./layout { Layout, Place, follows_rows, keeps_room, lay_out, position_of, running_order }
 import ./length { Point, distance }
 import ./show { Group, Show, Stage, Who }
 
@@ -59,6 +59,10 @@ pub fn plan_stage(show: Show, stage: Stage) -> List<Scene> {
 
   claim if succeeds {
     every scene in result { keeps_room(scene.layout, show.items, stage) }
+  }
+
+  claim if succeeds {
+    every scene in result { follows_rows(scene.layout, show.items, stage) }
   }
 
   claim if succeeds {
