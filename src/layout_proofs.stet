@@ -165,3 +165,33 @@ proof fn placing_keeps_cells(
     }
   }
 }
+
+pub proof fn plain_row_is_unmoved(
+  layout: Layout,
+  items: [Item],
+  stage: Stage,
+  index: Int,
+  position: Int,
+) {
+  spec rows = rows_of(layout, items)
+
+  require follows_rows(layout, items, stage)
+  require 0 <= index < rows.size, 0 <= position < rows[index].cells.size
+
+  claim if not rows[index].may_fold and rows[index].cells[position] is some(who) {
+    any place in layout.places {
+      place.who == who and is_unmoved(place.at, rows, index, position, layout.spacing, stage)
+    }
+  }
+
+  folds = folds_within(rows, most_abreast(items[layout.item], stage.size.across - 2 * stage.margin))
+  unfold are_as_drawn(layout.places, rows, folds, layout.spacing, stage)
+  prove range_list(0, index).count(earlier => folds.get(earlier) == true)
+    <= range_list(0, index).count(earlier => rows.get(earlier)?.may_fold == true)
+  prove every place in layout.places {
+    if not rows[index].may_fold
+        and is_at(place.at, on_grid(rows[index], index, position, folds), layout.spacing, stage) {
+      is_unmoved(place.at, rows, index, position, layout.spacing, stage)
+    }
+  }
+}

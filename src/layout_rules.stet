@@ -133,3 +133,28 @@ pub spec fn follows_rows(layout: Layout, items: [Item], stage: Stage) -> Bool {
   is_allowed_spacing(layout.spacing, item)
     and are_as_drawn(layout.places, formation.rows, folds, layout.spacing, stage)
 }
+
+// The tutors' rows for the formation that a layout names.
+pub spec fn rows_of(layout: Layout, items: [Item]) -> [Row] {
+  item = items.get(layout.item) else return []
+  formation = item.formations.get(layout.formation) else return []
+  formation.rows
+}
+
+// Whether `at` is where the tutors would look for a cell of a row that isn't folded: as far along
+// the row as they drew it, and moved back by no more than the rows in front of it that may fold.
+pub spec fn is_unmoved(
+  at: Point,
+  rows: [Row],
+  index: Int,
+  position: Int,
+  spacing: Span,
+  stage: Stage,
+) -> Bool {
+  row = rows.get(index) else return false
+  further = range_list(0, index).count(earlier => rows.get(earlier)?.may_fold == true)
+  2 * at.left == (2 * position + 1 - row.cells.size) * spacing.across
+    and (2 * index + 1) * spacing.deep
+      <= 2 * (at.back - stage.margin)
+      <= (2 * (index + further) + 1) * spacing.deep
+}

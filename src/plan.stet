@@ -1,8 +1,13 @@
 // Decides where everyone stands in each formation, on one stage.
 import ./assignment { Costs, Shortage, cheapest, is_one_each }
-import ./layout { Layout, Place, follows_rows, keeps_room, lay_out, position_of, running_order }
+import ./layout {
+  Layout, Place, follows_rows, keeps_room, lay_out, position_of, running_order, rows_of, is_unmoved,
+  plain_row_is_unmoved,
+}
 import ./length { Point, distance }
 import ./show { Group, Show, Stage, Who }
+
+part plan_rules
 
 // A formation with its performers in it. `place_of[performer]` is a position in the layout's
 // places.
@@ -10,45 +15,6 @@ pub data Scene { layout: Layout, place_of: List<Size> }
 
 // The fixed places and groupings of this formation can't all be kept.
 pub data Unfillable { layout: Layout, shortage: Shortage }
-
-spec fn may_stand(groups: [Group], who: Who, performer: Size) -> Bool {
-  (if who is :fixed(leader) { performer == leader } else { true })
-    and if who is :group(index) {
-      groups.get(index) is some(group) and group.members.has(performer)
-    } else {
-      true
-    }
-}
-
-// Whether everyone has exactly one place, and it's one that the tutors allow them.
-spec fn is_lineup(show: Show, places: [Place], place_of: [Size]) -> Bool {
-  places.size == show.performers.size
-    and is_one_each(show.performers.size, place_of)
-    and every performer, place in place_of {
-      places.get(place) is some(found) and may_stand(show.groups, found.who, performer)
-    }
-}
-
-spec fn spot_of(places: [Place], place_of: [Size], performer: Int) -> Point {
-  places.get(place_of.get(performer) else 0)?.at else Point { left: 0, back: 0 }
-}
-
-spec fn walking(from: Scene, places: [Place], place_of: [Size]) -> Int {
-  range_list(0, place_of.size).sum(
-    performer => distance(
-      spot_of(from.layout.places, from.place_of, performer),
-      spot_of(places, place_of, performer),
-    )
-  )
-}
-
-spec fn is_least_walking(show: Show, from: Scene, to: Scene) -> Bool {
-  every other: List<Size> {
-    if is_lineup(show, to.layout.places, other) {
-      walking(from, to.layout.places, to.place_of) <= walking(from, to.layout.places, other)
-    }
-  }
-}
 
 // Returns a scene for each of the show's formations, in order.
 pub fn plan_stage(show: Show, stage: Stage) -> List<Scene> {
@@ -70,6 +36,12 @@ pub fn plan_stage(show: Show, stage: Stage) -> List<Scene> {
   }
 
   claim if succeeds {
+    every scene in result {
+      is_filled(show, scene) and leaders_are_unmoved(show, stage, scene)
+    }
+  }
+
+  claim if succeeds {
     every at in 1..result.size { is_least_walking(show, result[at - 1], result[at]) }
   }
 
@@ -82,6 +54,7 @@ pub fn plan_stage(show: Show, stage: Stage) -> List<Scene> {
       opening(show, layout, layouts.get(1))
     }
 
+    proof lineup_keeps_rows(show, stage, scene)
     scenes.push(scene)
   }
 

@@ -1,0 +1,88 @@
+// The terms in which a stage's plan is claimed to be right.
+part of plan
+
+spec fn may_stand(groups: [Group], who: Who, performer: Size) -> Bool {
+  (if who is :fixed(leader) { performer == leader } else { true })
+    and if who is :group(index) {
+      groups.get(index) is some(group) and group.members.has(performer)
+    } else {
+      true
+    }
+}
+
+// Whether everyone has exactly one place, and it's one that the tutors allow them.
+spec fn is_lineup(show: Show, places: [Place], place_of: [Size]) -> Bool {
+  places.size == show.performers.size
+    and is_one_each(show.performers.size, place_of)
+    and every performer, place in place_of {
+      places.get(place) is some(found) and may_stand(show.groups, found.who, performer)
+    }
+}
+
+spec fn spot_of(places: [Place], place_of: [Size], performer: Int) -> Point {
+  places.get(place_of.get(performer) else 0)?.at else Point { left: 0, back: 0 }
+}
+
+spec fn walking(from: Scene, places: [Place], place_of: [Size]) -> Int {
+  range_list(0, place_of.size).sum(
+    performer => distance(
+      spot_of(from.layout.places, from.place_of, performer),
+      spot_of(places, place_of, performer),
+    )
+  )
+}
+
+spec fn is_least_walking(show: Show, from: Scene, to: Scene) -> Bool {
+  every other: List<Size> {
+    if is_lineup(show, to.layout.places, other) {
+      walking(from, to.layout.places, to.place_of) <= walking(from, to.layout.places, other)
+    }
+  }
+}
+
+// Whether each leader stands where the tutors wrote their name. A row that may fold can't name one.
+spec fn leaders_are_unmoved(show: Show, stage: Stage, scene: Scene) -> Bool {
+  rows = rows_of(scene.layout, show.items)
+  every index, row in rows {
+    every position, cell in row.cells {
+      if not row.may_fold and cell is some(:fixed(leader)) {
+        spot = spot_of(scene.layout.places, scene.place_of, leader)
+        is_unmoved(spot, rows, index, position, scene.layout.spacing, stage)
+      }
+    }
+  }
+}
+
+// Whether no place is left empty, or taken by someone that it wasn't meant for.
+spec fn is_filled(show: Show, scene: Scene) -> Bool {
+  every at, place in scene.layout.places {
+    scene.place_of.find_where(taken => taken == at) is some(performer)
+      and may_stand(show.groups, place.who, performer)
+  }
+}
+
+proof fn lineup_keeps_rows(show: Show, stage: Stage, scene: Scene) {
+  require follows_rows(scene.layout, show.items, stage)
+  require is_lineup(show, scene.layout.places, scene.place_of)
+  claim is_filled(show, scene) and leaders_are_unmoved(show, stage, scene)
+
+  pigeonhole_in_range(scene.place_of, place => place, 0, scene.place_of.size)
+  prove is_filled(show, scene)
+  prove every place in scene.layout.places {
+    if place.who is :fixed(leader) {
+      spot_of(scene.layout.places, scene.place_of, leader) == place.at
+    }
+  }
+
+  rows = rows_of(scene.layout, show.items)
+  prove every index, row in rows {
+    every position, cell in row.cells {
+      if not row.may_fold and cell is some(:fixed(leader)) {
+        spot = spot_of(scene.layout.places, scene.place_of, leader)
+        is_unmoved(spot, rows, index, position, scene.layout.spacing, stage)
+      }
+    }
+  } by {
+    plain_row_is_unmoved(scene.layout, show.items, stage, index, position)
+  }
+}
