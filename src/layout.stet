@@ -5,7 +5,7 @@
 import ./length { Point, in_metres }
 import ./show { Item, Row, Stage, Who }
 
-part layout_rules, layout_proofs
+part layout_rules, layout_proofs, layout_size_proofs
 
 // Spacing that's wider than the room is a multiple of this, which is easier to measure out.
 const round_spacing = 100
@@ -25,7 +25,7 @@ pub Span is Shown {
 // One formation on one stage. `item` and `formation` are positions in the show's lists.
 pub data Layout { item: Size, formation: Size, spacing: Span, places: List<Place> }
 
-// An item needs a stage of at least this size, counting its margins.
+// An item doesn't fit, but would on a stage of this size, counting its margins.
 pub data TooSmall { item: Size, needed: Span }
 
 // A place before it has a size. `column` counts half steps from the centre line, so that a row with
@@ -45,8 +45,12 @@ pub fn lay_out(items: [Item], stage: Stage) -> List<Layout> {
     }
   }
 
+  claim succeeds == all_fit(items, stage)
+  claim if fails TooSmall(problem) { is_too_small(problem, items, stage) }
+
   var layouts = List<Layout>()
   for index in 0..items.size {
+    invariant all_fit(items[..index], stage)
     invariant layouts.map(layout => position_of(layout)) == running_order(items[..index])
 
     layouts.append(lay_out_item(items, index, stage))
@@ -67,23 +71,29 @@ fn lay_out_item(items: [Item], index: Size, stage: Stage) -> List<Layout> {
     }
   }
 
+  claim succeeds == fits(items[index], stage.size.across, stage.size.deep, stage.margin)
+  claim if fails TooSmall(problem) {
+    problem.item == index and is_size_needed(problem.needed, items[index], stage)
+  }
+
   item = items[index]
   room = room_needed(item)
   edges = 2 * stage.margin
   most_across = (stage.size.across - edges) / room.across
   formations = slots_within(item, most_across)
   steps = steps_to_hold(formations)
+  proof {
+    tight_grid_is_least(steps, formations, item, most_across)
+    least_grid_decides(steps, item, most_across, most_across, (stage.size.deep - edges) / room.deep)
+    steps_in(stage.size.across - edges, room.across, steps.across)
+    steps_in(stage.size.deep - edges, room.deep, steps.deep)
+  }
+
   spread = widest_spacing(item)
   (some(across), some(deep)) = (
     spacing_within(stage.size.across - edges, steps.across, room.across, spread.across),
     spacing_within(stage.size.deep - edges, steps.deep, room.deep, spread.deep),
-  ) else {
-    // A stage that's wide enough may fold fewer rows than this one, and so need less depth.
-    rows = steps_to_hold(slots_within(item, steps.across)).deep
-    needed = Span { across: steps.across * room.across + edges, deep: rows * room.deep + edges }
-
-    fail TooSmall { item: index, needed }
-  }
+  ) else fail TooSmall { item: index, needed: size_needed(item, stage, steps) }
 
   spacing = Span { across, deep }
   var layouts = List<Layout>()
@@ -98,6 +108,32 @@ fn lay_out_item(items: [Item], index: Size, stage: Stage) -> List<Layout> {
   }
 
   layouts
+}
+
+// `steps` holds the rows as they fold on this stage. One that's wide enough may fold fewer of them,
+// and so need less depth.
+fn size_needed(item: Item, stage: Stage, steps: Span) -> Span {
+  proved require is_least_grid(
+    steps,
+    item,
+    most_abreast(item, stage.size.across - 2 * stage.margin),
+  )
+  claim is_size_needed(result, item, stage)
+
+  (room, edges) = (room_needed(item), 2 * stage.margin)
+  formations = slots_within(item, steps.across)
+  refolded = steps_to_hold(formations)
+  needed = Span {
+    across: steps.across * room.across + edges,
+    deep: refolded.deep * room.deep + edges,
+  }
+
+  proof tight_grid_is_least(refolded, formations, item, steps.across)
+  prove every other: Span { is_true_of(needed, item, stage, other.across, other.deep) } by {
+    size_is_true(needed, item, stage, steps, refolded, other)
+  }
+
+  needed
 }
 
 // The room that the tutors asked for, widened to hold a full swing of the poi.
@@ -128,6 +164,9 @@ fn spacing_within(available: Int, steps: Size, room: Size, spread: Size) -> Size
 
 // The slots of each of an item's formations, on a stage that's `most_across` steps wide.
 fn slots_within(item: Item, most_across: Int) -> List<List<Slot>> {
+  claim are_slots_within(result, item, most_across)
+  claim every slots in result { are_apart(slots) }
+
   item.formations.map(formation => folded_slots(formation.rows, most_across))
 }
 
@@ -209,6 +248,7 @@ spec fn holds(steps: Span, slots: [Slot]) -> Bool {
 fn steps_to_hold(formations: [List<Slot>]) -> Span {
   claim result.across > 0 and result.deep > 0
   claim every slots in formations { holds(result, slots) }
+  claim is_tight(result, formations)
 
   var steps = Span { across: 1, deep: 1 }
   for slots in formations {

@@ -158,3 +158,87 @@ pub spec fn is_unmoved(
       <= 2 * (at.back - stage.margin)
       <= (2 * (index + further) + 1) * spacing.deep
 }
+
+// Whether every place of these rows is on a grid that's this many steps wide and deep.
+spec fn is_within(rows: [Row], folds: [Bool], across: Int, deep: Int) -> Bool {
+  every index, row in rows {
+    every position, cell in row.cells {
+      grid = on_grid(row, index, position, folds)
+      cell is none or grid.column.abs() < across and grid.row < deep
+    }
+  }
+}
+
+// The same for all of an item's formations, when they're folded to be `most_across` steps wide.
+spec fn grid_holds(item: Item, most_across: Int, across: Int, deep: Int) -> Bool {
+  across >= 1 and deep >= 1 and every formation in item.formations {
+    is_within(formation.rows, folds_within(formation.rows, most_across), across, deep)
+  }
+}
+
+// Whether an item fits a stage of this size at its closest spacing. If it doesn't, no other spacing
+// or folding would help, as `nothing_else_fits` shows.
+pub spec fn fits(item: Item, across: Int, deep: Int, margin: Int) -> Bool {
+  abreast = most_abreast(item, across - 2 * margin)
+  grid_holds(item, abreast, abreast, (deep - 2 * margin) / least_deep(item))
+}
+
+pub spec fn all_fit(items: [Item], stage: Stage) -> Bool {
+  every item in items { fits(item, stage.size.across, stage.size.deep, stage.margin) }
+}
+
+// What the size in a refusal promises about a stage of another size, with the same margins.
+spec fn is_true_of(needed: Span, item: Item, stage: Stage, across: Int, deep: Int) -> Bool {
+  if not fits(item, across, deep, stage.margin) {
+    return across < needed.across or deep < needed.deep
+  }
+
+  // The refusal asks for no more width than it has to, and for no more depth at that width.
+  (needed.across <= stage.size.across or needed.across <= across)
+    and (needed.deep <= deep or across > max(needed.across, stage.size.across))
+}
+
+spec fn is_size_needed(needed: Span, item: Item, stage: Stage) -> Bool {
+  every other: Span { is_true_of(needed, item, stage, other.across, other.deep) }
+}
+
+// Whether a refusal names the first item that doesn't fit, and the size that it needs.
+pub spec fn is_too_small(problem: TooSmall, items: [Item], stage: Stage) -> Bool {
+  items.get(problem.item) is some(item)
+    and all_fit(items[..problem.item], stage)
+    and not fits(item, stage.size.across, stage.size.deep, stage.margin)
+    and is_size_needed(problem.needed, item, stage)
+}
+
+spec fn are_allowed_folds(folds: [Bool], rows: [Row]) -> Bool {
+  every index, row in rows { folds.get(index) != true or can_fold(row) }
+}
+
+// Any way that someone might try to lay a formation out, with folds and spacing of their choice.
+pub spec data Attempt { folds: List<Bool>, spacing: Span, places: List<Place> }
+
+spec fn Attempt.works(self, item: Item, rows: [Row], stage: Stage) -> Bool {
+  are_allowed_folds(@folds, rows)
+    and are_as_drawn(@places, rows, @folds, @spacing, stage)
+    and @spacing.across >= least_across(item)
+    and @spacing.deep >= least_deep(item)
+    and all_have(@places, item.room.across, item.room.deep, stage)
+    and all_have(@places, 2 * item.poi_reach, 2 * item.poi_reach, stage)
+}
+
+// If anyone can lay out each of an item's formations on a stage, that stage isn't refused for it.
+pub proof fn nothing_else_fits(item: Item, stage: Stage, attempts: [Attempt]) {
+  require attempts.size == item.formations.size
+  require attempts.size > 0, attempts[0].places.size > 0
+  require every at, attempt in attempts { attempt.works(item, item.formations[at].rows, stage) }
+  claim fits(item, stage.size.across, stage.size.deep, stage.margin)
+
+  across = most_abreast(item, stage.size.across - 2 * stage.margin)
+  deep = (stage.size.deep - 2 * stage.margin) / least_deep(item)
+  prove is_on_stage(attempts[0].places[0].at, least_across(item), least_deep(item), stage)
+  prove every at, formation in item.formations {
+    is_within(formation.rows, folds_within(formation.rows, across), across, deep)
+  } by {
+    attempt_is_within(attempts[at], item, formation.rows, stage)
+  }
+}
