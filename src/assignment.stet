@@ -50,6 +50,8 @@ pub fn cheapest(costs: Costs) -> List<Size> {
     every other: List<Size> { not is_allowed(costs, other) }
   }
 
+  claim if fails Shortage(shortage) { is_shortage(costs, shortage) }
+
   least = search(costs) catch shortage {
     if not shows_shortage(costs, shortage) { panic("the search gave up without a shortage") }
     prove every other: List<Size> { not is_allowed(costs, other) } by {
@@ -133,7 +135,7 @@ fn shows_least(costs: Costs, priced: Priced) -> Bool {
   true
 }
 
-spec fn is_shortage(costs: [List<Int?>], shortage: Shortage) -> Bool {
+pub spec fn is_shortage(costs: [List<Int?>], shortage: Shortage) -> Bool {
   shortage.performers.size < shortage.places.size
     and shortage.places.all_distinct(place => place)
     and every place in shortage.places {

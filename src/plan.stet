@@ -1,8 +1,8 @@
 // Decides where everyone stands in each formation, on one stage.
 import ./assignment { Costs, Shortage, cheapest, is_one_each }
 import ./layout {
-  Layout, Place, follows_rows, keeps_room, lay_out, position_of, running_order, rows_of, is_unmoved,
-  plain_row_is_unmoved,
+  Layout, Place, TooSmall, all_fit, is_too_small, follows_rows, keeps_room, lay_out, position_of,
+  running_order, rows_of, is_unmoved, plain_row_is_unmoved,
 }
 import ./length { Point, distance }
 import ./show { Group, Show, Stage, Who }
@@ -16,8 +16,9 @@ pub data Scene { layout: Layout, place_of: List<Size> }
 // The fixed places and groupings of this formation can't all be kept.
 pub data Unfillable { layout: Layout, shortage: Shortage }
 
-// Returns a scene for each of the show's formations, in order.
-pub fn plan_stage(show: Show, stage: Stage) -> List<Scene> {
+// Returns a scene for each of the show's formations, in order. The failures are listed so that a
+// new kind of refusal can't slip past the claims.
+pub fn plan_stage(show: Show, stage: Stage) -> List<Scene> fails TooSmall | Unfillable {
   claim if succeeds { result.size == show.items.sum(item => item.formations.size) }
   claim if succeeds {
     result.map(scene => position_of(scene.layout)) == running_order(show.items)
@@ -45,6 +46,12 @@ pub fn plan_stage(show: Show, stage: Stage) -> List<Scene> {
     every at in 1..result.size { is_least_walking(show, result[at - 1], result[at]) }
   }
 
+  claim if not all_fit(show.items, stage) { fails TooSmall(_) }
+  claim if fails TooSmall(problem) { is_too_small(problem, show.items, stage) }
+  claim if fails Unfillable(problem) {
+    follows_rows(problem.layout, show.items, stage) and is_unfillable(problem, show)
+  }
+
   layouts = lay_out(show.items, stage)
   var scenes = List<Scene>()
   for layout in layouts {
@@ -68,6 +75,10 @@ fn opening(show: Show, first: Layout, second: Layout?) -> Scene {
     result.layout == first and is_lineup(show, first.places, result.place_of)
   }
 
+  claim if fails Unfillable(problem) {
+    (problem.layout == first or problem.layout == second) and is_unfillable(problem, show)
+  }
+
   listed = Scene { layout: first, place_of: List.filled_by(first.places.size, place => place) }
   var best = change_to(show, listed, first)
   next_layout = second else return best
@@ -89,6 +100,8 @@ fn change_to(show: Show, from: Scene, layout: Layout) -> Scene {
   claim if fails {
     every other: List<Size> { not is_lineup(show, layout.places, other) }
   }
+
+  claim if fails Unfillable(problem) { problem.layout == layout and is_unfillable(problem, show) }
 
   costs = walks(show.groups, from, layout.places)
   prove every other: List<Size> {

@@ -61,6 +61,20 @@ spec fn is_filled(show: Show, scene: Scene) -> Bool {
   }
 }
 
+// Whether there's no lineup, for the reason given: these places outnumber all who may stand in
+// them.
+spec fn is_unfillable(problem: Unfillable, show: Show) -> Bool {
+  Unfillable { layout, shortage } = problem
+  (every other: List<Size> { not is_lineup(show, layout.places, other) })
+    and shortage.performers.size < shortage.places.size
+    and shortage.places.all_distinct(at => at)
+    and every at in shortage.places {
+      layout.places.get(at) is some(place) and every performer in 0..show.performers.size {
+        if may_stand(show.groups, place.who, performer) { shortage.performers.has(performer) }
+      }
+    }
+}
+
 proof fn lineup_keeps_rows(show: Show, stage: Stage, scene: Scene) {
   require follows_rows(scene.layout, show.items, stage)
   require is_lineup(show, scene.layout.places, scene.place_of)
