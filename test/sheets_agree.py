@@ -1,8 +1,9 @@
 #!/usr/bin/env python3
 """Reads the saved sheets as people would, and checks that they agree and keep the rules.
 
-It runs the built program, $PROGRAM, on the example and on a very large group.
+It runs the built program, $PROGRAM, on the example, a lopsided show and a very large group.
 """
+import collections
 import itertools
 import math
 import os
@@ -13,6 +14,15 @@ import xml.etree.ElementTree as xml
 
 SVG = "{http://www.w3.org/2000/svg}"
 PAPER_ROUNDING = 0.03  # Millimetres. A position comes from a few numbers with two decimal places.
+ANGLE_ROUNDING = math.radians(0.005)
+
+# Shapes are told apart by their colours.
+FLOOR, ROOM, SWING, TRAIL, OTHERS = "#faf6ee", "#eee5d5", "#c98b84", "#a89c92", "#cbc1b6"
+INK, GUIDE, RED = "#221c1a", "#b9aea3", "#b3261e"
+
+# What the show file asks for, in millimetres.
+Stage = collections.namedtuple("Stage", "across deep margin")
+Room = collections.namedtuple("Room", "across deep poi", defaults=[0])
 
 
 def millimetres(pattern, text):
@@ -34,69 +44,212 @@ def read_marks(folder):
     return marks
 
 
-def floors(page):
-    return [rect for rect in page.iter(SVG + "rect") if rect.get("fill") == "#faf6ee"]
+def shapes(parts, tag, **attributes):
+    return [
+        part for part in parts if part.tag == SVG + tag and attributes.items() <= part.attrib.items()
+    ]
 
 
-def check_drawn(floor, stage_width, point, x, y=None, from_audience=False):
-    left, top, width = (float(floor.get(name)) for name in ("x", "y", "width"))
-    scale = width / stage_width
-    across, back = point[0] * scale, point[1] * scale
-    assert abs(left + width / 2 + (across if from_audience else -across) - x) < PAPER_ROUNDING
-    assert y is None or abs(top + back - y) < PAPER_ROUNDING
+def numbers(shape, *names):
+    return tuple(float(number) for name in names for number in re.findall(r"-?[\d.]+", shape.get(name)))
 
 
-def read_plans(folder, stage_width, marks):
+def circles(parts, **attributes):
+    return [numbers(circle, "cx", "cy", "r") for circle in shapes(parts, "circle", **attributes)]
+
+
+def rects(parts, **attributes):
+    return [numbers(rect, "x", "y", "width", "height") for rect in shapes(parts, "rect", **attributes)]
+
+
+def is_near(drawn, expected):
+    return all(abs(a - b) < PAPER_ROUNDING for a, b in zip(drawn, expected))
+
+
+def check_drawn(drawn, expected):
+    """Checks that there's just one shape for each that's expected. A point stands for any circle on it."""
+    assert len(drawn) == len(expected), (len(drawn), len(expected))
+    left = sorted(drawn)
+    for wanted in sorted(expected):
+        found = next((shape for shape in left if is_near(shape, wanted)), None)
+        assert found, f"nothing is drawn at {wanted}"
+        left.remove(found)
+
+
+class Picture:
+    """A stage on paper, which has to be to scale, with its front edge toward the audience."""
+
+    def __init__(self, parts, stage, from_audience):
+        [(left, top, width, height)] = rects(parts, fill=FLOOR)
+        self.scale = max(width, height) / max(stage.across, stage.deep)
+        self.sign = 1 if from_audience else -1
+        self.front = (left + width / 2, top + height if from_audience else top)
+        assert is_near((width, height), (stage.across * self.scale, stage.deep * self.scale))
+        for colour, line in [(INK, (left, self.front[1], width)), (GUIDE, (self.front[0], top, height))]:
+            check_drawn([numbers(path, "d") for path in shapes(parts, "path", stroke=colour)], [line])
+
+    def spot(self, point):
+        scale = self.sign * self.scale
+        return (self.front[0] + point[0] * scale, self.front[1] - point[1] * scale)
+
+    def rect(self, middle, across, deep):
+        (x, y), width, height = self.spot(middle), across * self.scale, deep * self.scale
+        return (x - width / 2, y - height / 2, width, height)
+
+
+def read_arrow(path):
+    """Returns where an arrow's tail and tip are on the page."""
+    assert re.fullmatch(r"translate\(\S+ \S+\) rotate\(\S+\)", path.get("transform"))
+    x, y, degrees = numbers(path, "transform")
+    shaft, length = map(float, re.match(r"M0 \S+H([\d.]+)V\S+L([\d.]+) 0L", path.get("d")).groups())
+    assert shaft < length
+    angle = math.radians(degrees)
+    return (x, y), (x + length * math.cos(angle), y + length * math.sin(angle))
+
+
+def check_arrows(paths, walks, radius, shortest):
+    """Checks that each walk has an arrow from its start to the edge of the token at its end.
+
+    A walk of less than `shortest` on paper has no room for one.
+    """
+    arrows = [read_arrow(path) for path in paths]
+    for start, end in walks:
+        length = math.dist(start, end)
+        arrow = next((arrow for arrow in arrows if is_near(arrow[0], start)), None)
+        if not arrow:
+            assert length < shortest + PAPER_ROUNDING, f"there's no arrow from {start}"
+            continue
+
+        arrows.remove(arrow)
+        short = length - math.dist(*arrow)
+        assert radius <= short <= 1.25 * radius, f"the arrow from {start} stops {short} short of {end}"
+        tip = [b + (a - b) * short / length for a, b in zip(start, end)]
+        assert math.dist(arrow[1], tip) < PAPER_ROUNDING + length * ANGLE_ROUNDING, (arrow, end)
+    assert not arrows, f"nobody walks along {arrows}"
+
+
+def read_token(shape):
+    """Returns the middle of a dot or a diamond."""
+    if shape.tag == SVG + "circle":
+        return numbers(shape, "cx", "cy")
+    x, y, half, *sides = numbers(shape, "d")
+    assert sides == [-half, half, half, -half, half]
+    return (x + half, y)
+
+
+def read_places(page, picture, points, radius):
+    """Returns a map from each performer on a floor plan to their mark's name."""
+    placed = {}
+    for token, mark, tag in zip(page, page[1:], page[2:]):
+        if tag.tag == SVG + "g":
+            assert tag[0].text not in placed
+            placed[tag[0].text] = mark.text
+            x, y = picture.spot(points[mark.text])
+            assert is_near(read_token(token), (x, y))
+
+            # The mark is written on the token, and the name just below it.
+            (mark_x, mark_y), (name_x, name_y) = numbers(mark, "x", "y"), numbers(tag[0], "x", "y")
+            assert is_near((mark_x, name_x), (x, x))
+            assert y < mark_y < y + radius < name_y < y + 2 * radius + PAPER_ROUNDING
+    assert sorted(placed.values()) == sorted(points)
+    return placed
+
+
+def check_floor(page, picture, stage, room, points):
+    """Checks the margin, everyone's room and poi, and the distances that are written beside the rows."""
+    inside = picture.rect((0, stage.deep / 2), stage.across - 2 * stage.margin, stage.deep - 2 * stage.margin)
+    check_drawn(rects(page, stroke=GUIDE), [inside] if stage.margin else [])
+    check_drawn(rects(page, fill=ROOM), [picture.rect(point, room.across, room.deep) for point in points])
+    swings = [(*picture.spot(point), room.poi * picture.scale) for point in points if room.poi]
+    check_drawn(circles(page, stroke=SWING), swings)
+
+    labels = [text for text in shapes(page, "text") if re.fullmatch(r"[\d.]+ m", text.text)]
+    backs = [millimetres("", label.text + " ") for label in labels]
+    assert sorted(backs) == sorted({back for _, back in points})
+    for label, back in zip(labels, backs):
+        baseline, size = numbers(label, "y", "font-size")
+        assert baseline - size < picture.spot((0, back))[1] < baseline
+
+
+def read_plans(folder, stage, rooms, marks):
     """Returns each formation's map from a performer to their mark's name."""
-    plans = []
+    plans, before = [], {}
     for number, path in enumerate(sorted(folder.glob("plan-*.svg")), 1):
         page = xml.parse(path).getroot()
-        floor, placed = floors(page)[0], {}
-        for mark, tag in zip(page, page[1:]):
-            if tag.tag == SVG + "g":
-                assert tag[0].text not in placed
-                placed[tag[0].text] = mark.text
-                point = marks[number, mark.text]
-                check_drawn(floor, stage_width, point, float(mark.get("x")), from_audience=True)
-        assert len(set(placed.values())) == len(placed)
+        picture = Picture(page, stage, from_audience=True)
+        points = {mark: point for (used_in, mark), point in marks.items() if used_in == number}
+        tokens = [token for token, tag in zip(page, page[2:]) if tag.tag == SVG + "g"]
+        [radius] = {radius for _, _, radius in circles(tokens)}
+        placed = read_places(page, picture, points, radius)
+        check_floor(page, picture, stage, rooms[number - 1], points.values())
+
+        now = {name: points[mark] for name, mark in placed.items()}
+        walks = [(picture.spot(before[name]), picture.spot(now[name])) for name in before]
+        check_drawn(circles(page, fill=TRAIL), [start for start, _ in walks])
+        check_arrows(shapes(page, "path", fill=TRAIL), walks, radius, shortest=1.55 * radius)
         plans.append(placed)
+        before = now
     return plans
 
 
-def check_card(pages, stage_width, marks, plans):
+def read_panels(pages):
+    """Returns the parts of each panel of a card. A panel begins with its border."""
+    panels = []
+    for page in pages:
+        starts = [at for at, part in enumerate(page) if part.get("rx") == "2"]
+        panels += [page[start:end] for start, end in zip(starts, starts[1:] + [len(page)])]
+    return panels
+
+
+def check_card_picture(panel, stage, everyone, before, point):
+    picture = Picture(panel, stage, from_audience=False)
+    check_drawn(circles(panel, fill=OTHERS), [picture.spot(other) for other in everyone])
+    [(x, y, radius)] = circles(panel, fill=RED)
+    assert is_near((x, y), picture.spot(point))
+
+    walks = [(picture.spot(before), picture.spot(point))] if before else []
+    check_drawn(circles(panel, stroke=RED), [start for start, _ in walks])
+    check_arrows(shapes(panel, "path", fill=RED), walks, radius, shortest=3.9)
+
+
+def check_card(pages, stage, marks, plans):
     name = pages[0].find(SVG + "title").text
-    texts = [text.text for page in pages for text in page.iter(SVG + "text")]
-    panels = [texts[at : at + 3] for at, text in enumerate(texts) if text.startswith("Mark ")]
-    pictures = [floor for page in pages for floor in floors(page)]
-    dots = [dot for page in pages for dot in page.iter(SVG + "circle") if dot.get("r") == "1.80"]
-    assert len(panels) == len(pictures) == len(dots) == len(plans)
+    panels = read_panels(pages)
+    assert len(panels) == len(plans)
 
     before = None
-    for at, (mark, position, move) in enumerate(panels):
-        assert mark.split(",")[0] == "Mark " + plans[at][name]
-        point = marks[at + 1, plans[at][name]]
+    for number, (panel, plan) in enumerate(zip(panels, plans), 1):
+        _, mark, position, move, _ = (text.text for text in shapes(panel, "text"))
+        points = {performer: marks[number, plan[performer]] for performer in plan}
+        point = points[name]
+        assert mark.split(",")[0] == "Mark " + plan[name]
         assert point == (leftward(position), millimetres("from the front", position))
-        check_drawn(pictures[at], stage_width, point, *(float(dots[at].get(c)) for c in ("cx", "cy")))
+        check_card_picture(panel, stage, points.values(), before, point)
         if before:
             back = millimetres("back", move) - millimetres("forward", move)
             assert (before[0] + leftward(move), before[1] + back) == point
         before = point
 
 
-def check_stage(folder, stage_width, performer_count, rooms):
-    """`rooms` has the least distance between two performers in each formation."""
+def check_stage(folder, stage, performer_count, rooms):
+    """`rooms` has the room that each formation's item asks for."""
     marks = read_marks(folder)
-    plans = read_plans(folder, stage_width, marks)
+    plans = read_plans(folder, stage, rooms, marks)
     assert [len(plan) for plan in plans] == [performer_count] * len(rooms)
     for number, (plan, room) in enumerate(zip(plans, rooms), 1):
         points = [marks[number, mark] for mark in plan.values()]
-        assert all(math.dist(a, b) >= room for a, b in itertools.combinations(points, 2))
+        across, deep = max(room.across, 2 * room.poi), max(room.deep, 2 * room.poi)
+        for a, b in itertools.combinations(points, 2):
+            assert abs(a[0] - b[0]) >= across or abs(a[1] - b[1]) >= deep
+        for left, back in points:
+            assert abs(left) + across / 2 <= stage.across / 2 - stage.margin
+            assert stage.margin + deep / 2 <= back <= stage.deep - stage.margin - deep / 2
 
     cards = [path for path in folder.glob("card-*.svg") if len(path.suffixes) == 1]
     assert len(cards) == performer_count
     for card in cards:
         pages = [card, *sorted(folder.glob(card.stem + ".*.svg"))]
-        check_card([xml.parse(page).getroot() for page in pages], stage_width, marks, plans)
+        check_card([xml.parse(page).getroot() for page in pages], stage, marks, plans)
     return marks, plans
 
 
@@ -106,12 +259,55 @@ def run(show):
 
 def check_example():
     run(pathlib.Path(__file__).parent.parent / "examples" / "bracket.txt")
-    for name, width in [("rehearsal-hall", 16000), ("town-hall", 12000), ("marae-ātea", 10000)]:
-        marks, plans = check_stage(pathlib.Path(name), width, 20, [900, 900, 1000, 1000, 1500, 1100])
+    rooms = [Room(900, 1000)] * 2 + [Room(1000, 1100)] * 2 + [Room(1000, 1000, 750), Room(1100, 1200)]
+    stages = {
+        "rehearsal-hall": Stage(16000, 10000, 500),
+        "town-hall": Stage(12000, 8000, 500),
+        "marae-ātea": Stage(10000, 7000, 0),
+    }
+    for name, stage in stages.items():
+        marks, plans = check_stage(pathlib.Path(name), stage, 20, rooms)
         assert (plans[0]["Hinewai"], plans[1]["Hinewai"], plans[5]["Tama"]) == ("A4", "A4", "A1")
         front_row = {performer for performer, mark in plans[4].items() if mark.startswith("A")}
         assert front_row == {"Aroha", "Marama", "Moana", "Te Ao", "Hinewai"}
         assert marks[5, plans[4]["Hinewai"]][0] == 0
+
+
+LOPSIDED = """
+performers: Ana, Hemi, Kiri, Tama, Pita
+stage: Wide
+  size: 19 x 4.5
+  margin: 0.35
+stage: Deep
+  size: 5.4 x 11
+item: Poi
+  room: 1.35 x 0.8
+  poi: 0.55
+  formation: Ana on her right
+    row: Ana, 2 gaps
+    row may fold: anyone, gap, 3 anyone, gap
+  formation: Ana on her left
+    row: 4 anyone
+    row: gap
+    row: gap, Ana
+item: Haka
+  room: 0.65 x 1.25
+  formation: Ana in the middle
+    row: 2 anyone, Ana, 2 anyone
+"""
+
+
+def check_lopsided_show():
+    """Mirror images differ here, and one stage fills the page's width and the other its height."""
+    pathlib.Path("lopsided.txt").write_text(LOPSIDED)
+    run("lopsided.txt")
+    rooms = [Room(1350, 800, 550)] * 2 + [Room(650, 1250)]
+    for name, stage, route in [
+        ("wide", Stage(19000, 4500, 350), [(-2700, 950), (1350, 3350), (0, 1600)]),
+        ("deep", Stage(5400, 11000, 0), [(-1350, 1100), (675, 5500), (0, 1250)]),
+    ]:
+        marks, plans = check_stage(pathlib.Path(name), stage, 5, rooms)
+        assert [marks[number, plan["Ana"]] for number, plan in enumerate(plans, 1)] == route
 
 
 def check_massed_group():
@@ -123,8 +319,9 @@ def check_massed_group():
         lines += [f"row: {width} {'ab'[(row + at) % 2]}" for row in range(240 // width)]
     pathlib.Path("massed.txt").write_text("\n".join(lines))
     run("massed.txt")
-    check_stage(pathlib.Path("field"), 60000, 240, [850] * 8)
+    check_stage(pathlib.Path("field"), Stage(60000, 40000, 0), 240, [Room(850, 1000)] * 8)
 
 
 check_example()
+check_lopsided_show()
 check_massed_group()
