@@ -24,6 +24,9 @@ INK, GUIDE, RED = "#221c1a", "#b9aea3", "#b3261e"
 Stage = collections.namedtuple("Stage", "across deep margin")
 Room = collections.namedtuple("Room", "across deep poi", defaults=[0])
 
+# What a floor plan says. The maps give each performer's mark, its point, and whom it's kept for.
+Plan = collections.namedtuple("Plan", "heading marks points kinds")
+
 
 def millimetres(pattern, text):
     found = re.search(r"([\d.]+) m " + pattern, text)
@@ -171,8 +174,27 @@ def check_floor(page, picture, stage, room, points):
         assert baseline - size < picture.spot((0, back))[1] < baseline
 
 
+def read_kinds(page):
+    """Returns what the legend says about each performer's token."""
+    texts = shapes(page, "text")
+    last_name = list(page).index(shapes(page, "g")[-1])
+    legend = page[last_name + 1 : list(page).index(texts[-1])]
+    kinds = {(token.tag, token.get("fill")): word.text for token, word in zip(legend[::2], legend[1::2])}
+    assert 2 * len(kinds) == len(legend)
+    return {
+        tag[0].text: kinds[token.tag, token.get("fill")]
+        for token, tag in zip(page, page[2:])
+        if tag.tag == SVG + "g"
+    }
+
+
+def check_walk(text, pattern, walks):
+    """Each walk is rounded to the millimetre, and what's printed to the centimetre."""
+    printed = 1000 * float(re.search(pattern + r" ([\d.]+) m", text)[1])
+    assert abs(printed - sum(math.dist(*walk) for walk in walks)) <= 5 + len(walks) / 2, text
+
+
 def read_plans(folder, stage, rooms, marks):
-    """Returns each formation's map from a performer to their mark's name."""
     plans, before = [], {}
     for number, path in enumerate(sorted(folder.glob("plan-*.svg")), 1):
         page = xml.parse(path).getroot()
@@ -187,7 +209,10 @@ def read_plans(folder, stage, rooms, marks):
         walks = [(picture.spot(before[name]), picture.spot(now[name])) for name in before]
         check_drawn(circles(page, fill=TRAIL), [start for start, _ in walks])
         check_arrows(shapes(page, "path", fill=TRAIL), walks, radius, shortest=1.55 * radius)
-        plans.append(placed)
+        heading, _, facts = (text.text for text in shapes(page, "text")[:3])
+        if before:
+            check_walk(facts, "Total walk", [(before[name], now[name]) for name in before])
+        plans.append(Plan(heading, placed, now, read_kinds(page)))
         before = now
     return plans
 
@@ -212,32 +237,44 @@ def check_card_picture(panel, stage, everyone, before, point):
     check_arrows(shapes(panel, "path", fill=RED), walks, radius, shortest=3.9)
 
 
-def check_card(pages, stage, marks, plans):
+def neighbours(plan, name):
+    """A row is listed from the performers' right to their left."""
+    in_row = [other for other, point in plan.points.items() if point[1] == plan.points[name][1]]
+    row = ["nobody", *sorted(in_row, key=plan.points.get), "nobody"]
+    return f"Left: {row[row.index(name) + 1]} · Right: {row[row.index(name) - 1]}"
+
+
+def check_card(pages, stage, plans):
     name = pages[0].find(SVG + "title").text
     panels = read_panels(pages)
     assert len(panels) == len(plans)
 
     before = None
-    for number, (panel, plan) in enumerate(zip(panels, plans), 1):
-        _, mark, position, move, _ = (text.text for text in shapes(panel, "text"))
-        points = {performer: marks[number, plan[performer]] for performer in plan}
-        point = points[name]
-        assert mark.split(",")[0] == "Mark " + plan[name]
+    for panel, plan in zip(panels, plans):
+        heading, mark, position, move, beside = (text.text for text in shapes(panel, "text"))
+        point = plan.points[name]
+        fixed = ", your fixed place" if plan.kinds[name] == "fixed place" else ""
+        assert (heading, mark) == (plan.heading, f"Mark {plan.marks[name]}{fixed}")
         assert point == (leftward(position), millimetres("from the front", position))
-        check_card_picture(panel, stage, points.values(), before, point)
-        if before:
+        assert beside == neighbours(plan, name)
+        check_card_picture(panel, stage, plan.points.values(), before, point)
+        if before in (None, point):
+            assert move == ("Stay where you are" if before else "Start here")
+        else:
             back = millimetres("back", move) - millimetres("forward", move)
             assert (before[0] + leftward(move), before[1] + back) == point
+            check_walk(move, "Walk", [(before, point)])
         before = point
+    return name
 
 
 def check_stage(folder, stage, performer_count, rooms):
     """`rooms` has the room that each formation's item asks for."""
     marks = read_marks(folder)
     plans = read_plans(folder, stage, rooms, marks)
-    assert [len(plan) for plan in plans] == [performer_count] * len(rooms)
-    for number, (plan, room) in enumerate(zip(plans, rooms), 1):
-        points = [marks[number, mark] for mark in plan.values()]
+    assert [len(plan.marks) for plan in plans] == [performer_count] * len(rooms)
+    for plan, room in zip(plans, rooms):
+        points = plan.points.values()
         across, deep = max(room.across, 2 * room.poi), max(room.deep, 2 * room.poi)
         for a, b in itertools.combinations(points, 2):
             assert abs(a[0] - b[0]) >= across or abs(a[1] - b[1]) >= deep
@@ -247,10 +284,12 @@ def check_stage(folder, stage, performer_count, rooms):
 
     cards = [path for path in folder.glob("card-*.svg") if len(path.suffixes) == 1]
     assert len(cards) == performer_count
+    owners = set()
     for card in cards:
         pages = [card, *sorted(folder.glob(card.stem + ".*.svg"))]
-        check_card([xml.parse(page).getroot() for page in pages], stage, marks, plans)
-    return marks, plans
+        owners.add(check_card([xml.parse(page).getroot() for page in pages], stage, plans))
+    assert all(set(plan.marks) == owners for plan in plans)
+    return plans
 
 
 def run(show):
@@ -266,11 +305,21 @@ def check_example():
         "marae-ātea": Stage(10000, 7000, 0),
     }
     for name, stage in stages.items():
-        marks, plans = check_stage(pathlib.Path(name), stage, 20, rooms)
-        assert (plans[0]["Hinewai"], plans[1]["Hinewai"], plans[5]["Tama"]) == ("A4", "A4", "A1")
-        front_row = {performer for performer, mark in plans[4].items() if mark.startswith("A")}
+        plans = check_stage(pathlib.Path(name), stage, 20, rooms)
+        assert (plans[0].marks["Hinewai"], plans[1].marks["Hinewai"], plans[5].marks["Tama"]) == ("A4", "A4", "A1")
+        front_row = {performer for performer, mark in plans[4].marks.items() if mark.startswith("A")}
         assert front_row == {"Aroha", "Marama", "Moana", "Te Ao", "Hinewai"}
-        assert marks[5, plans[4]["Hinewai"]][0] == 0
+        assert plans[4].points["Hinewai"][0] == 0
+        kinds = [plans[4].kinds[performer] for performer in ("Hinewai", "Aroha", "Mere", "Tama")]
+        assert kinds == ["fixed place", "long poi", "wāhine", "tāne"]
+        assert [plan.heading for plan in plans] == [
+            "1. Whakaeke: Wedge",
+            "2. Whakaeke: Three rows",
+            "3. Waiata-ā-ringa: Long rows",
+            "4. Waiata-ā-ringa: Open windows",
+            "5. Poi: Long poi forward",
+            "6. Haka: Tāne forward",
+        ]
 
 
 LOPSIDED = """
@@ -306,8 +355,8 @@ def check_lopsided_show():
         ("wide", Stage(19000, 4500, 350), [(-2700, 950), (1350, 3350), (0, 1600)]),
         ("deep", Stage(5400, 11000, 0), [(-1350, 1100), (675, 5500), (0, 1250)]),
     ]:
-        marks, plans = check_stage(pathlib.Path(name), stage, 5, rooms)
-        assert [marks[number, plan["Ana"]] for number, plan in enumerate(plans, 1)] == route
+        plans = check_stage(pathlib.Path(name), stage, 5, rooms)
+        assert [plan.points["Ana"] for plan in plans] == route
 
 
 def check_massed_group():
