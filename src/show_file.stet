@@ -9,7 +9,28 @@ type Count = Int where 1 <= it <= 1000
 // Everyone that a row can name. The map's keys ignore case, and how a macron was typed.
 type Cast { performers: List<Text> = [], groups: List<Group> = [], by_key: Map<Text, Who> = Map() }
 
+// Folding would move a leader, so a row that names one never folds.
+spec fn cannot_move_leader(row: Row) -> Bool {
+  not row.may_fold or every cell in row.cells { cell is not some(:fixed(_)) }
+}
+
+spec fn place_count(rows: [Row]) -> Int {
+  rows.sum(row => row.cells.count(cell => cell is not none))
+}
+
+// What planning takes for granted about a formation.
+spec fn is_sound(formation: Formation, performers: Int) -> Bool {
+  place_count(formation.rows) == performers
+    and every row in formation.rows { cannot_move_leader(row) }
+}
+
 pub fn read_show(text: Str) -> Show {
+  claim if succeeds {
+    every item in result.items {
+      every formation in item.formations { is_sound(formation, result.performers.size) }
+    }
+  }
+
   var rest = read_entries(text)
   title = take_single(edit rest, :title)
   cast = read_cast(edit rest)
@@ -113,6 +134,10 @@ fn read_stage(section: Section) -> Stage {
 }
 
 fn read_item(section: Section, cast: Cast) -> Item {
+  claim if succeeds {
+    every formation in result.formations { is_sound(formation, cast.performers.size) }
+  }
+
   var rest = section.body
   room = take_single(edit rest, :room)
     else fail section.heading.mistake("this item needs a line like 'room: 0.9 x 1'")
@@ -137,11 +162,17 @@ fn read_item(section: Section, cast: Cast) -> Item {
 }
 
 fn read_formation(section: Section, cast: Cast) -> Formation {
+  claim if succeeds { is_sound(result, cast.performers.size) }
+
   var rows = List<Row>(), fixed = Set<Size>(), places = 0
   for entry in section.body {
+    invariant places == place_count(rows)
+
     if entry.keyword is not :row { fail entry.misplaced() }
     row = read_row(entry, cast)
-    for cell in row.cells {
+    for at, cell in row.cells {
+      invariant places == place_count(rows) + row.cells[..at].count(each => each is not none)
+
       if cell is not none { places += 1 }
       if cell is some(:fixed(performer)) and not fixed.add(performer) {
         fail entry.mistake("{cast.performers[performer]} already has a place in this formation")
@@ -161,6 +192,8 @@ fn read_formation(section: Section, cast: Cast) -> Formation {
 }
 
 fn read_row(entry: Entry, cast: Cast) -> Row {
+  claim if succeeds { cannot_move_leader(result) }
+
   may_fold = entry.label.lower_ascii() == "may fold"
   if not may_fold and not entry.label.is_empty() {
     fail entry.mistake("expected 'row:' or 'row may fold:'")
