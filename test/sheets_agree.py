@@ -203,13 +203,16 @@ def read_plans(folder, stage, rooms, marks):
         tokens = [token for token, tag in zip(page, page[2:]) if tag.tag == SVG + "g"]
         [radius] = {radius for _, _, radius in circles(tokens)}
         placed = read_places(page, picture, points, radius)
-        check_floor(page, picture, stage, rooms[number - 1], points.values())
+        room = rooms[number - 1]
+        check_floor(page, picture, stage, room, points.values())
 
         now = {name: points[mark] for name, mark in placed.items()}
         walks = [(picture.spot(before[name]), picture.spot(now[name])) for name in before]
         check_drawn(circles(page, fill=TRAIL), [start for start, _ in walks])
         check_arrows(shapes(page, "path", fill=TRAIL), walks, radius, shortest=1.55 * radius)
         heading, _, facts = (text.text for text in shapes(page, "text")[:3])
+        assert f"Room for each {room.across / 1000:.2f} x {room.deep / 1000:.2f} m" in facts
+        assert (f"Poi reach {room.poi / 1000:.2f} m" in facts) == (room.poi > 0)
         if before:
             check_walk(facts, "Total walk", [(before[name], now[name]) for name in before])
         plans.append(Plan(heading, placed, now, read_kinds(page)))
