@@ -4,7 +4,7 @@ import io
 import system
 import unicode
 import ./layout { TooSmall }
-import ./plan { Scene, Unfillable, plan_stage }
+import ./plan { Scene, Unfillable, is_plan, plan_stage }
 import ./report
 import ./sheets
 import ./show { Show, Stage }
@@ -52,6 +52,11 @@ fn chosen_stages(show: Show, wanted: Str?) -> List<Stage> {
 
 // Plans every stage, or fails with all of those that are too small.
 fn plan_all(show: Show, stages: [Stage]) -> List<(Stage, List<Scene>)> {
+  claim if succeeds { result.map(((stage, _)) => stage) == stages }
+  claim if succeeds {
+    every (stage, scenes) in result { is_plan(scenes, show, stage) }
+  }
+
   var plans = List<(Stage, List<Scene>)>(), messages = List<Text>()
   for stage in stages {
     scenes = plan_stage(show, stage) catch e {
@@ -71,6 +76,8 @@ fn plan_all(show: Show, stages: [Stage]) -> List<(Stage, List<Scene>)> {
 }
 
 fn save_sheets(folder: Path, show_path: Path, show: Show, stage: Stage, scenes: [Scene]) {
+  proved require is_plan(scenes, show, stage)
+
   io.make_folders(folder)
   var saved = Set<Text>()
   sheets.each_sheet(show, stage, scenes, (name, contents) => {

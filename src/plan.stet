@@ -1,8 +1,8 @@
 // Decides where everyone stands in each formation, on one stage.
 import ./assignment { Costs, Shortage, cheapest, is_one_each }
 import ./layout {
-  Layout, Place, TooSmall, all_fit, is_too_small, follows_rows, keeps_room, lay_out, position_of,
-  running_order, rows_of, is_unmoved, plain_row_is_unmoved,
+  Layout, Place, TooSmall, all_fit, follows_rows, is_too_small, is_unmoved, keeps_room, lay_out,
+  plain_row_is_unmoved, position_of, rows_of, running_order,
 }
 import ./length { Point, distance }
 import ./show { Group, Show, Stage, Who }
@@ -19,33 +19,7 @@ pub data Unfillable { layout: Layout, shortage: Shortage }
 // Returns a scene for each of the show's formations, in order. The failures are listed so that a
 // new kind of refusal can't slip past the claims.
 pub fn plan_stage(show: Show, stage: Stage) -> List<Scene> fails TooSmall | Unfillable {
-  claim if succeeds { result.size == show.items.sum(item => item.formations.size) }
-  claim if succeeds {
-    result.map(scene => position_of(scene.layout)) == running_order(show.items)
-  }
-
-  claim if succeeds {
-    every scene in result { keeps_room(scene.layout, show.items, stage) }
-  }
-
-  claim if succeeds {
-    every scene in result { follows_rows(scene.layout, show.items, stage) }
-  }
-
-  claim if succeeds {
-    every scene in result { is_lineup(show, scene.layout.places, scene.place_of) }
-  }
-
-  claim if succeeds {
-    every scene in result {
-      is_filled(show, scene) and leaders_are_unmoved(show, stage, scene)
-    }
-  }
-
-  claim if succeeds {
-    every at in 1..result.size { is_least_walking(show, result[at - 1], result[at]) }
-  }
-
+  claim if succeeds { is_plan(result, show, stage) }
   claim if not all_fit(show.items, stage) { fails TooSmall(_) }
   claim if fails TooSmall(problem) { is_too_small(problem, show.items, stage) }
   claim if fails Unfillable(problem) {

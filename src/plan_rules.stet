@@ -61,6 +61,18 @@ spec fn is_filled(show: Show, scene: Scene) -> Bool {
   }
 }
 
+// All that's promised of a stage's plan.
+pub spec fn is_plan(scenes: [Scene], show: Show, stage: Stage) -> Bool {
+  scenes.size == show.items.sum(item => item.formations.size)
+    and scenes.map(scene => position_of(scene.layout)) == running_order(show.items)
+    and (every scene in scenes { keeps_room(scene.layout, show.items, stage) })
+    and (every scene in scenes { follows_rows(scene.layout, show.items, stage) })
+    and (every scene in scenes { is_lineup(show, scene.layout.places, scene.place_of) })
+    and (every scene in scenes { is_filled(show, scene) })
+    and (every scene in scenes { leaders_are_unmoved(show, stage, scene) })
+    and every at in 1..scenes.size { is_least_walking(show, scenes[at - 1], scenes[at]) }
+}
+
 // Whether there's no lineup, for the reason given: these places outnumber all who may stand in
 // them.
 spec fn is_unfillable(problem: Unfillable, show: Show) -> Bool {

@@ -4,7 +4,7 @@ import unicode
 import ./card { Card }
 import ./floor_plan
 import ./marks { Marks, tape_sheet }
-import ./plan { Scene }
+import ./plan { Scene, is_plan }
 import ./show { Show, Stage }
 
 const print_style: Html = embed "print_style.html"
@@ -14,6 +14,8 @@ const max_slug_bytes = 100
 
 // Passes each file's name and contents to `save`.
 pub fn each_sheet<E>(show: Show, stage: Stage, scenes: [Scene], save: fn(Str, Str) fails E) {
+  proved require is_plan(scenes, show, stage)
+
   tape = tape_sheet(show, stage, scenes)
   save("tape-marks.txt", tape)
 
