@@ -7,6 +7,9 @@
   from wherever the formation before left everyone. A longer move is never taken to save walking later.
 - **What if a row is too wide for a stage?** The formations are the tutors' own, so the stage is
   refused, with the size that's needed, unless the tutors have said that the row may fold in two.
+- **May rows that stand in each other's windows be closer than two poi reaches?** No. Their circles
+  could clear each other a little closer, but rows are kept the full swing apart, and a stage that's
+  too shallow for that is refused.
 - **Is the room kept during a move?** No, only in the formations. A move is a straight line, and two
   lines may cross.
 - **Should places be the same on every stage?** Each stage gets its own least walking, so a free
@@ -35,11 +38,14 @@
   line to make it fit, and gaps at its sides and back need no floor.
 - An item's poi reach applies to everyone in it.
 - A row that may fold can't have a fixed place. It folds once, and the rows behind it move back.
+  Its gaps fold with it, so either half may be all gaps, and that half still counts as a row.
 - If any chosen stage is too small, nothing is saved. Each such stage is reported with the first item
   that doesn't fit, and a size that would hold that item. If the stage is too narrow, that's the
   least width, and otherwise the width that the rows take on it. The depth is the least at that width.
 - Sheets are replaced one at a time, and none is ever deleted. A plan or a card that's left in a
   stage's folder from an earlier run is pointed out, and isn't in print.html.
+- An arrow stops at the edge of the place that it leads to. A walk that's too short on paper for an
+  arrow's head has only a dot at its start, and the card's words.
 - A card has six formations to a page, and goes on in `card-NAME.2.svg`.
 - Names match whatever their case, but macrons count. A performer or a group can't be called
   `anyone`, `gap` or `gaps`, have a comma, or begin with a number and a space.

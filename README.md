@@ -61,17 +61,42 @@ show file or the command, and with 3 if the output couldn't be written.
 
 ## How sure it is
 
-**Proved,** for every plan that's made: everyone has the item's room and the whole swing of their
-poi to themself, inside the stage's margins.
+The claims start from the show as it was read, and end at the plan that's handed over for drawing.
+Their terms are in src/layout_rules.stet and src/plan_rules.stet. They're about runs that finish:
+it isn't proved that the program never stops on an internal error.
+
+**Proved,** for every plan that's made:
+- It has each formation of each item once, in the show's order.
+- A formation's places are just those of the tutors' rows, each where they drew it and for the leader
+  or group that they named. A row folds only if it may and is too wide, and then as described above.
+- Every place has its own item's room and the whole swing of the poi to itself, inside the stage's
+  margins. Spacing is never less than that, and grows no further than the spread.
+- A stage's sheets are only drawn from such a plan, made for that stage.
+
+**Proved,** about refusals:
+- A stage is refused as too small just when an item doesn't fit it. Then no other spacing or choice
+  of rows to fold would fit either, as long as rows stay centred, start from the front, and are
+  spaced by at least the room and twice the poi's reach, both across and back.
+- The refusal names the first such item. That item fits the size that's asked for, and any larger
+  stage with the same margins, though a later item may need more. If more width is asked for, no less
+  would do. No less depth would do at that width, or at the stage's own.
+- A show file is never accepted if a formation has too many or too few places, or a fixed place in a
+  row that may fold.
 
 **Checked on every run,** by checks that are proved to be enough. The search itself isn't proved,
 and the program would stop if its answer failed them.
-- Everyone has exactly one place in each formation, and no place is shared.
-- A fixed place goes to its performer, and a group's place to one of its members.
+- Everyone has exactly one place in each formation, and no place is shared or left empty.
+- Each leader stands where the tutors wrote their name, and a group's place goes to one of its members.
 - At each change, no other allowed way to fill the places has less walking in total, with each walk
   measured in a straight line to the nearest millimetre.
-- When the search finds that a formation can't be filled, there's no way to fill it.
+- A plan for a stage that's large enough is only refused if there's no way to fill one of the show's
+  formations. The places in that refusal do outnumber everyone who may stand in them.
 
-**Only tested:** reading the show file; that the places have the shape and order of the tutors' rows,
-and folding; that a stage is only refused when it's too small; and all that's printed and drawn,
-including that the cards, plans and tape marks agree.
+**Only tested:**
+- The rest of reading the show file, including that a good one is accepted and means what it says.
+- How wide the spacing is between its limits, that an item's formations share it, the choice of
+  starting places, and sharing the walking evenly.
+- The wording of messages, the exit codes, and saving the files.
+- All that's printed and drawn. test/sheets_agree.py reads back the sheets of three shows, and checks
+  the plans and cards against the tape marks: where everyone is drawn, where each arrow starts and
+  ends, the size of the room and the poi circles, and each card's directions.
