@@ -49,12 +49,7 @@ pub fn lay_out(items: [Item], stage: Stage) -> List<Layout> {
   claim if fails TooSmall(problem) { is_too_small(problem, items, stage) }
 
   var layouts = List<Layout>()
-  for index in 0..items.size {
-    invariant all_fit(items[..index], stage)
-    invariant layouts.map(layout => position_of(layout)) == running_order(items[..index])
-
-    layouts.append(lay_out_item(items, index, stage))
-  }
+  for index in 0..items.size { layouts.append(lay_out_item(items, index, stage)) }
 
   layouts
 }
@@ -224,13 +219,8 @@ fn slots_of(rows: [Row]) -> List<Slot> {
   for row, drawn in rows {
     invariant are_apart(slots) and every slot in slots { slot.row < row }
     invariant every slot in slots { slot.is_in(rows) }
-    invariant every done in 0..row { cover(slots, done, rows[done], rows[done].cells.size) }
 
     for position, cell in drawn.cells {
-      invariant every slot in slots { slot.is_in(rows) }
-      invariant every done in 0..row { cover(slots, done, rows[done], rows[done].cells.size) }
-      invariant cover(slots, row, drawn, position)
-
       if cell is some(who) {
         slots.push(Slot { row, column: 2 * position + 1 - drawn.cells.size, who })
       }

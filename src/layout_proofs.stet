@@ -87,16 +87,8 @@ proof fn slot_is_drawn(slot: Slot, fitted: [Row], rows: [Row], folds: [Bool]) {
   claim is_drawn(rows, folds, slot.who, slot.grid())
 
   index = source_of(folds, rows.size, slot.row)
-  at = (slot.column + fitted[slot.row].cells.size - 1) / 2
-  position = if folds.get(index) == true {
-    2 * at + slot.row - rows_before(folds, index)
-  } else {
-    at
-  }
 
   prove is_fitted_at(fitted, rows_before(folds, index), rows[index], folds.get(index) == true)
-  prove rows[index].cells[position] == slot.who
-  prove on_grid(rows[index], index, position, folds) == slot.grid()
 }
 
 proof fn cell_has_slot(
@@ -114,13 +106,6 @@ proof fn cell_has_slot(
   claim cell is none or any slot in slots {
     cell == slot.who and slot.grid() == on_grid(rows[index], index, position, folds)
   }
-
-  grid = on_grid(rows[index], index, position, folds)
-  at = if folds.get(index) == true { position / 2 } else { position }
-  prove is_fitted_at(fitted, rows_before(folds, index), rows[index], folds.get(index) == true)
-  prove fitted[grid.row].cells[at] == cell
-  prove grid.column == off_centre(at, fitted[grid.row].cells.size)
-  prove cover(slots, grid.row, fitted[grid.row], fitted[grid.row].cells.size)
 }
 
 proof fn folding_keeps_cells(slots: [Slot], fitted: [Row], rows: [Row], folds: [Bool]) {
@@ -158,12 +143,6 @@ proof fn placing_keeps_cells(
 ) {
   require are_slots_of(slots, rows, folds), are_places_of(places, slots, spacing, stage)
   claim are_as_drawn(places, rows, folds, spacing, stage)
-
-  prove every slot in slots {
-    any place in places {
-      place.who == slot.who and is_at(place.at, slot.grid(), spacing, stage)
-    }
-  }
 }
 
 pub proof fn plain_row_is_unmoved(

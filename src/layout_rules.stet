@@ -235,7 +235,6 @@ pub proof fn nothing_else_fits(item: Item, stage: Stage, attempts: [Attempt]) {
 
   across = most_abreast(item, stage.size.across - 2 * stage.margin)
   deep = (stage.size.deep - 2 * stage.margin) / least_deep(item)
-  prove is_on_stage(attempts[0].places[0].at, least_across(item), least_deep(item), stage)
   prove every at, formation in item.formations {
     is_within(formation.rows, folds_within(formation.rows, across), across, deep)
   } by {

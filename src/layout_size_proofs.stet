@@ -9,7 +9,6 @@ proof fn attempt_is_within(attempt: Attempt, item: Item, rows: [Row], stage: Sta
   claim is_within(rows, folds_within(rows, across), across, deep)
 
   Attempt { folds, spacing, places } = attempt
-  unfold are_as_drawn(places, rows, folds, spacing, stage)
   prove every index, row in rows {
     every position, cell in row.cells {
       grid = on_grid(row, index, position, folds)
@@ -34,9 +33,6 @@ proof fn on_stage_is_within(item: Item, stage: Stage, spacing: Span, at: Point, 
     grid.column.abs() < most_abreast(item, stage.size.across - 2 * stage.margin)
       and grid.row < (stage.size.deep - 2 * stage.margin) / least_deep(item)
   }
-
-  steps_in(stage.size.across - 2 * stage.margin, least_across(item), grid.column.abs() + 1)
-  steps_in(stage.size.deep - 2 * stage.margin, least_deep(item), grid.row + 1)
 }
 
 proof fn steps_in(length: Int, step: Int, steps: Int) {
@@ -51,7 +47,6 @@ proof fn least_folding_holds(rows: [Row], folds: [Bool], across: Int, deep: Int)
 
   least = folds_within(rows, across)
   prove every index in 0..rows.size { least.get(index) != true or folds.get(index) == true }
-  prove every index in 0..rows.size { rows_before(least, index) <= rows_before(folds, index) }
 }
 
 proof fn refolding_holds(
@@ -104,47 +99,10 @@ spec fn are_slots_within(formations: [List<Slot>], item: Item, most_across: Int)
   }
 }
 
-proof fn slots_are_within(slots: [Slot], rows: [Row], folds: [Bool], across: Int, deep: Int) {
-  require are_slots_of(slots, rows, folds)
-  claim is_within(rows, folds, across, deep)
-    == every slot in slots { slot.column.abs() < across and slot.row < deep }
-}
-
-proof fn grid_holds_slots(
-  formations: [List<Slot>],
-  item: Item,
-  most_across: Int,
-  across: Int,
-  deep: Int,
-) {
-  require are_slots_within(formations, item, most_across)
-  claim grid_holds(item, most_across, across, deep)
-    == (across >= 1 and deep >= 1 and every slots in formations {
-      every slot in slots { slot.column.abs() < across and slot.row < deep }
-    })
-
-  prove every at, formation in item.formations {
-    is_within(formation.rows, folds_within(formation.rows, most_across), across, deep)
-      == every slot in formations[at] { slot.column.abs() < across and slot.row < deep }
-  } by {
-    slots_are_within(
-      formations[at],
-      formation.rows,
-      folds_within(formation.rows, most_across),
-      across,
-      deep,
-    )
-  }
-}
-
 proof fn tight_grid_is_least(steps: Span, formations: [List<Slot>], item: Item, most_across: Int) {
   require are_slots_within(formations, item, most_across), is_tight(steps, formations)
   require steps.across > 0, steps.deep > 0, every slots in formations { holds(steps, slots) }
   claim is_least_grid(steps, item, most_across)
-
-  grid_holds_slots(formations, item, most_across, steps.across, steps.deep)
-  grid_holds_slots(formations, item, most_across, steps.across - 1, steps.deep)
-  grid_holds_slots(formations, item, most_across, steps.across, steps.deep - 1)
 }
 
 proof fn least_grid_decides(steps: Span, item: Item, most_across: Int, across: Int, deep: Int) {
@@ -173,13 +131,10 @@ proof fn size_is_true(
 
   across = most_abreast(item, other.across - edges)
   deep = (other.deep - edges) / least_deep(item)
-  steps_in(other.across - edges, least_across(item), here.across)
   steps_in(stage.size.across - edges, least_across(item), here.across)
-  steps_in(other.deep - edges, least_deep(item), there.deep)
 
   // The size is enough, and so is any larger one.
   refolding_holds(item, most_across, here.across, here.deep, here.across, here.deep)
-  least_grid_decides(there, item, here.across, here.across, here.deep)
   refolding_holds(item, here.across, there.across, there.deep, across, deep)
 
   if grid_holds(item, across, across, deep) {
@@ -195,15 +150,11 @@ proof fn size_is_true(
       folding_is_narrowest(formation.rows, most_across, here, across, deep)
     }
 
-    least_grid_decides(here, item, most_across, max(across, most_across), here.deep)
-
-    // Nor will less depth.
-    steps_in(other.across - edges, least_across(item), across)
-    steps_in(stage.size.across - edges, least_across(item), across)
-    prove if other.across <= needed.across { across <= here.across }
+    // Nor will less depth, at the width that's asked for.
     refolding_holds(item, across, across, deep, here.across, deep)
-    least_grid_decides(there, item, here.across, here.across, deep)
+
+    // The same goes for this stage's own width.
+    steps_in(other.across - edges, least_across(item), across)
     refolding_holds(item, across, across, deep, most_across, deep)
-    least_grid_decides(here, item, most_across, most_across, deep)
   }
 }

@@ -93,12 +93,6 @@ proof fn lineup_keeps_rows(show: Show, stage: Stage, scene: Scene) {
   claim is_filled(show, scene) and leaders_are_unmoved(show, stage, scene)
 
   pigeonhole_in_range(scene.place_of, place => place, 0, scene.place_of.size)
-  prove is_filled(show, scene)
-  prove every place in scene.layout.places {
-    if place.who is :fixed(leader) {
-      spot_of(scene.layout.places, scene.place_of, leader) == place.at
-    }
-  }
 
   rows = rows_of(scene.layout, show.items)
   prove every index, row in rows {
