@@ -124,3 +124,8 @@ test "a damaged file is read or refused, and never crashes" (at: u16, cut: u8, i
     return
   }
 }
+
+test "a line that's pasted after a soft line break still counts" {
+  pasted = sample.replace("\npoi: 0.7", "\n# Short poi\u{2028}poi: 0.7")
+  expect read_show(pasted).items[0].poi_reach == 700
+}
