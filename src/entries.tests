@@ -31,3 +31,22 @@ test "a section runs to the next heading" {
     message: "'size' belongs under a 'stage' line",
   }
 }
+
+// Any whitespace that isn't just a blank within a line.
+fn all_line_ends() -> List<Text> {
+  var ends: List<Text> = ["\r\n"]
+  for code in 0..0x1_0000 {
+    c = Char.of(u32(code)) else continue
+    if c.is_space() and c.is_unsafe_to_print() and c != '\t' { ends.push("{c}") }
+  }
+
+  ends
+}
+
+test "lines are read and numbered the same, however each of them ends" {
+  ends = all_line_ends()
+  (first, second) = (ends[each(0..ends.size)], ends[each(0..ends.size)])
+  above = each("# Short poi", "formation: Wedge", "room: 1 x 1", " ")
+  expect read_entries("item: Poi{first}{above}{second}poi: 0.7{first}")
+    == read_entries("item: Poi\n{above}\npoi: 0.7\n")
+}
