@@ -50,4 +50,4 @@
 - Names match whatever their case, but macrons count. A performer or a group can't be called
   `anyone`, `gap` or `gaps`, have a comma, or begin with a number and a space.
 - Lengths are whole centimetres up to 1000 m, and a repeat in a row is from 1 to 1000.
-- Only a whole line can be a comment.
+- Only a whole line can be a comment. Any kind of line break ends a line, including a soft one.

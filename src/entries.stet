@@ -25,8 +25,9 @@ pub data Mistake { line: Size?, message: Text }
 type Metres = Decimal(2)
 
 pub fn read_entries(text: Str) -> List<Entry> {
+  plain = text.trim_prefix("\u{feff}").replace("\r\n", "\n")
   var entries = List<Entry>()
-  for index, raw in text.trim_prefix("\u{feff}").lines() {
+  for index, raw in unicode.split_where(plain, c => ends_line(c)) {
     line = unicode.words(raw).join(" ")
     if line.is_empty() or line.starts_with("#") { continue }
     entries.push(read_entry(index + 1, line))
@@ -34,6 +35,9 @@ pub fn read_entries(text: Str) -> List<Entry> {
 
   entries
 }
+
+// Text that's pasted from a word processor or a notes app may have any of Unicode's line ends.
+fn ends_line(c: Char) -> Bool { c is '\n'..='\r' | '\u{85}' | '\u{2028}' | '\u{2029}' }
 
 fn read_entry(line: Size, text: Str) -> Entry {
   if text.chars.any(c => c.is_unsafe_to_print() or c is '\u{fffe}' | '\u{ffff}') {
