@@ -165,3 +165,13 @@ test "a sheet that's left from an earlier run is pointed out, and kept" with sce
     expect read_file("sheets/hall/card-mere.svg") is not none
   })
 }
+
+test "a stage that's too small is reported even if the groupings can't be kept" with scenarios {
+  with_tool(() => {
+    write_file("show", trio.replace("4 x 4", "2 x 4").replace("wāhine, Tama", "wāhine, Mere"))
+    expect run_command("show") == refusal(1, [
+      "Hall is 2.00 x 4.00 m, but Haka needs 3.00 x 2.00 m, counting the margins",
+      "Haka: Line has 3 places (2 for wāhine, 1 for Mere) that only 2 can fill (Hana, Mere)",
+    ])
+  })
+}
