@@ -175,3 +175,33 @@ test "a stage that's too small is reported even if the groupings can't be kept" 
     ])
   })
 }
+
+type Side = Int where 1 <= it <= 4
+
+test "each reason for a refusal is given once, whatever the other stages need" (
+  sizes: [(Side, Side); 4],
+  is_fillable: Bool,
+) {
+  (_, some(item)) = trio.cut_text("item:") else panic("the show has an item")
+  var text = "performers wāhine: Hana, Mere\nperformers: Tama\n", expected = List<Text>()
+  for at, (across, deep) in sizes {
+    text.add("stage: S{at}\nsize: {across} x {deep}\n")
+    if across < 3 or deep < 2 {
+      expected.push(
+        "S{at} is {across}.00 x {deep}.00 m, but Haka needs 3.00 x 2.00 m, counting the margins"
+      )
+    }
+  }
+
+  if not is_fillable and expected.size < sizes.size {
+    expected.push("Haka: Wedge has 3 places (3 for wāhine) that only 2 can fill (Hana, Mere)")
+  }
+
+  rows = if is_fillable { "Tama\nrow: 2 anyone" } else { "wāhine\nrow: 2 wāhine" }
+  show = read_show("{text}item:{item.replace("Tama\nrow: 2 anyone", rows)}")
+  if expected.is_empty() {
+    expect plan_all(show, show.stages) succeeds
+  } else {
+    expect plan_all(show, show.stages) fails Failure { trouble: :cannot_stage, messages: expected }
+  }
+}
