@@ -50,7 +50,8 @@ fn chosen_stages(show: Show, wanted: Str?) -> List<Stage> {
   stages
 }
 
-// Plans every stage, or fails with all of those that are too small.
+// Plans every stage, or fails with all of those that are too small, and any formation that can't be
+// filled. That doesn't depend on the stage, so it's only reported once.
 fn plan_all(show: Show, stages: [Stage]) -> List<(Stage, List<Scene>)> {
   claim if succeeds { result.map(((stage, _)) => stage) == stages }
   claim if succeeds {
@@ -58,10 +59,11 @@ fn plan_all(show: Show, stages: [Stage]) -> List<(Stage, List<Scene>)> {
   }
 
   var plans = List<(Stage, List<Scene>)>(), messages = List<Text>()
+  var unfillable: Unfillable? = none
   for stage in stages {
     scenes = plan_stage(show, stage) catch e {
       match e {
-        Unfillable(problem) => fail failure(:cannot_stage, report.why_unfillable(show, problem))
+        Unfillable(problem) => unfillable = problem
         TooSmall(problem) => messages.push(report.why_too_small(show, stage, problem))
       }
 
@@ -71,6 +73,7 @@ fn plan_all(show: Show, stages: [Stage]) -> List<(Stage, List<Scene>)> {
     plans.push((stage, scenes))
   }
 
+  if unfillable is some(problem) { messages.push(report.why_unfillable(show, problem)) }
   if not messages.is_empty() { fail Failure { trouble: :cannot_stage, messages } }
   plans
 }
