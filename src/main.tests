@@ -205,3 +205,17 @@ test "each reason for a refusal is given once, whatever the other stages need" (
     expect plan_all(show, show.stages) fails Failure { trouble: :cannot_stage, messages: expected }
   }
 }
+
+test "a group with too many places is told how many it has" with scenarios {
+  with_tool(() => {
+    write_file(
+      "show",
+      trio
+        .replace(": Tama\nstage", ": Tama, Pita\nstage")
+        .replace("wāhine, Tama, wāhine", "2 wāhine\nrow: 2 wāhine")
+        .replace("2 anyone", "3 anyone"),
+    )
+    expect run_command("show")
+      == refusal(1, ["Haka: Line has 4 places (4 for wāhine) that only 2 can fill (Hana, Mere)"])
+  })
+}
