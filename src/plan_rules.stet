@@ -73,6 +73,15 @@ pub spec fn is_plan(scenes: [Scene], show: Show, stage: Stage) -> Bool {
     and every at in 1..scenes.size { is_least_walking(show, scenes[at - 1], scenes[at]) }
 }
 
+// Whether these are all of the layout's places for each leader or group that they name.
+spec fn are_counted_in_full(counted: [Size], places: [Place]) -> Bool {
+  every at in counted {
+    every other, place in places {
+      if places.get(at)?.who == place.who { counted.has(other) }
+    }
+  }
+}
+
 // Whether there's no lineup, for the reason given: these places outnumber all who may stand in
 // them.
 spec fn is_unfillable(problem: Unfillable, show: Show) -> Bool {
@@ -80,6 +89,7 @@ spec fn is_unfillable(problem: Unfillable, show: Show) -> Bool {
   (every other: List<Size> { not is_lineup(show, layout.places, other) })
     and shortage.performers.size < shortage.places.size
     and shortage.places.all_distinct(at => at)
+    and are_counted_in_full(shortage.places, layout.places)
     and every at in shortage.places {
       layout.places.get(at) is some(place) and every performer in 0..show.performers.size {
         if may_stand(show.groups, place.who, performer) { shortage.performers.has(performer) }
