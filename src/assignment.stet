@@ -50,9 +50,11 @@ pub fn cheapest(costs: Costs) -> List<Size> {
     every other: List<Size> { not is_allowed(costs, other) }
   }
 
-  claim if fails Shortage(shortage) { is_shortage(costs, shortage) }
+  claim if fails Shortage(shortage) { is_shortage(costs, shortage) and is_whole(costs, shortage) }
 
-  least = search(costs) catch shortage {
+  least = search(costs) catch stuck {
+    // The search stops at the first place that it can't fill, and there may be more like it.
+    shortage = Shortage { ..stuck, places: places_only_for(costs, stuck.performers) }
     if not shows_shortage(costs, shortage) { panic("the search gave up without a shortage") }
     prove every other: List<Size> { not is_allowed(costs, other) } by {
       shortage_rules_out(costs, shortage, other)
@@ -145,15 +147,43 @@ pub spec fn is_shortage(costs: [List<Int?>], shortage: Shortage) -> Bool {
     }
 }
 
+// Whether each place that a shortage leaves out could go to someone else.
+pub spec fn is_whole(costs: [List<Int?>], shortage: Shortage) -> Bool {
+  every place in 0..costs.size {
+    shortage.places.has(place) or any performer in 0..costs.size {
+      cost_of(costs, place, performer) is not none and not shortage.performers.has(performer)
+    }
+  }
+}
+
+fn places_only_for(costs: Costs, performers: List<Size>) -> List<Size> {
+  claim is_whole(costs, Shortage { places: result, performers })
+
+  var places = List<Size>()
+  for place, row in costs {
+    if not has_other_taker(row, performers) { places.push(place) }
+  }
+
+  places
+}
+
+fn has_other_taker(row: [Int?], performers: [Size]) -> Bool {
+  claim result == any performer, cost in row { cost is not none and not performers.has(performer) }
+
+  for performer, cost in row {
+    if cost is not none and not performers.has(performer) { return true }
+  }
+
+  false
+}
+
 fn shows_shortage(costs: Costs, shortage: Shortage) -> Bool {
   claim if result { is_shortage(costs, shortage) }
 
   if shortage.performers.size >= shortage.places.size { return false }
   if not are_distinct_places(costs.size, shortage.places) { return false }
   for place in shortage.places {
-    for performer, cost in costs[place] {
-      if cost is not none and not shortage.performers.has(performer) { return false }
-    }
+    if has_other_taker(costs[place], shortage.performers) { return false }
   }
 
   true

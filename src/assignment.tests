@@ -46,7 +46,7 @@ test "a tie goes to the assignment that shares the cost" {
 
 test "a shortage names the places and who could take them" {
   expect cheapest([[1, 1, 1], [none, 1, none], [none, 1, none]]) fails Shortage {
-    places: [2, 1],
+    places: [1, 2],
     performers: [1],
   }
 }
