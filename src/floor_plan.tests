@@ -1,0 +1,50 @@
+import ./plan { plan_stage }
+import ./show_file { read_show }
+
+// The floor plan of a row with a place for each of `words`. Everyone is in all the groups.
+fn plan_of(groups: [Text], words: [Text]) -> Text {
+  names = List.filled_by(words.size, number => "P{number}").join(", ")
+  show = read_show("""
+    performers: {names}
+    {groups.map(group => "group {group}: {names}").join("\n")}
+    stage: Hall
+    size: 60 x 10
+    item: Waiata
+    room: 1 x 1
+    formation: Line
+    row: {words.join(", ")}
+    """)
+  scenes = plan_stage(show, show.stages[0])
+  draw(show, show.stages[0], scenes, 0, Marks(scenes, 0))
+}
+
+// How the shapes on these lines of a drawing look, wherever they are and whatever their size.
+fn look_of(lines: [Str]) -> Text {
+  lines
+    .map(line => {
+      (tag, some(after)) = line.cut_text(` fill="`) else panic("a shape has a colour")
+      "{tag.cut(' ').0} {after.cut('"').0} {after.cut('>').1 else ""}"
+    })
+    .join(", ")
+}
+
+// The look of the token beside each of `labels` in the legend, which has to have them in order.
+fn legend_looks(plan: Str, labels: [Text]) -> List<Text> {
+  (_, some(legend)) = plan.cut_text("P{labels.size - 1}</text>\n</g>\n") else panic("no legend")
+  var rest = legend.lines(), looks = List<Text>()
+  for words in labels {
+    end = rest.find_where(line => line.ends_with(">{words}</text>"))
+      else panic("{words} isn't in the legend")
+    looks.push(look_of(rest[..end]))
+    rest.remove_range(0, end + 1)
+  }
+
+  looks
+}
+
+test "the seventh group doesn't look like the first" {
+  groups: List<Text> = ["wāhine", "tāne", "sopranos", "altos", "tenors", "basses", "long poi"]
+  words: List<Text> = ["long poi", "wāhine"]
+  looks = legend_looks(plan_of(groups, words), words)
+  expect looks[0] != looks[1]
+}
