@@ -48,3 +48,23 @@ test "the seventh group doesn't look like the first" {
   looks = legend_looks(plan_of(groups, words), words)
   expect looks[0] != looks[1]
 }
+
+// The look of the token under a mark's name.
+fn place_look(plan: Str, mark: Str) -> Text {
+  (before, some(_)) = plan.cut_text(">{mark}</text>") else panic("{mark} isn't on the plan")
+  lines = before.lines()
+  last_other = lines.find_last_where(line => line == "</g>" or line.starts_with("<rect"))
+    else panic("the rooms are drawn first")
+  look_of(lines[last_other + 1..lines.size - 1])
+}
+
+type GroupNumber = Int where 0 <= it < 40
+
+test "the legend tells each kind of place from the rest" (used: List<GroupNumber>) {
+  groups = List.filled_by(40, number => if number == 0 { "fixed place" } else { "group {number}" })
+  kept = Set.of(used).keys().map(number => groups[number])
+  plan = plan_of(groups, kept + ["anyone", "P0"])
+  looks = legend_looks(plan, kept + ["anyone", "fixed place"])
+  expect Set.of(looks).size == looks.size
+  expect List.filled_by(looks.size, at => place_look(plan, "A{at + 1}")) == looks
+}
