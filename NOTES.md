@@ -44,6 +44,8 @@
   least width, and otherwise the width that the rows take on it. The depth is the least at that width.
 - Sheets are replaced one at a time, and none is ever deleted. A plan or a card that's left in a
   stage's folder from an earlier run is pointed out, and isn't in print.html.
+- A group has the same colour on every floor plan. There are six, so from the seventh group on, its
+  places and its entry in the legend have its number too.
 - An arrow stops at the edge of the place that it leads to. A walk that's too short on paper for an
   arrow's head has only a dot at its start, and the card's words.
 - A card has six formations to a page, and goes on in `card-NAME.2.svg`.

@@ -127,7 +127,7 @@ fn token(at: Spot, radius: F64, who: Who, mark: Str) -> Html {
   tip = 1.25 * radius
   shape: Html = match who {
     :anyone => dot(at, radius, faint_ink)
-    :group(index) => dot(at, radius, group_colours[index % group_colours.size])
+    :group(index) => group_dot(at, radius, index)
     :fixed(_) => """
       <path d="M{mm(at.x - tip)} {mm(at.y)}l{mm(tip)} {mm(-tip)} {mm(tip)} {mm(tip)} {mm(-tip)} {mm(tip)}z" fill="{ink}"/>
 
@@ -137,6 +137,16 @@ fn token(at: Spot, radius: F64, who: Who, mark: Str) -> Html {
   if mark.is_empty() { return shape }
   style = Lettering { size: 0.85 * radius, anchor: :middle, colour: "white", is_bold: true }
   "{shape}{label(mark, Spot { ..at, y: at.y + 0.3 * radius }, 1.6 * radius, style)}"
+}
+
+// There are only so many colours that people can tell apart, so later groups have a number too.
+fn group_dot(at: Spot, radius: F64, index: Size) -> Html {
+  colour = group_colours[index % group_colours.size]
+  shape = dot(at, radius, colour)
+  if index < group_colours.size { return shape }
+  corner = Spot { x: at.x + 0.9 * radius, y: at.y - 0.6 * radius }
+  style = Lettering { size: 1.3 * radius, colour, is_bold: true }
+  "{shape}{label("{index + 1}", corner, 1.1 * radius, style)}"
 }
 
 // The outline keeps a name readable where an arrow passes under it.
@@ -149,17 +159,21 @@ fn name_tag(name: Str, at: Spot, room: F64, radius: F64) -> Html {
 }
 
 fn legend(show: Show, layout: Layout, has_arrows: Bool) -> Html {
-  var kinds = Map<Text, Who>()
-  for place in layout.places {
-    kinds[if place.who is :fixed(_) { "fixed place" } else { show.name_of(place.who) }] = place.who
-  }
+  // Every fixed place looks the same, so one stands for them all.
+  kinds = Set.of(layout.places.map(place => if place.who is :fixed(_) {
+    Who.fixed(0)
+  } else {
+    place.who
+  }))
 
   var parts = List<Html>()
   width = min(36.0, 273.0 / F64(kinds.size))
+  radius = 0.05 * width
   var x = 12.0
-  for name, who in kinds {
-    parts.push(token(Spot { x: x + 2.0, y: 194.5 }, 1.8, who, ""))
-    parts.push(label(name, Spot { x: x + 0.15 * width, y: 195.7 }, 0.8 * width, Lettering {
+  for who in kinds {
+    name = if who is :fixed(_) { "fixed place" } else { show.name_of(who) }
+    parts.push(token(Spot { x: x + 2.0, y: 194.5 }, radius, who, ""))
+    parts.push(label(name, Spot { x: x + 2.0 + 2.0 * radius, y: 195.7 }, 0.8 * width, Lettering {
       size: 3.3,
     }))
 
