@@ -1,3 +1,4 @@
+import ./length { Extent }
 import ./show { Item }
 import ./show_file { read_show }
 
@@ -41,6 +42,15 @@ test "a leader starts near the place that's fixed for them next" {
 test "a row that shifts along takes one step each" {
   scenes = planned(["Ana, Hemi, Kiri, Tama, 2 gaps", "gap, 4 anyone, gap"])
   expect each_walk(scenes[0], scenes[1]) == [1000, 1000, 1000, 1000]
+}
+
+test "a diagonal that shifts along takes one step each" {
+  var show = show_of([
+    "Ana, 4 gaps / gap, Hemi, 3 gaps / 2 gaps, Kiri, 2 gaps / 3 gaps, Tama, gap",
+    "gap / gap, anyone, 3 gaps / 2 gaps, anyone, 2 gaps / 3 gaps, anyone, gap / 4 gaps, anyone",
+  ])
+  show.items[0].spread = Extent { across: 1000, deep: 1500 }
+  expect plan_stage(show, show.stages[0])[1].place_of == [0, 1, 2, 3]
 }
 
 test "a group can't fill its places while a member is fixed elsewhere" {
