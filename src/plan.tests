@@ -1,3 +1,4 @@
+import ./layout { Span }
 import ./length { Extent }
 import ./show { Item }
 import ./show_file { read_show }
@@ -130,5 +131,58 @@ test "matches trying every lineup" (formations: [[Drawn; 4]; 3]) {
     expect lineups.all(
       other => chosen <= true_walking(scenes[at - 1], scene.layout.places, other) + 4.0
     )
+  }
+}
+
+type Centimetres = Int where -200 <= it <= 200
+type Steps = Int where 0 <= it <= 5
+
+// A point that's some steps along a line, or a metre to the left of there.
+data NearLine { steps: Steps, is_aside: Bool }
+
+fn layout_near_line(across: Int, deep: Int, points: [NearLine]) -> Layout {
+  places = points.map(point => Place {
+    at: Point {
+      left: 10 * across * point.steps + if point.is_aside { 1000 } else { 0 },
+      back: 10 * deep * point.steps,
+    },
+    who: :anyone,
+  })
+
+  Layout { item: 0, formation: 0, spacing: Span { across: 0, deep: 0 }, places }
+}
+
+// The sum of the squares of the walks, which is less when they're more even.
+fn unevenness(from: Scene, places: [Place], lineup: [Size]) -> F64 {
+  var total = 0.0
+  for performer, place in lineup {
+    (start, end) = (from.spot(performer), places[place].at)
+    total += F64(end.left - start.left).powi(2) + F64(end.back - start.back).powi(2)
+  }
+
+  total
+}
+
+test "the least walking is shared most evenly, in any direction" (
+  across: Centimetres,
+  deep: Centimetres,
+  starts: [NearLine; 4],
+  ends: [NearLine; 4],
+) {
+  from = Scene { layout: layout_near_line(across, deep, starts), place_of: [0, 1, 2, 3] }
+  to = change_to(show_of(["4 anyone"]), from, layout_near_line(across, deep, ends))
+  places = to.layout.places
+  free = Drawn { mark: :anyone, after_gap: false, starts_row: false }
+  lineups =
+    all_lineups([free, free, free, free]).sorted_by(lineup => true_walking(from, places, lineup))
+
+  least = true_walking(from, places, lineups[0])
+  expect true_walking(from, places, to.place_of) < least + 1.00001
+
+  // Evenness is judged on whole millimetres, which changes a square by up to twice the walk.
+  rounding = 2.0 * (least + 4.0)
+  for lineup in lineups {
+    if true_walking(from, places, lineup) > least + 1e-9 { break }
+    expect unevenness(from, places, to.place_of) <= unevenness(from, places, lineup) + rounding
   }
 }
