@@ -18,7 +18,7 @@
 ## Rules that must always hold
 1. I have exactly one place in each formation, and nobody else has it.
 2. A place that the tutors fixed for a leader, or kept for a group, goes to nobody else.
-3. At each change, no other way to fill the places has less walking in total.
+3. At each change, no other way to fill the places would save even a millimetre of walking in total.
 4. I always have the room that the item asks for: nobody stands in it, our poi can't meet, and all
    of it is on the stage.
 5. A show is only refused if it really can't be done, and then the tutors are told why.
@@ -30,7 +30,8 @@
   change like any other. Walking on and off the stage isn't counted.
 - The first formation starts from the performers' listed order, and is rearranged while that shortens
   the first change. This doesn't always find the best start.
-- Of the ways with the least walking, one that shares it most evenly is taken.
+- Of the ways with the least walking, one that shares it most evenly is taken. A way that's more even
+  still may be taken if it adds less than a millimetre in all.
 - An item's formations share one spacing and one set of marks. Marks are lettered by row from the
   front, and numbered from the audience's left, so a row in one formation may skip numbers.
 - Spacing that's between the room and the spread is rounded down to 10 cm.

@@ -87,8 +87,7 @@ it isn't proved that the program never stops on an internal error.
 and the program would stop if its answer failed them.
 - Everyone has exactly one place in each formation, and no place is shared or left empty.
 - Each leader stands where the tutors wrote their name, and a group's place goes to one of its members.
-- At each change, no other allowed way to fill the places has less walking in total, with each walk
-  measured in a straight line to the nearest millimetre.
+- At each change, the total of the straight walks is the least that's allowed, to within a millimetre.
 - A plan for a stage that's large enough is only refused if there's no way to fill one of the show's
   formations. The places in that refusal do outnumber everyone who may stand in them.
 

@@ -37,12 +37,14 @@ pub spec fn total_cost(costs: [List<Int?>], place_of: [Size]) -> Int {
 }
 
 // Returns each performer's place. Of the assignments with the least total, it takes one that shares
-// the cost most evenly, so that five people each take a step and not one person five.
-pub fn cheapest(costs: Costs) -> List<Size> {
+// the cost most evenly, so that five people each take a step and not one person five. Totals
+// less than `grain` apart may count as the same, so that rounding in the costs doesn't break a tie.
+pub fn cheapest(costs: Costs, grain: Size = 1) -> List<Size> {
+  require grain > 0
   claim if succeeds { is_allowed(costs, result) }
   claim if succeeds {
     every other: List<Size> {
-      if is_allowed(costs, other) { total_cost(costs, result) <= total_cost(costs, other) }
+      if is_allowed(costs, other) { total_cost(costs, result) < total_cost(costs, other) + grain }
     }
   }
 
@@ -63,30 +65,33 @@ pub fn cheapest(costs: Costs) -> List<Size> {
     fail shortage
   }
 
-  evenest = search(squares_at_price(costs, least)) catch _ {
+  slack = (grain - 1) / max(costs.size, 1)
+  evenest = search(squares_near_price(costs, least, slack, grain)) catch _ {
     panic("the first answer is an assignment of the pairs that are left")
   }
 
   answer = Priced { ..least, place_of: evenest.place_of }
-  if not shows_least(costs, answer) { panic("the search's prices don't support its answer") }
+  if not shows_least(costs, answer, slack) { panic("the search's prices don't support its answer") }
   prove every other: List<Size> {
     if is_allowed(costs, other) {
-      total_cost(costs, answer.place_of) <= total_cost(costs, other)
+      total_cost(costs, answer.place_of) < total_cost(costs, other) + grain
     }
   } by {
-    prices_bound_total(costs, answer, answer.place_of)
-    prices_bound_total(costs, answer, other)
+    prices_bound_total(costs, answer, answer.place_of, slack)
+    prices_bound_total(costs, answer, other, slack)
   }
 
   answer.place_of
 }
 
 // The cheapest assignments are just those whose pairs all cost exactly their prices. This keeps
-// those pairs, and squares their costs so that large ones count for more.
-fn squares_at_price(costs: Costs, priced: Priced) -> Costs {
+// the pairs that are within `slack` of that, and squares their costs in whole grains, so that large
+// ones count for more.
+fn squares_near_price(costs: Costs, priced: Priced, slack: Size, grain: Size) -> Costs {
   List.filled_by(costs.size, place => List.filled_by(costs.size, performer => {
     cost = try costs[place][performer]
-    if cost == priced.price(place, performer) { some(cost * cost) } else { none }
+    if cost > priced.price(place, performer) + slack { return none }
+    some((cost / grain).pow(2))
   }))
 }
 
@@ -108,16 +113,17 @@ spec fn is_underpriced(costs: [List<Int?>], priced: Priced) -> Bool {
   }
 }
 
-spec fn is_at_price(costs: [List<Int?>], priced: Priced, place_of: [Size]) -> Bool {
+spec fn is_near_price(costs: [List<Int?>], priced: Priced, place_of: [Size], slack: Int) -> Bool {
   every performer, place in place_of {
-    cost_of(costs, place, performer) is some(cost) and cost == priced.exact_price(place, performer)
+    cost_of(costs, place, performer) is some(cost)
+      and cost <= priced.exact_price(place, performer) + slack
   }
 }
 
-fn shows_least(costs: Costs, priced: Priced) -> Bool {
+fn shows_least(costs: Costs, priced: Priced, slack: Size = 0) -> Bool {
   claim if result { is_allowed(costs, priced.place_of) }
   claim if result {
-    is_underpriced(costs, priced) and is_at_price(costs, priced, priced.place_of)
+    is_underpriced(costs, priced) and is_near_price(costs, priced, priced.place_of, slack)
   }
 
   if priced.place_of.size != costs.size or not are_distinct_places(costs.size, priced.place_of) {
@@ -125,7 +131,8 @@ fn shows_least(costs: Costs, priced: Priced) -> Bool {
   }
 
   for performer, place in priced.place_of {
-    if costs[place][performer] != priced.price(place, performer) { return false }
+    cost = costs[place][performer] else return false
+    if cost > priced.price(place, performer) + slack { return false }
   }
 
   for place, row in costs {
@@ -202,11 +209,11 @@ fn are_distinct_places(count: Size, places: [Size]) -> Bool {
 }
 
 // Every assignment pays each price once, so none costs less than their sum.
-proof fn prices_bound_total(costs: [List<Int?>], priced: Priced, place_of: [Size]) {
+proof fn prices_bound_total(costs: [List<Int?>], priced: Priced, place_of: [Size], slack: Int) {
   require is_underpriced(costs, priced), is_allowed(costs, place_of)
   claim total_cost(costs, place_of) >= all_prices(priced, costs.size)
-  claim if is_at_price(costs, priced, place_of) {
-    total_cost(costs, place_of) == all_prices(priced, costs.size)
+  claim if is_near_price(costs, priced, place_of, slack) {
+    total_cost(costs, place_of) <= all_prices(priced, costs.size) + costs.size * slack
   }
 
   everyone = range_list(0, costs.size)
@@ -220,6 +227,14 @@ proof fn prices_bound_total(costs: [List<Int?>], priced: Priced, place_of: [Size
     performer => priced.exact_price(place_of.get(performer) else 0, performer),
     performer => cost_of(costs, place_of.get(performer) else 0, performer) else 0,
   )
+
+  if is_near_price(costs, priced, place_of, slack) {
+    sum_le(
+      everyone,
+      performer => cost_of(costs, place_of.get(performer) else 0, performer) else 0,
+      performer => priced.exact_price(place_of.get(performer) else 0, performer) + slack,
+    )
+  }
 }
 
 spec fn all_prices(priced: Priced, count: Int) -> Int {

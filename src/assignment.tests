@@ -44,6 +44,11 @@ test "a tie goes to the assignment that shares the cost" {
   expect cheapest([[0, 1], [1, 2]]) == [1, 0]
 }
 
+test "a total that's less than a grain dearer may be taken if it's more even" {
+  expect cheapest([[1001, 0], [2000, 1001]], grain: 10) == [0, 1]
+  expect cheapest([[1005, 0], [2000, 1005]], grain: 10) == [1, 0]
+}
+
 test "a shortage names the places and who could take them" {
   expect cheapest([[1, 1, 1], [none, 1, none], [none, 1, none]]) fails Shortage {
     places: [1, 2],

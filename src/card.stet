@@ -2,7 +2,7 @@
 // stage, facing the audience.
 import markup
 import ./drawing { Frame, Lettering, Spot, View, arrow, dot, faint_ink, label, mm, red }
-import ./length { Point, distance, in_metres, in_rounded_metres }
+import ./length { Point, distance, in_metres, walk_in_metres }
 import ./marks { Marks, from_centre }
 import ./plan { Scene }
 import ./show { Show, Stage }
@@ -104,7 +104,7 @@ fn move(from: Point, to: Point) -> Text {
   across = "{in_metres(left.abs())} m to your {if left > 0 { "left" } else { "right" }}"
   if left == 0 { return "Walk {deep}" }
   if back == 0 { return "Walk {across}" }
-  "Walk {in_rounded_metres(distance(from, to))} m: {deep}, {across}"
+  "Walk {walk_in_metres(distance(from, to))} m: {deep}, {across}"
 }
 
 // The nearest performer in the same row. `leftward` is 1 to look left, and -1 to look right.

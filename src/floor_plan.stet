@@ -4,7 +4,7 @@ import ./drawing {
   Frame, Lettering, Spot, View, arrow, dot, faint_ink, floor_colour, ink, label, mm,
 }
 import ./layout { Layout }
-import ./length { Point, in_metres, in_rounded_metres }
+import ./length { Point, in_metres, walk_in_metres }
 import ./marks { Marks }
 import ./plan { Scene, total_walk }
 import ./show { Item, Show, Stage, Who }
@@ -60,7 +60,7 @@ fn facts(show: Show, scenes: [Scene], at: Size) -> Text {
   var text = "Spacing {layout.spacing} · Room for each {item.room}"
   if item.poi_reach > 0 { text.add(" · Poi reach {in_metres(item.poi_reach)} m") }
   if at > 0 {
-    text.add(" · Total walk {in_rounded_metres(total_walk(scenes[at - 1], scenes[at]))} m")
+    text.add(" · Total walk {walk_in_metres(total_walk(scenes[at - 1], scenes[at]))} m")
   }
 
   text

@@ -1,4 +1,5 @@
-// Lengths and positions on the floor. They're whole millimetres, and people see them in metres.
+// Lengths and positions on the floor. They're whole millimetres, except for walks, and people see
+// them in metres.
 
 // A length that the tutors give: whole centimetres, so that half of one is still exact.
 pub type Length = Int where 0 <= it <= 1_000_000 and it % 10 == 0
@@ -12,17 +13,36 @@ pub data Point { left: Coordinate, back: Coordinate }
 
 pub type Coordinate = Int where -1_000_000 <= it <= 1_000_000
 
-// The straight walk between two points, to the nearest millimetre.
+// Walks are in nanometres. Rounding each to anything that a person could measure would make one
+// long walk seem shorter than the same distance in several steps.
+pub const nanometres_per_mm = 1_000_000
+
+// The straight walk between two points, to within a nanometre.
 pub fn distance(from: Point, to: Point) -> Size {
-  claim 4 * squared_distance(from, to) < (2 * result + 1) * (2 * result + 1)
-  claim result == 0 or (2 * result - 1) * (2 * result - 1) <= 4 * squared_distance(from, to)
+  claim is_near_root(result, squared_distance(from, to) * nanometres_per_mm * nanometres_per_mm)
 
   (across, deep) = (to.left - from.left, to.back - from.back)
-  ((4 * (across * across + deep * deep)).isqrt() + 1) / 2
+  root_in_nanometres(across * across + deep * deep)
 }
 
 spec fn squared_distance(from: Point, to: Point) -> Int {
   (to.left - from.left) * (to.left - from.left) + (to.back - from.back) * (to.back - from.back)
+}
+
+spec fn is_near_root(root: Int, square: Int) -> Bool {
+  square < (root + 1) * (root + 1) and (root == 0 or (root - 1) * (root - 1) < square)
+}
+
+// Square nanometres don't fit in an Int, so this finds the root in micrometres, and then takes a
+// step of Newton's method.
+fn root_in_nanometres(square_mm: Int) -> Size {
+  require 0 <= square_mm <= 8_000_000_000_000
+  claim is_near_root(result, square_mm * nanometres_per_mm * nanometres_per_mm)
+
+  if square_mm == 0 { return 0 }
+  square = square_mm * 1_000_000
+  root = square.isqrt()
+  1000 * root + 500 * (square - root * root) / root
 }
 
 // Exact, with two decimal places or, if they're needed, three.
@@ -30,14 +50,16 @@ pub fn in_metres(millimetres: Size) -> Text {
   "{millimetres / 1000}.{(millimetres % 1000).zero_pad(3).trim_suffix("0")}"
 }
 
-// For a walk, which nobody measures as finely as a mark.
-pub fn in_rounded_metres(millimetres: Size) -> Text { in_metres((millimetres + 5) / 10 * 10) }
+// To the centimetre, since nobody measures a walk as finely as a mark.
+pub fn walk_in_metres(nanometres: Size) -> Text {
+  in_metres((nanometres / nanometres_per_mm + 5) / 10 * 10)
+}
 
 pub Extent is Shown {
   fn text(self) -> Text { "{in_metres(@across)} x {in_metres(@deep)} m" }
 }
 
-expect distance(Point { left: -1000, back: 500 }, Point { left: 2000, back: 4500 }) == 5000
-expect distance(Point { left: 0, back: 0 }, Point { left: 2, back: 2 }) == 3
+expect distance(Point { left: -1000, back: 500 }, Point { left: 2000, back: 4500 }) == 5_000_000_000
+expect distance(Point { left: 0, back: 0 }, Point { left: 2, back: 2 }) == 2_828_427
 expect [0, 50, 425, 12_000].map(length => in_metres(length)) == ["0.00", "0.05", "0.425", "12.00"]
-expect in_rounded_metres(1414) == "1.41" and in_rounded_metres(995) == "1.00"
+expect walk_in_metres(1_414_999_999) == "1.41" and walk_in_metres(995_000_000) == "1.00"

@@ -4,10 +4,13 @@ import ./layout {
   Layout, Place, TooSmall, all_fit, follows_rows, is_too_small, is_unmoved, keeps_room, lay_out,
   plain_row_is_unmoved, position_of, rows_of, running_order,
 }
-import ./length { Point, distance }
+import ./length { Point, distance, nanometres_per_mm }
 import ./show { Group, Show, Stage, Who }
 
 part plan_rules
+
+// Totals of walking that differ by less than this count as the same.
+const negligible_walk = nanometres_per_mm
 
 // A formation with its performers in it. `place_of[performer]` is a position in the layout's
 // places.
@@ -59,7 +62,7 @@ fn opening(show: Show, first: Layout, second: Layout?) -> Scene {
   loop {
     next = change_to(show, best, next_layout)
     worked_back = change_to(show, next, first)
-    if total_walk(worked_back, next) >= total_walk(best, next) { return best }
+    if total_walk(best, next) - total_walk(worked_back, next) < negligible_walk { return best }
     best = worked_back
   }
 }
@@ -88,7 +91,10 @@ fn change_to(show: Show, from: Scene, layout: Layout) -> Scene {
     }
   }
 
-  place_of = cheapest(costs) catch shortage { fail Unfillable { layout, shortage } }
+  place_of = cheapest(costs, grain: negligible_walk) catch shortage {
+    fail Unfillable { layout, shortage }
+  }
+
   Scene { layout, place_of }
 }
 
@@ -127,7 +133,7 @@ pub fn Scene.place(self, performer: Size) -> Place { @layout.places[@place_of[pe
 
 pub fn Scene.spot(self, performer: Size) -> Point { @place(performer).at }
 
-// How far each performer walks at a change.
+// How far each performer walks at a change, in nanometres.
 pub fn each_walk(from: Scene, to: Scene) -> List<Size> {
   List.filled_by(to.place_of.size, performer => distance(from.spot(performer), to.spot(performer)))
 }

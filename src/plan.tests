@@ -42,7 +42,7 @@ test "a leader starts near the place that's fixed for them next" {
 
 test "a row that shifts along takes one step each" {
   scenes = planned(["Ana, Hemi, Kiri, Tama, 2 gaps", "gap, 4 anyone, gap"])
-  expect each_walk(scenes[0], scenes[1]) == [1000, 1000, 1000, 1000]
+  expect each_walk(scenes[0], scenes[1]) == List.filled(4, 1000 * nanometres_per_mm)
 }
 
 test "a diagonal that shifts along takes one step each" {
@@ -126,10 +126,10 @@ test "matches trying every lineup" (formations: [[Drawn; 4]; 3]) {
     expect lineups.has(scene.place_of)
     if at == 0 { continue }
 
-    // Each of the four walks in each total was rounded by up to half a millimetre.
+    // Totals that are within a millimetre count as the same.
     chosen = true_walking(scenes[at - 1], scene.layout.places, scene.place_of)
     expect lineups.all(
-      other => chosen <= true_walking(scenes[at - 1], scene.layout.places, other) + 4.0
+      other => chosen <= true_walking(scenes[at - 1], scene.layout.places, other) + 1.00001
     )
   }
 }

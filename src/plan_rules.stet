@@ -32,10 +32,12 @@ spec fn walking(from: Scene, places: [Place], place_of: [Size]) -> Int {
   )
 }
 
+// Whether no other lineup would save as much as a millimetre in all.
 spec fn is_least_walking(show: Show, from: Scene, to: Scene) -> Bool {
   every other: List<Size> {
     if is_lineup(show, to.layout.places, other) {
-      walking(from, to.layout.places, to.place_of) <= walking(from, to.layout.places, other)
+      walking(from, to.layout.places, to.place_of)
+        < walking(from, to.layout.places, other) + nanometres_per_mm
     }
   }
 }

@@ -1,7 +1,7 @@
 // What the command prints: a summary of each stage's plan, or why there isn't one.
 import unicode
 import ./layout { TooSmall }
-import ./length { in_rounded_metres }
+import ./length { walk_in_metres }
 import ./plan { Scene, Unfillable, each_walk }
 import ./show { Show, Stage }
 
@@ -17,7 +17,7 @@ pub fn summary(show: Show, stage: Stage, scenes: [Scene]) -> Text {
     if at > 0 {
       walks = each_walk(scenes[at - 1], scene)
       longest = walks.max() else panic("a show has performers")
-      row.append(["{in_rounded_metres(walks.sum())} m", "{in_rounded_metres(longest)} m"])
+      row.append(["{walk_in_metres(walks.sum())} m", "{walk_in_metres(longest)} m"])
     }
 
     rows.push(row)

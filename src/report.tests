@@ -1,4 +1,5 @@
 import ./layout { lay_out }
+import ./length { in_metres }
 import ./show_file { read_show }
 
 type Count = Int where 0 <= it <= 6
@@ -31,7 +32,7 @@ fn item_of(lines: [Line], has_poi: Bool) -> Text {
 
 // The size that the tutors are told to find, or none if this one will do.
 fn size_asked_for(item: Str, across: Int, deep: Int) -> (Int, Int)? {
-  size = "{in_rounded_metres(across)} x {in_rounded_metres(deep)}"
+  size = "{in_metres(across)} x {in_metres(deep)}"
   show = read_show("stage: Hall\nsize: {size}\nmargin: 0.25\n{item}")
   _ = lay_out(show.items, show.stages[0]) catch problem {
     words = why_too_small(show, show.stages[0], problem).words().list()
