@@ -222,11 +222,6 @@ proof fn prices_bound_total(costs: [List<Int?>], priced: Priced, place_of: [Size
   same_items_same_sum(places, everyone, place => priced.place_prices.get(place) else 0)
   prove everyone.sum(performer => priced.exact_price(place_of.get(performer) else 0, performer))
     == all_prices(priced, costs.size)
-  sum_le(
-    everyone,
-    performer => priced.exact_price(place_of.get(performer) else 0, performer),
-    performer => cost_of(costs, place_of.get(performer) else 0, performer) else 0,
-  )
 
   if is_near_price(costs, priced, place_of, slack) {
     sum_le(

@@ -218,7 +218,6 @@ fn slots_of(rows: [Row]) -> List<Slot> {
   var slots = List<Slot>()
   for row, drawn in rows {
     invariant are_apart(slots) and every slot in slots { slot.row < row }
-    invariant every slot in slots { slot.is_in(rows) }
 
     for position, cell in drawn.cells {
       if cell is some(who) {
