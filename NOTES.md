@@ -5,8 +5,18 @@
   mark places for it, and only its members stand there. A performer may be in several.
 - **Is walking least at each change, or over the whole bracket?** At each change, as the spec says,
   from wherever the formation before left everyone. A longer move is never taken to save walking later.
+- **Must the starting places give the shortest first change?** They don't always, where the first two
+  formations keep places for different groups. In trials with twenty performers, the worst start cost
+  8.9 m where 5.7 m was possible. An exact answer needs a search that could be slow for a large group.
+  Until then, the tutors can fix more of the first formation's places.
+- **Should a group that's named under two items be two groups?** It's one, wherever its lines are. So
+  with `group solo: Hana` under one item and `group solo: Mere` under another, either may get either
+  solo, with no warning. Refusing that would stop a long group from being listed in two places.
 - **What if a row is too wide for a stage?** The formations are the tutors' own, so the stage is
   refused, with the size that's needed, unless the tutors have said that the row may fold in two.
+- **Should a folded row's empty half take up a row?** It does. A row with a gap between each pair of
+  performers just closes up when it folds, but the rows behind still move back, and the stage may be
+  refused for that depth. Dropping the empty half would need a row less.
 - **May rows that stand in each other's windows be closer than two poi reaches?** No. Their circles
   could clear each other a little closer, but rows are kept the full swing apart, and a stage that's
   too shallow for that is refused.
@@ -14,6 +24,11 @@
   lines may cross.
 - **Should places be the same on every stage?** Each stage gets its own least walking, so a free
   performer's place may differ between stages. To rehearse for one, lay its tape marks in the hall.
+- **Should more old sheets be pointed out?** The folder of a stage that's been renamed, removed or left
+  out by `--stage` keeps its old sheets, with no warning. A save that fails partway leaves old and new
+  sheets together, and its message only names the file that failed.
+- **Should a drawing show just the part of a large stage that's used?** It shows all of it, so on a
+  60 x 40 m field names print about 1.5 mm high, and a card has no arrow for a walk under about 3 m.
 
 ## Rules that must always hold
 1. I have exactly one place in each formation, and nobody else has it.

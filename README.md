@@ -86,16 +86,20 @@ it isn't proved that the program never stops on an internal error.
 **Checked on every run,** by checks that are proved to be enough. The search itself isn't proved,
 and the program would stop if its answer failed them.
 - Everyone has exactly one place in each formation, and no place is shared or left empty.
-- Each leader stands where the tutors wrote their name, and a group's place goes to one of its members.
-- At each change, the total of the straight walks is the least that's allowed, to within a millimetre.
+- Each leader stands where the tutors wrote their name, a row further back for each row in front that
+  folds. A group's place goes to one of its members.
+- At each change, from where everyone was standing, the total of the straight walks is the least
+  that's allowed, to within a millimetre. Other starting places may give a shorter first change.
 - A plan for a stage that's large enough is only refused if there's no way to fill one of the show's
-  formations. The places in that refusal do outnumber everyone who may stand in them.
+  formations. The places in that refusal do outnumber everyone who may stand in them, and all of each
+  named group's places are counted.
 
 **Only tested:**
 - The rest of reading the show file, including that a good one is accepted and means what it says.
 - How wide the spacing is between its limits, that an item's formations share it, the choice of
   starting places, and sharing the walking evenly.
-- The wording of messages, the exit codes, and saving the files.
+- The wording of messages, that each stage that's too small gets one, the exit codes, and saving
+  the files.
 - All that's printed and drawn. test/sheets_agree.py reads back the sheets of three shows, and checks
   the plans and cards against the tape marks: where everyone is drawn, where each arrow starts and
   ends, the size of the room and the poi circles, and each card's directions.
