@@ -1,34 +1,12 @@
 # Notes
 
 ## Open questions about the spec
-- **What is a grouping?** Here it's a named set of performers, such as wāhine or altos. The tutors
-  mark places for it, and only its members stand there. A performer may be in several.
-- **Is walking least at each change, or over the whole bracket?** At each change, as the spec says,
-  from wherever the formation before left everyone. A longer move is never taken to save walking later.
-- **Must the starting places give the shortest first change?** They don't always, where the first two
-  formations keep places for different groups. In trials with twenty performers, the worst start cost
-  8.9 m where 5.7 m was possible. An exact answer needs a search that could be slow for a large group.
-  Until then, the tutors can fix more of the first formation's places.
 - **Should a group that's named under two items be two groups?** It's one, wherever its lines are. So
   with `group solo: Hana` under one item and `group solo: Mere` under another, either may get either
   solo, with no warning. Refusing that would stop a long group from being listed in two places.
-- **What if a row is too wide for a stage?** The formations are the tutors' own, so the stage is
-  refused, with the size that's needed, unless the tutors have said that the row may fold in two.
 - **Should a folded row's empty half take up a row?** It does. A row with a gap between each pair of
   performers just closes up when it folds, but the rows behind still move back, and the stage may be
   refused for that depth. Dropping the empty half would need a row less.
-- **May rows that stand in each other's windows be closer than two poi reaches?** No. Their circles
-  could clear each other a little closer, but rows are kept the full swing apart, and a stage that's
-  too shallow for that is refused.
-- **Is the room kept during a move?** No, only in the formations. A move is a straight line, and two
-  lines may cross.
-- **Should places be the same on every stage?** Each stage gets its own least walking, so a free
-  performer's place may differ between stages. To rehearse for one, lay its tape marks in the hall.
-- **Should more old sheets be pointed out?** The folder of a stage that's been renamed, removed or left
-  out by `--stage` keeps its old sheets, with no warning. A save that fails partway leaves old and new
-  sheets together, and its message only names the file that failed.
-- **Should a drawing show just the part of a large stage that's used?** It shows all of it, so on a
-  60 x 40 m field names print about 1.5 mm high, and a card has no arrow for a walk under about 3 m.
 
 ## Rules that must always hold
 1. I have exactly one place in each formation, and nobody else has it.
@@ -41,10 +19,17 @@
    I see them when I face the audience.
 
 ## Other rules
+- A grouping is a named set of performers, such as wāhine or altos. The tutors mark places for it,
+  and only its members stand there. A performer may be in several.
 - Formations follow each other in the file's order, and the step from one item to the next is a
   change like any other. Walking on and off the stage isn't counted.
+- Walking is least at each change, to within a millimetre, from wherever the formation before left
+  everyone. A longer move is never taken to save walking later.
 - The first formation starts from the performers' listed order, and is rearranged while that shortens
-  the first change. This doesn't always find the best start.
+  the first change. This doesn't always find the best start, where the first two formations keep
+  places for different groups. The tutors can fix more of the first formation's places.
+- Each stage gets its own least walking, so a free performer's place may differ between stages. To
+  rehearse for one, lay its tape marks in the hall.
 - Of the ways with the least walking, one that shares it most evenly is taken. A way that's more even
   still may be taken if it adds less than a millimetre in all.
 - An item's formations share one spacing and one set of marks. Marks are lettered by row from the
@@ -52,14 +37,21 @@
 - Spacing that's between the room and the spread is rounded down to 10 cm.
 - The first row is half a step behind the front margin. A formation is never slid off the centre
   line to make it fit, and gaps at its sides and back need no floor.
-- An item's poi reach applies to everyone in it.
+- Room is kept only in the formations. A move is a straight line, and two lines may cross.
+- An item's poi reach applies to everyone in it. Rows stay a full swing apart, even if they stand in
+  each other's windows, and a stage that's too shallow for that is refused.
+- A stage that's too narrow for a row is refused, unless the tutors have said that the row may fold.
 - A row that may fold can't have a fixed place. It folds once, and the rows behind it move back.
   Its gaps fold with it, so either half may be all gaps, and that half still counts as a row.
 - If any chosen stage is too small, nothing is saved. Each such stage is reported with the first item
   that doesn't fit, and a size that would hold that item. If the stage is too narrow, that's the
   least width, and otherwise the width that the rows take on it. The depth is the least at that width.
 - Sheets are replaced one at a time, and none is ever deleted. A plan or a card that's left in a
-  stage's folder from an earlier run is pointed out, and isn't in print.html.
+  stage's folder from an earlier run is pointed out, and isn't in print.html. No others are: the
+  folder of a stage that's been renamed, removed or left out by `--stage` keeps its old sheets, with
+  no warning. A save that fails partway leaves old and new sheets together, and its message only
+  names the file that failed.
+- A drawing shows the whole stage, however little of it is used.
 - A group has the same colour on every floor plan. There are six, so from the seventh group on, its
   places and its entry in the legend have its number too.
 - An arrow stops at the edge of the place that it leads to. A walk that's too short on paper for an

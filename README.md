@@ -46,6 +46,8 @@ show file or the command, and with 3 if the output couldn't be written.
 
 - `performers` lists people, and puts them in a group if one is named. `group` makes another group
   of people who are listed. Both may be repeated.
+- Drawings show the whole stage, so on a large field, give just the area that you'll use as its `size`.
+  At 60 x 40 m, names print about 1.5 mm high, and a card has no arrow for a walk under about 3 m.
 - `margin` is kept clear along all four edges of the stage.
 - `room` is the floor that each performer has to themself. `poi` is how far a swung poi reaches from
   the performer's mark, counting the arm, and everyone is kept at least twice that apart.
