@@ -219,3 +219,31 @@ test "a group with too many places is told how many it has" with scenarios {
       == refusal(1, ["Haka: Line has 4 places (4 for wāhine) that only 2 can fill (Hana, Mere)"])
   })
 }
+
+const two_solos = """
+  performers: Hana, Mere
+  stage: Hall
+    size: 4 x 4
+  item: Waiata
+    room: 1 x 1
+    group solo: Hana
+    formation: Hana sings
+      row: solo
+      row: anyone
+  item: Mōteatea
+    room: 1 x 1
+    group solo: Mere
+    formation: Mere sings
+      row: solo
+      row: anyone
+  """
+
+test "a group that's listed under two items is refused" with scenarios {
+  with_tool(() => {
+    write_file("show", two_solos)
+    expect run_command("show --out sheets") == refusal(2, [
+      "line 12: the group solo was already listed on line 6, so list it in one place or give this one another name",
+    ])
+    expect read_file("sheets/hall/tape-marks.txt") is none
+  })
+}
