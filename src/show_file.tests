@@ -129,3 +129,61 @@ test "a line that's pasted after a soft line break still counts" {
   pasted = sample.replace("\npoi: 0.7", "\n# Short poi\u{2028}poi: 0.7")
   expect read_show(pasted).items[0].poi_reach == 700
 }
+
+// A show for five, without its lists of performers. A heading is marked true.
+const outline = [
+  ("performers: Hana", false),
+  ("# New this year.", false),
+  ("stage: Hall", true),
+  ("size: 9 x 9", false),
+  ("item: Waiata", true),
+  ("room: 1 x 1", false),
+  ("title: Te Rōpū", false),
+  ("formation: Verse", true),
+  ("row: 5 anyone", false),
+]
+
+type OutlineLine = Int where 0 <= it < outline.size
+type Label = solo | altos | poi
+
+// A `performers` or `group` line that names one performer, somewhere in the outline.
+data Listing { after: OutlineLine, label: Label, is_capitals: Bool, is_performers: Bool }
+
+// What one group's lines say. `section` is the number of headings above its first.
+data Listed { line: Size, section: Size, names: Set<Text> }
+
+test "a group has just the performers who are listed for it in one place" (listings: [Listing; 4]) {
+  var lines = List<Text>(), ungrouped = List<Text>(), section = 0
+  var expected = Map<Text, Listed>(), refusals = List<Mistake>()
+  for at, (text, is_heading) in outline {
+    lines.push(text)
+    if is_heading { section += 1 }
+    for number, listing in listings {
+      if listing.after != at { continue }
+      (key, name) = (listing.label.name, "P{number}")
+      label = if listing.is_capitals { key.upper_ascii() } else { Text(key) }
+      lines.push("{if listing.is_performers { "performers" } else { "group" }} {label}: {name}")
+      if not listing.is_performers { ungrouped.push("performers: {name}") }
+
+      edit group = expected.get_or_insert(key, Listed { line: lines.size, section, names: Set() })
+      _ = group.names.add(name)
+      if group.section != section {
+        message = "the group {label} was already listed on line {group.line}, so list it in one place or give this one another name"
+        refusals.push(Mistake { line: lines.size, message })
+      }
+    }
+  }
+
+  file = (lines + ungrouped).join("\n")
+  if refusals.first() is some(first) {
+    expect read_show(file) fails Mistake { line: first.line, message: first.message }
+    return
+  }
+
+  show = read_show(file)
+  expect show.groups.size == expected.size
+  for group in show.groups {
+    expect Set.of(group.members.map(member => show.performers[member]))
+      == expected[group.name.lower_ascii()].names
+  }
+}
