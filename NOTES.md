@@ -1,9 +1,6 @@
 # Notes
 
 ## Open questions about the spec
-- **Should a group that's named under two items be two groups?** It's one, wherever its lines are. So
-  with `group solo: Hana` under one item and `group solo: Mere` under another, either may get either
-  solo, with no warning. Refusing that would stop a long group from being listed in two places.
 - **Should a folded row's empty half take up a row?** It does. A row with a gap between each pair of
   performers just closes up when it folds, but the rows behind still move back, and the stage may be
   refused for that depth. Dropping the empty half would need a row less.
@@ -17,6 +14,7 @@
 5. A show is only refused if it really can't be done, and then the tutors are told why.
 6. My card, the floor plan and the tape marks all send me to the same spot, with left and right as
    I see them when I face the audience.
+7. Lists that the tutors wrote under different headings are never merged into one group.
 
 ## Other rules
 - A grouping is a named set of performers, such as wāhine or altos. The tutors mark places for it,

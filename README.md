@@ -46,6 +46,8 @@ show file or the command, and with 3 if the output couldn't be written.
 
 - `performers` lists people, and puts them in a group if one is named. `group` makes another group
   of people who are listed. Both may be repeated.
+- A group serves the whole show, wherever it's listed. It may take several lines, but a `stage`, `item`
+  or `formation` line between them is a mistake, so give each item's soloist a different group name.
 - Drawings show the whole stage, so on a large field, give just the area that you'll use as its `size`.
   At 60 x 40 m, names print about 1.5 mm high, and a card has no arrow for a walk under about 3 m.
 - `margin` is kept clear along all four edges of the stage.
@@ -97,7 +99,8 @@ and the program would stop if its answer failed them.
   named group's places are counted.
 
 **Only tested:**
-- The rest of reading the show file, including that a good one is accepted and means what it says.
+- The rest of reading the show file, including that a good one is accepted and means what it says,
+  and that a group that's listed under different headings is refused.
 - How wide the spacing is between its limits, that an item's formations share it, the choice of
   starting places, and sharing the walking evenly.
 - The wording of messages, that each stage that's too small gets one, the exit codes, and saving

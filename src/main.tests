@@ -247,3 +247,49 @@ test "a group that's listed under two items is refused" with scenarios {
     expect read_file("sheets/hall/tape-marks.txt") is none
   })
 }
+
+test "a group that's listed with the performers can't be added to under a formation"
+    with scenarios {
+  two_verses = """
+    performers solo: Hana
+    performers: Mere
+    stage: Hall
+      size: 4 x 4
+    item: Waiata
+      room: 1 x 1
+      formation: First verse
+        row: solo
+        row: anyone
+      formation: Second verse
+        group Solo: Mere
+        row: solo
+        row: anyone
+    """
+  with_tool(() => {
+    write_file("show", two_verses)
+    expect run_command("show") == refusal(2, [
+      "line 11: the group Solo was already listed on line 1, so list it in one place or give this one another name",
+    ])
+  })
+}
+
+test "a group that's listed in one place serves the whole show" with scenarios {
+  text = two_solos
+    .replace("performers: Hana, ", "performers wāhine: Hana\n# New this year.\nperformers wāhine: ")
+    .replace("group solo: Mere", "group second solo: Mere")
+    .replace(
+      "Mere sings\n    row: solo\n    row: anyone",
+      "Mere sings\nrow: second solo\nrow: solo",
+    )
+  stdout = """
+    Hall, 4.00 x 4.00 m
+       Formation             Spacing        Total walk  Longest
+    1  Waiata: Hana sings    2.00 x 2.00 m
+    2  Mōteatea: Mere sings  2.00 x 2.00 m      4.00 m   2.00 m
+
+    """
+  with_tool(() => {
+    write_file("show", text)
+    expect run_command("show") == CommandResult { stdout }
+  })
+}

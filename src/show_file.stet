@@ -31,9 +31,11 @@ pub fn read_show(text: Str) -> Show {
     }
   }
 
-  var rest = read_entries(text)
+  lines = read_entries(text)
+  var rest = copy lines
   title = take_single(edit rest, :title)
   cast = read_cast(edit rest)
+  check_groups_are_together(lines)
 
   var stages = List<Stage>(), items = List<Item>()
   for section in sections(rest, [:stage, :item]) {
@@ -87,6 +89,23 @@ fn read_cast(edit rest: List<Entry>) -> Cast {
   }
 
   cast
+}
+
+// A group serves the whole show, so lists under different headings can't share a name. Merging them
+// would let one item's soloist take another's solo.
+fn check_groups_are_together(lines: [Entry]) {
+  var first_lines = Map<Text, Size>(), heading_line = 0
+  for entry in lines {
+    if entry.keyword is :stage | :item | :formation { heading_line = entry.line }
+    if entry.keyword is not :performers | :group or entry.label.is_empty() { continue }
+
+    first_line = first_lines.get_or_insert(unicode.name_key(entry.label), entry.line)
+    if first_line < heading_line {
+      fail entry.mistake(
+        "the group {entry.label} was already listed on line {first_line}, so list it in one place or give this one another name"
+      )
+    }
+  }
 }
 
 fn Cast.add_name(edit self, entry: Entry, name: Str, who: Who) {
