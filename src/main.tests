@@ -293,3 +293,22 @@ test "a group that's listed in one place serves the whole show" with scenarios {
     expect run_command("show") == CommandResult { stdout }
   })
 }
+
+const example: Str = embed "../examples/bracket.txt"
+
+test "one refusal gives every item that doesn't fit, and a size for them all" with scenarios {
+  with_tool(() => {
+    write_file("show", example.replace("size: 10 x 7", "size: 7 x 5"))
+    expect run_command("show --out sheets") == refusal(1, [
+      "Marae ātea is 7.00 x 5.00 m, but Whakaeke needs 8.10 x 5.00 m, counting the margins",
+      "Marae ātea is 7.00 x 5.00 m, but Waiata-ā-ringa needs 9.00 x 3.30 m, counting the margins",
+      "Marae ātea is 7.00 x 5.00 m, but Poi needs 9.00 x 6.00 m, counting the margins",
+      "Marae ātea is 7.00 x 5.00 m, but Haka needs 9.90 x 4.80 m, counting the margins",
+      "Marae ātea would hold the whole show at 9.90 x 6.00 m, counting the margins",
+    ])
+    expect read_file("sheets/town-hall/tape-marks.txt") is none
+
+    write_file("show", example.replace("size: 10 x 7", "size: 9.90 x 6.00"))
+    expect run_command("show").exit_code == 0
+  })
+}
