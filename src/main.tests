@@ -1,5 +1,6 @@
 // These tests run the real main on a simulated machine.
 import server/scenarios { CommandResult, read_file, run_command, write_file }
+import ./length { Extent, in_metres }
 
 const trio = """
   performers wāhine: Hana, Mere
@@ -311,4 +312,72 @@ test "one refusal gives every item that doesn't fit, and a size for them all" wi
     write_file("show", example.replace("size: 10 x 7", "size: 9.90 x 6.00"))
     expect run_command("show").exit_code == 0
   })
+}
+
+// What comes before a place in a generated formation.
+table Lead    | written: Str {
+  beside      | ", "
+  also_beside | ", "
+  gap         | ", gap, "
+  row         | "\nrow: "
+  folding_row | "\nrow may fold: "
+}
+
+type Decimetres = Int where 1 <= it <= 80
+
+// An item for six, whose first row may fold. Its room is in units of 35 cm.
+data DrawnItem { leads: [Lead; 5], across: Side, deep: Side, has_poi: Bool }
+
+fn DrawnItem.written(self, name: Str) -> Text {
+  """
+    item: {name}
+    room: {in_metres(350 * @across)} x {in_metres(350 * @deep)}
+    poi: {if @has_poi { "0.45" } else { "0" }}
+    formation: Generated
+    row may fold: anyone{@leads.map(lead => "{lead.written}anyone").join("")}
+    """
+}
+
+fn complaints(show: Show, size: Extent) -> List<Text> {
+  _ = plan_all(show, [Stage { ..show.stages[0], size }]) catch e { return e.messages }
+  []
+}
+
+fn size_for_whole_show(message: Str) -> Extent {
+  [_, _, _, _, _, _, _, across, "x", deep, ..] =
+    message.replace(".", "").words().map(word => Text(word)) else panic("no size in: {message}")
+  (some(width), some(depth)) = (across.to_int(), deep.to_int()) else panic("not a length")
+  Extent { across: 10 * width, deep: 10 * depth }
+}
+
+test "a refusal has each item's own line, and then the least size for the whole show" (
+  items: [DrawnItem; 3],
+  across: Decimetres,
+  deep: Decimetres,
+  has_margin: Bool,
+) {
+  var text = "performers: A, B, C, D, E, F\nstage: Hall\nsize: 1 x 1\n"
+  if has_margin { text.add("margin: 0.25\n") }
+  for at, item in items { text.add(item.written("Item {at}") + "\n") }
+  (show, size) = (read_show(text), Extent { across: 100 * across, deep: 100 * deep })
+
+  messages = complaints(show, size)
+  each_alone =
+    show.items.filter_map(item => complaints(Show { ..show, items: [item] }, size).first())
+  expect messages.is_empty() == each_alone.is_empty()
+  last = messages.last() else return
+  expect messages.size == each_alone.size + 1
+
+  enough = size_for_whole_show(last)
+  expect messages
+    == each_alone + ["Hall would hold the whole show at {enough}, counting the margins"]
+  expect enough.across >= size.across and enough.deep >= size.deep
+  expect complaints(show, enough).is_empty()
+  if enough.across > size.across {
+    expect not complaints(show, Extent { across: enough.across - 10, deep: 1_000_000 }).is_empty()
+  }
+
+  if enough.deep > size.deep {
+    expect not complaints(show, Extent { ..enough, deep: enough.deep - 10 }).is_empty()
+  }
 }
