@@ -1,6 +1,8 @@
 # Notes
 
 ## Open questions about the spec
+- **What if the whole show needs more than 1000 m?** The refusal gives the true size, though a show
+  file can't have a stage that large.
 - **Should a folded row's empty half take up a row?** It does. A row with a gap between each pair of
   performers just closes up when it folds, but the rows behind still move back, and the stage may be
   refused for that depth. Dropping the empty half would need a row less.
@@ -15,6 +17,8 @@
 6. My card, the floor plan and the tape marks all send me to the same spot, with left and right as
    I see them when I face the audience.
 7. Lists that the tutors wrote under different headings are never merged into one group.
+8. A stage that's enlarged to the size given for the whole show is no longer too small. With a
+   centimetre less, on a side that had to grow, it still is.
 
 ## Other rules
 - A grouping is a named set of performers, such as wāhine or altos. The tutors mark places for it,
@@ -41,9 +45,12 @@
 - A stage that's too narrow for a row is refused, unless the tutors have said that the row may fold.
 - A row that may fold can't have a fixed place. It folds once, and the rows behind it move back.
   Its gaps fold with it, so either half may be all gaps, and that half still counts as a row.
-- If any chosen stage is too small, nothing is saved. Each such stage is reported with the first item
+- If any chosen stage is too small, nothing is saved. Each such stage is reported with every item
   that doesn't fit, and a size that would hold that item. If the stage is too narrow, that's the
   least width, and otherwise the width that the rows take on it. The depth is the least at that width.
+- A stage's report ends with a size for the whole show: the least width at which every item can fit,
+  and the least depth at that width, neither less than the stage's own. Fewer rows may fold there, so
+  it may be shallower than the size that's given for one item.
 - Sheets are replaced one at a time, and none is ever deleted. A plan or a card that's left in a
   stage's folder from an earlier run is pointed out, and isn't in print.html. No others are: the
   folder of a stage that's been renamed, removed or left out by `--stage` keeps its old sheets, with

@@ -18,7 +18,8 @@ Each stage gets a folder:
 | `print.html` | All of those on A4 pages, to print from a browser |
 
 It exits with 1 if a stage is too small or the groupings can't be kept, with 2 for a mistake in the
-show file or the command, and with 3 if the output couldn't be written.
+show file or the command, and with 3 if the output couldn't be written. For a stage that's too
+small, it lists each item that doesn't fit, and then the size that would hold the whole show.
 
 ## The show file
 
@@ -81,9 +82,12 @@ it isn't proved that the program never stops on an internal error.
 - A stage is refused as too small just when an item doesn't fit it. Then no other spacing or choice
   of rows to fold would fit either, as long as rows stay centred, start from the front, and are
   spaced by at least the room and twice the poi's reach, both across and back.
-- The refusal names the first such item. That item fits the size that's asked for, and any larger
-  stage with the same margins, though a later item may need more. If more width is asked for, no less
-  would do. No less depth would do at that width, or at the stage's own.
+- The refusal names every such item and no other, in the show's order. Each fits the size that's asked
+  for it, and any larger stage with the same margins. If more width is asked for, no less would do. No
+  less depth would do at that width, or at the stage's own.
+- Every item fits the size that's given for the whole show, and neither side is less than the stage's
+  own. If it's wider than the stage, no less width would do at any depth. If it's deeper, no less depth
+  would do at that width.
 - A show file is never accepted if a formation has too many or too few places, or a fixed place in a
   row that may fold.
 

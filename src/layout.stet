@@ -2,7 +2,7 @@
 //
 // An item's formations share one grid, so they share tape marks, and a place that's drawn the same
 // in two of them is the same spot. Rows are centred, and start from the front.
-import ./length { Point, in_metres }
+import ./length { Length, Point, in_metres }
 import ./show { Item, Row, Stage, Who }
 
 part layout_rules, layout_proofs, layout_size_proofs
@@ -26,7 +26,10 @@ pub Span is Shown {
 pub data Layout { item: Size, formation: Size, spacing: Span, places: List<Place> }
 
 // An item doesn't fit, but would on a stage of this size, counting its margins.
-pub data TooSmall { item: Size, needed: Span }
+pub data Misfit { item: Size, needed: Span }
+
+// The items that don't fit a stage, and the least that it has to grow to for every item to fit.
+pub data TooSmall { misfits: List<Misfit>, whole_show: Span }
 
 // A place before it has a size. `column` counts half steps from the centre line, so that a row with
 // an even number of cells stands in the windows of a row with an odd number.
@@ -48,8 +51,14 @@ pub fn lay_out(items: [Item], stage: Stage) -> List<Layout> {
   claim succeeds == all_fit(items, stage)
   claim if fails TooSmall(problem) { is_too_small(problem, items, stage) }
 
-  var layouts = List<Layout>()
-  for index in 0..items.size { layouts.append(lay_out_item(items, index, stage)) }
+  var layouts = List<Layout>(), misfits = List<Misfit>()
+  for index in 0..items.size {
+    layouts.append(lay_out_item(items, index, stage)) catch misfit { misfits.push(misfit) }
+  }
+
+  if not misfits.is_empty() {
+    fail TooSmall { misfits, whole_show: size_for_all(items, stage) }
+  }
 
   layouts
 }
@@ -67,9 +76,7 @@ fn lay_out_item(items: [Item], index: Size, stage: Stage) -> List<Layout> {
   }
 
   claim succeeds == fits(items[index], stage.size.across, stage.size.deep, stage.margin)
-  claim if fails TooSmall(problem) {
-    problem.item == index and is_size_needed(problem.needed, items[index], stage)
-  }
+  claim if fails Misfit(misfit) { misfit.item == index and is_misfit(misfit, items, stage) }
 
   item = items[index]
   room = room_needed(item)
@@ -88,7 +95,7 @@ fn lay_out_item(items: [Item], index: Size, stage: Stage) -> List<Layout> {
   (some(across), some(deep)) = (
     spacing_within(stage.size.across - edges, steps.across, room.across, spread.across),
     spacing_within(stage.size.deep - edges, steps.deep, room.deep, spread.deep),
-  ) else fail TooSmall { item: index, needed: size_needed(item, stage, steps) }
+  ) else fail Misfit { item: index, needed: size_needed(item, stage.size.across, stage.margin) }
 
   spacing = Span { across, deep }
   var layouts = List<Layout>()
@@ -105,30 +112,60 @@ fn lay_out_item(items: [Item], index: Size, stage: Stage) -> List<Layout> {
   layouts
 }
 
-// `steps` holds the rows as they fold on this stage. One that's wide enough may fold fewer of them,
-// and so need less depth.
-fn size_needed(item: Item, stage: Stage, steps: Span) -> Span {
-  proved require is_least_grid(
-    steps,
-    item,
-    most_abreast(item, stage.size.across - 2 * stage.margin),
-  )
-  claim is_size_needed(result, item, stage)
+// The width that an item's rows take as they fold on a stage of this `width`, and their depth. A
+// stage that's wide enough may fold fewer of them, and so need less depth.
+fn size_needed(item: Item, width: Size, margin: Length) -> Span {
+  claim is_size_needed(result, item, width, margin)
 
-  (room, edges) = (room_needed(item), 2 * stage.margin)
-  formations = slots_within(item, steps.across)
-  refolded = steps_to_hold(formations)
+  (room, edges) = (room_needed(item), 2 * margin)
+  steps = least_grid(item, (width - edges) / room.across)
+  refolded = least_grid(item, steps.across)
   needed = Span {
     across: steps.across * room.across + edges,
     deep: refolded.deep * room.deep + edges,
   }
 
-  proof tight_grid_is_least(refolded, formations, item, steps.across)
-  prove every other: Span { is_true_of(needed, item, stage, other.across, other.deep) } by {
-    size_is_true(needed, item, stage, steps, refolded, other)
+  prove every other: Span { is_true_of(needed, item, width, margin, other) } by {
+    size_is_true(needed, item, width, margin, steps, refolded, other)
   }
 
   needed
+}
+
+// The width comes first, since one item's width may undo another's folds.
+fn size_for_all(items: [Item], stage: Stage) -> Span {
+  claim is_size_for_all(result, items, stage)
+
+  var across: Size = stage.size.across
+  spec var ample_depth: Size = 0
+  for at, item in items {
+    invariant is_width_for(Span { across, deep: ample_depth }, items, at, stage)
+
+    needed = size_needed(item, stage.size.across, stage.margin)
+    proof widening_holds(Span { across, deep: ample_depth }, needed, items, at, stage)
+    across = max(across, needed.across)
+    spec ample_depth = max(ample_depth, needed.deep)
+  }
+
+  var deep: Size = stage.size.deep
+  for at, item in items {
+    invariant is_depth_for(Span { across, deep }, items, at, stage)
+
+    needed = size_needed(item, across, stage.margin)
+    proof deepening_holds(Span { across, deep }, needed, ample_depth, items, at, stage)
+    deep = max(deep, needed.deep)
+  }
+
+  Span { across, deep }
+}
+
+fn least_grid(item: Item, most_across: Int) -> Span {
+  claim is_least_grid(result, item, most_across)
+
+  formations = slots_within(item, most_across)
+  steps = steps_to_hold(formations)
+  proof tight_grid_is_least(steps, formations, item, most_across)
+  steps
 }
 
 // The room that the tutors asked for, widened to hold a full swing of the poi.

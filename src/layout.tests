@@ -23,6 +23,12 @@ fn points(layout: Layout) -> List<(Int, Int)> {
   layout.places.map(place => (place.at.left, place.at.back))
 }
 
+// What's refused on a stage that's too small.
+fn misfits_on(items: [Item], stage: Stage) -> List<Misfit> {
+  _ = lay_out(items, stage) catch problem { return problem.misfits }
+  []
+}
+
 test "rows are centred, start at the front, and stand in each other's windows" {
   layouts = lay_out([item_of([drawn(["o.o", "oo"])])], stage_of(4000, 3400, margin: 500))
   expect points(layouts[0]) == [(-1000, 1100), (1000, 1100), (-500, 2300), (500, 2300)]
@@ -43,7 +49,7 @@ test "the tutors' spread replaces the default" {
 test "a stage that's a centimetre short is refused, with the size that's needed" {
   items = [item_of([drawn(["o"])]), item_of([drawn(["oooo", "ooo"])])]
   stage = each(stage_of(3590, 2200, margin: 100), stage_of(3600, 2190, margin: 100))
-  expect lay_out(items, stage) fails TooSmall { item: 1, needed: Span { across: 3600, deep: 2200 } }
+  expect misfits_on(items, stage) == [Misfit { item: 1, needed: Span { across: 3600, deep: 2200 } }]
 }
 
 test "poi widen the room" {
@@ -99,10 +105,8 @@ test "gaps fold with their row" {
 
 test "a folded row still needs its room" {
   stage = each(stage_of(2540, 3000), stage_of(2550, 2990))
-  expect lay_out([folding(5)], stage) fails TooSmall {
-    needed: Span { across: 2550, deep: 3000 },
-    ..,
-  }
+  expect misfits_on([folding(5)], stage)
+    == [Misfit { item: 0, needed: Span { across: 2550, deep: 3000 } }]
 }
 
 test "the size that's needed has no depth for a fold that its width would undo" {
@@ -110,10 +114,8 @@ test "the size that's needed has no depth for a fold that its width would undo" 
   formation.rows[0].may_fold = true
   items = [item_of([formation])]
   expect lay_out(items, stage_of(5100, 2000)) succeeds
-  expect lay_out(items, stage_of(each(500, 4000, 5090), 2000)) fails TooSmall {
-    item: 0,
-    needed: Span { across: 5100, deep: 2000 },
-  }
+  expect misfits_on(items, stage_of(each(500, 4000, 5090), 2000))
+    == [Misfit { item: 0, needed: Span { across: 5100, deep: 2000 } }]
 }
 
 type Decimetres = Int where 1 <= it <= 90

@@ -187,27 +187,56 @@ pub spec fn all_fit(items: [Item], stage: Stage) -> Bool {
   every item in items { fits(item, stage.size.across, stage.size.deep, stage.margin) }
 }
 
-// What the size in a refusal promises about a stage of another size, with the same margins.
-spec fn is_true_of(needed: Span, item: Item, stage: Stage, across: Int, deep: Int) -> Bool {
-  if not fits(item, across, deep, stage.margin) {
-    return across < needed.across or deep < needed.deep
-  }
+// What an item's size, in the refusal of a stage of this `width`, promises about a stage of another
+// size with the same margins.
+spec fn is_true_of(needed: Span, item: Item, width: Int, margin: Int, other: Span) -> Bool {
+  Span { across, deep } = other
+  if not fits(item, across, deep, margin) { return across < needed.across or deep < needed.deep }
 
   // The refusal asks for no more width than it has to, and for no more depth at that width.
-  (needed.across <= stage.size.across or needed.across <= across)
-    and (needed.deep <= deep or across > max(needed.across, stage.size.across))
+  (needed.across <= width or needed.across <= across)
+    and (needed.deep <= deep or across > max(needed.across, width))
 }
 
-spec fn is_size_needed(needed: Span, item: Item, stage: Stage) -> Bool {
-  every other: Span { is_true_of(needed, item, stage, other.across, other.deep) }
+spec fn is_size_needed(needed: Span, item: Item, width: Int, margin: Int) -> Bool {
+  every other: Span { is_true_of(needed, item, width, margin, other) }
 }
 
-// Whether a refusal names the first item that doesn't fit, and the size that it needs.
-pub spec fn is_too_small(problem: TooSmall, items: [Item], stage: Stage) -> Bool {
-  items.get(problem.item) is some(item)
-    and all_fit(items[..problem.item], stage)
+spec fn is_misfit(misfit: Misfit, items: [Item], stage: Stage) -> Bool {
+  items.get(misfit.item) is some(item)
     and not fits(item, stage.size.across, stage.size.deep, stage.margin)
-    and is_size_needed(problem.needed, item, stage)
+    and is_size_needed(misfit.needed, item, stage.size.across, stage.margin)
+}
+
+spec fn holds_all(size: Span, items: [Item], margin: Int) -> Bool {
+  every item in items { fits(item, size.across, size.deep, margin) }
+}
+
+// Whether the stage would hold every item if it grew to this size. If it's wider, no less width
+// would do at any depth, and if it's deeper, no less depth would do at that width.
+spec fn is_size_for_all(size: Span, items: [Item], stage: Stage) -> Bool {
+  size.across >= stage.size.across
+    and size.deep >= stage.size.deep
+    and holds_all(size, items, stage.margin)
+    and every other: Span {
+      if holds_all(other, items, stage.margin) {
+        size.across <= max(other.across, stage.size.across)
+          and (size.deep <= max(other.deep, stage.size.deep) or other.across > size.across)
+      }
+    }
+}
+
+// Whether a refusal names just the items that don't fit, in order, and gives the right sizes.
+pub spec fn is_too_small(problem: TooSmall, items: [Item], stage: Stage) -> Bool {
+  TooSmall { misfits, whole_show } = problem
+  misfits.size > 0
+    and (every misfit in misfits { is_misfit(misfit, items, stage) })
+    and (every at in 1..misfits.size { misfits[at - 1].item < misfits[at].item })
+    and (every index, item in items {
+      fits(item, stage.size.across, stage.size.deep, stage.margin)
+        or any misfit in misfits { misfit.item == index }
+    })
+    and is_size_for_all(whole_show, items, stage)
 }
 
 spec fn are_allowed_folds(folds: [Bool], rows: [Row]) -> Bool {

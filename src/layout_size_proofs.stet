@@ -115,23 +115,24 @@ proof fn least_grid_decides(steps: Span, item: Item, most_across: Int, across: I
 proof fn size_is_true(
   needed: Span,
   item: Item,
-  stage: Stage,
+  width: Size,
+  margin: Length,
   here: Span,
   there: Span,
   other: Span,
 ) {
-  spec edges = 2 * stage.margin
-  spec most_across = most_abreast(item, stage.size.across - edges)
+  spec edges = 2 * margin
+  spec most_across = most_abreast(item, width - edges)
 
   require is_least_grid(here, item, most_across), is_least_grid(there, item, here.across)
   require needed.across == here.across * least_across(item) + edges
   require needed.deep == there.deep * least_deep(item) + edges
 
-  claim is_true_of(needed, item, stage, other.across, other.deep)
+  claim is_true_of(needed, item, width, margin, other)
 
   across = most_abreast(item, other.across - edges)
   deep = (other.deep - edges) / least_deep(item)
-  steps_in(stage.size.across - edges, least_across(item), here.across)
+  steps_in(width - edges, least_across(item), here.across)
 
   // The size is enough, and so is any larger one.
   refolding_holds(item, most_across, here.across, here.deep, here.across, here.deep)
@@ -157,4 +158,59 @@ proof fn size_is_true(
     steps_in(other.across - edges, least_across(item), across)
     refolding_holds(item, across, across, deep, most_across, deep)
   }
+}
+
+// Whether the first `count` items fit this size and any larger one, and the show needs its width.
+spec fn is_width_for(size: Span, items: [Item], count: Int, stage: Stage) -> Bool {
+  0 <= count <= items.size and size.across >= stage.size.across and every other: Span {
+    (if other.across >= size.across and other.deep >= size.deep {
+      holds_all(other, items[..count], stage.margin)
+    })
+      and if holds_all(other, items, stage.margin) {
+        size.across <= max(other.across, stage.size.across)
+      }
+  }
+}
+
+proof fn widening_holds(size: Span, needed: Span, items: [Item], at: Int, stage: Stage) {
+  require 0 <= at < items.size, is_width_for(size, items, at, stage)
+  require is_size_needed(needed, items[at], stage.size.across, stage.margin)
+
+  spec grown = Span { across: max(size.across, needed.across), deep: max(size.deep, needed.deep) }
+  claim is_width_for(grown, items, at + 1, stage)
+}
+
+// Whether the first `count` items fit this size, and the show needs its depth unless it's wider.
+spec fn is_depth_for(size: Span, items: [Item], count: Int, stage: Stage) -> Bool {
+  0 <= count <= items.size
+    and size.deep >= stage.size.deep
+    and holds_all(size, items[..count], stage.margin)
+    and every other: Span {
+      if holds_all(other, items, stage.margin) and other.across <= size.across {
+        size.deep <= max(other.deep, stage.size.deep)
+      }
+    }
+}
+
+proof fn deepening_holds(
+  size: Span,
+  needed: Span,
+  ample_depth: Size,
+  items: [Item],
+  at: Int,
+  stage: Stage,
+) {
+  spec ample = Span { ..size, deep: ample_depth }
+
+  require 0 <= at < items.size, is_depth_for(size, items, at, stage)
+  require is_width_for(ample, items, items.size, stage)
+  require is_size_needed(needed, items[at], size.across, stage.margin)
+
+  spec grown = Span { ..size, deep: max(size.deep, needed.deep) }
+  claim is_depth_for(grown, items, at + 1, stage)
+
+  prove holds_all(ample, items, stage.margin)
+  prove is_true_of(needed, items[at], size.across, stage.margin, ample)
+  prove needed.across <= size.across
+  prove is_true_of(needed, items[at], size.across, stage.margin, grown)
 }

@@ -64,7 +64,7 @@ fn plan_all(show: Show, stages: [Stage]) -> List<(Stage, List<Scene>)> {
     scenes = plan_stage(show, stage) catch e {
       match e {
         Unfillable(problem) => unfillable = problem
-        TooSmall(problem) => messages.push(report.why_too_small(show, stage, problem))
+        TooSmall(problem) => messages.append(report.why_too_small(show, stage, problem))
       }
 
       continue

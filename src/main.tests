@@ -62,7 +62,9 @@ test "each stage that's too small is reported" with scenarios {
     write_file("show", trio.replace("room: 1 x 1", "room: 1 x 1\npoi: 0.7"))
     expect run_command("show") == refusal(1, [
       "Hall is 4.00 x 4.00 m, but Haka needs 4.20 x 2.80 m, counting the margins",
+      "Hall would hold the whole show at 4.20 x 4.00 m, counting the margins",
       "Porch is 3.00 x 2.00 m, but Haka needs 4.20 x 2.80 m, counting the margins",
+      "Porch would hold the whole show at 4.20 x 2.80 m, counting the margins",
     ])
   })
 }
@@ -172,6 +174,7 @@ test "a stage that's too small is reported even if the groupings can't be kept" 
     write_file("show", trio.replace("4 x 4", "2 x 4").replace("wāhine, Tama", "wāhine, Mere"))
     expect run_command("show") == refusal(1, [
       "Hall is 2.00 x 4.00 m, but Haka needs 3.00 x 2.00 m, counting the margins",
+      "Hall would hold the whole show at 3.00 x 4.00 m, counting the margins",
       "Haka: Line has 3 places (2 for wāhine, 1 for Mere) that only 2 can fill (Hana, Mere)",
     ])
   })
@@ -191,10 +194,13 @@ test "each reason for a refusal is given once, whatever the other stages need" (
       expected.push(
         "S{at} is {across}.00 x {deep}.00 m, but Haka needs 3.00 x 2.00 m, counting the margins"
       )
+      expected.push(
+        "S{at} would hold the whole show at {max(across, 3)}.00 x {max(deep, 2)}.00 m, counting the margins"
+      )
     }
   }
 
-  if not is_fillable and expected.size < sizes.size {
+  if not is_fillable and sizes.any(((across, deep)) => across >= 3 and deep >= 2) {
     expected.push("Haka: Wedge has 3 places (3 for wāhine) that only 2 can fill (Hana, Mere)")
   }
 
@@ -311,6 +317,31 @@ test "one refusal gives every item that doesn't fit, and a size for them all" wi
 
     write_file("show", example.replace("size: 10 x 7", "size: 9.90 x 6.00"))
     expect run_command("show").exit_code == 0
+  })
+}
+
+test "the whole show's depth has no fold that another item's width would undo" with scenarios {
+  text = """
+    performers: Hana, Mere, Kiri, Tama, Pita
+    stage: Hall
+      size: 5 x 3.5
+      margin: 0.5
+    item: Waiata
+      room: 1 x 2
+      formation: Long row
+        row may fold: 5 anyone
+    item: Haka
+      room: 1 x 1
+      formation: One line
+        row: 5 anyone
+    """
+  with_tool(() => {
+    write_file("show", text)
+    expect run_command("show") == refusal(1, [
+      "Hall is 5.00 x 3.50 m, but Waiata needs 4.00 x 5.00 m, counting the margins",
+      "Hall is 5.00 x 3.50 m, but Haka needs 6.00 x 2.00 m, counting the margins",
+      "Hall would hold the whole show at 6.00 x 3.50 m, counting the margins",
+    ])
   })
 }
 

@@ -27,9 +27,14 @@ pub fn summary(show: Show, stage: Stage, scenes: [Scene]) -> Text {
     + unicode.format_table(rows, [:right, :left, :left, :right, :right])
 }
 
-pub fn why_too_small(show: Show, stage: Stage, problem: TooSmall) -> Text {
-  item = show.items[problem.item].name
-  "{stage.name} is {stage.size}, but {item} needs {problem.needed}, counting the margins"
+pub fn why_too_small(show: Show, stage: Stage, problem: TooSmall) -> List<Text> {
+  var lines = problem.misfits.map(misfit => {
+    item = show.items[misfit.item].name
+    "{stage.name} is {stage.size}, but {item} needs {misfit.needed}, counting the margins"
+  })
+
+  lines.push("{stage.name} would hold the whole show at {problem.whole_show}, counting the margins")
+  lines
 }
 
 pub fn why_unfillable(show: Show, problem: Unfillable) -> Text {

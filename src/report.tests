@@ -35,7 +35,7 @@ fn size_asked_for(item: Str, across: Int, deep: Int) -> (Int, Int)? {
   size = "{in_metres(across)} x {in_metres(deep)}"
   show = read_show("stage: Hall\nsize: {size}\nmargin: 0.25\n{item}")
   _ = lay_out(show.items, show.stages[0]) catch problem {
-    words = why_too_small(show, show.stages[0], problem).words().list()
+    words = why_too_small(show, show.stages[0], problem)[0].words().list()
     ["Hall", "is", _, "x", _, "m,", "but", "Poi", "needs", width, "x", depth, "m,", ..] =
       words else panic("the message has no size")
     return (millimetres(width), millimetres(depth))
