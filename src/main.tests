@@ -412,3 +412,32 @@ test "a refusal has each item's own line, and then the least size for the whole 
     expect not complaints(show, Extent { ..enough, deep: enough.deep - 10 }).is_empty()
   }
 }
+
+// A formation of these rows with Tama behind them, on a stage of this size.
+fn open_row(size: Str, rows: Str) -> Text {
+  """
+    performers: Hana, Mere, Kiri, Tama
+    stage: Hall
+    size: {size}
+    item: Waiata
+    room: 1 x 1
+    formation: Open row
+    {rows}
+    row: Tama
+    """
+}
+
+test "a folded row's empty half takes no row" with scenarios {
+  stdout = """
+    Hall, 4.00 x 2.00 m
+       Formation         Spacing        Total walk  Longest
+    1  Waiata: Open row  1.30 x 1.00 m
+
+    """
+  with_tool(() => {
+    write_file("show", open_row("4 x 2", "row may fold: anyone, gap, anyone, gap, anyone"))
+    expect run_command("show --out sheets") == CommandResult { stdout }
+    marks = read_file("sheets/hall/tape-marks.txt") else panic("there are no tape marks")
+    expect marks.contains("B1            1.50 m  on the centre line")
+  })
+}
