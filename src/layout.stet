@@ -215,6 +215,7 @@ fn folded_slots(rows: [Row], most_across: Int) -> List<Slot> {
 fn folded(rows: [Row], most_across: Int) -> List<Row> {
   spec folds = folds_within(rows, most_across)
   claim is_folding(result, rows, folds, rows.size)
+  claim result.count(row => is_all_gaps(row)) == rows.count(row => is_all_gaps(row))
 
   var fitted = List<Row>()
   for index, row in rows {

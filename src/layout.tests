@@ -145,3 +145,31 @@ test "a stage is refused only if someone would be off it at the closest spacing"
     expect lay_out(items, stage) fails TooSmall { .. }
   }
 }
+
+type Taken = List<Bool> where 1 <= it.size <= 8
+type Abreast = Int where 1 <= it <= 8
+
+test "the only rows that nobody stands in are the tutors' own" (
+  drawing: [Taken; 3],
+  abreast: Abreast,
+) {
+  // Each place is for the group with its row's number. The last row shows where the others end.
+  var rows = List<Row>()
+  for number, taken in drawing {
+    cells = taken.map(is_place => if is_place { some(Who.group(number)) } else { none })
+    rows.push(Row { cells, may_fold: true })
+  }
+
+  rows.push(Row { cells: [some(:group(drawing.size))] })
+  var item = item_of([Formation { name: "Generated", rows }])
+  item.spread = item.room
+  longest = drawing.map(taken => taken.size).max() else panic("there are rows")
+  places = lay_out([item], stage_of(850 * max(abreast, longest.ceil_div(2)), 7000))[0].places
+
+  var next = 500
+  for number in 0..rows.size {
+    backs = Set.of(places.filter(place => place.who == :group(number)).map(place => place.at.back))
+    expect backs.all(back => next <= back < next + 1000 * backs.size)
+    next += 1000 * max(backs.size, 1)
+  }
+}

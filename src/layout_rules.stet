@@ -43,6 +43,10 @@ pub spec fn least_deep(item: Item) -> Int { max(item.room.deep, 2 * item.poi_rea
 // How many half steps a cell is from the middle of its row, toward the audience's right.
 spec fn off_centre(position: Int, cells: Int) -> Int { position - (cells - 1 - position) }
 
+spec fn is_all_gaps(row: Row) -> Bool {
+  every cell in row.cells { cell is none }
+}
+
 // The tutors have to allow it, and there have to be two cells to part.
 spec fn can_fold(row: Row) -> Bool { row.may_fold and row.cells.size >= 2 }
 
