@@ -3,9 +3,6 @@
 ## Open questions about the spec
 - **What if the whole show needs more than 1000 m?** The refusal gives the true size, though a show
   file can't have a stage that large.
-- **Should a folded row's empty half take up a row?** It does. A row with a gap between each pair of
-  performers just closes up when it folds, but the rows behind still move back, and the stage may be
-  refused for that depth. Dropping the empty half would need a row less.
 
 ## Rules that must always hold
 1. I have exactly one place in each formation, and nobody else has it.
@@ -19,6 +16,7 @@
 7. Lists that the tutors wrote under different headings are never merged into one group.
 8. A stage that's enlarged to the size given for the whole show is no longer too small. With a
    centimetre less, on a side that had to grow, it still is.
+9. Folding never adds a row that nobody stands in.
 
 ## Other rules
 - A grouping is a named set of performers, such as wāhine or altos. The tutors mark places for it,
@@ -44,7 +42,8 @@
   each other's windows, and a stage that's too shallow for that is refused.
 - A stage that's too narrow for a row is refused, unless the tutors have said that the row may fold.
 - A row that may fold can't have a fixed place. It folds once, and the rows behind it move back.
-  Its gaps fold with it, so either half may be all gaps, and that half still counts as a row.
+  Its gaps fold with it. A half that's all gaps takes no row, so the other half stands in the row's
+  own position, and nobody moves back. A row of gaps that the tutors wrote never folds, and takes a row.
 - If any chosen stage is too small, nothing is saved. Each such stage is reported with every item
   that doesn't fit, and a size that would hold that item. If the stage is too narrow, that's the
   least width, and otherwise the width that the rows take on it. The depth is the least at that width.

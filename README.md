@@ -61,6 +61,7 @@ small, it lists each item that doesn't fit, and then the size that would hold th
 - Rows are centred, so a row of six stands in the windows of a row of seven. A `gap` at one end
   shifts a row by half a step.
 - On a stage that's too narrow for a `row may fold`, every second place steps back into a new row.
+  If either half is all gaps, the other stays in the row's own position, and no row is added.
 
 `title`, `group`, `margin`, `poi` and `spread` are optional, and so is the indenting.
 
@@ -74,6 +75,7 @@ it isn't proved that the program never stops on an internal error.
 - It has each formation of each item once, in the show's order.
 - A formation's places are just those of the tutors' rows, each where they drew it and for the leader
   or group that they named. A row folds only if it may and is too wide, and then as described above.
+  Folding never adds a row that nobody stands in.
 - Every place has its own item's room and the whole swing of the poi to itself, inside the stage's
   margins. Spacing is never less than that, and grows no further than the spread.
 - A stage's sheets are only drawn from such a plan, made for that stage.
@@ -95,7 +97,7 @@ it isn't proved that the program never stops on an internal error.
 and the program would stop if its answer failed them.
 - Everyone has exactly one place in each formation, and no place is shared or left empty.
 - Each leader stands where the tutors wrote their name, a row further back for each row in front that
-  folds. A group's place goes to one of its members.
+  folds into two. A group's place goes to one of its members.
 - At each change, from where everyone was standing, the total of the straight walks is the least
   that's allowed, to within a millimetre. Other starting places may give a shorter first change.
 - A plan for a stage that's large enough is only refused if there's no way to fill one of the show's

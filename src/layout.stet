@@ -211,7 +211,8 @@ fn folded_slots(rows: [Row], most_across: Int) -> List<Slot> {
   slots
 }
 
-// Splits each row that's too wide, if it may fold. Every second cell steps back into a new row.
+// Splits each row that's too wide, if it may fold. Every second cell steps back into a new row, and
+// a half that's all gaps is left out.
 fn folded(rows: [Row], most_across: Int) -> List<Row> {
   spec folds = folds_within(rows, most_across)
   claim is_folding(result, rows, folds, rows.size)
@@ -226,11 +227,22 @@ fn folded(rows: [Row], most_across: Int) -> List<Row> {
       continue
     }
 
-    fitted.push(Row { cells: List.filled_by((row.cells.size + 1) / 2, at => row.cells[2 * at]) })
-    fitted.push(Row { cells: List.filled_by(row.cells.size / 2, at => row.cells[2 * at + 1]) })
+    if half_of(row, 0) is some(front) { fitted.push(front) }
+    if half_of(row, 1) is some(back) { fitted.push(back) }
   }
 
   fitted
+}
+
+// Every second cell of a row, starting from `first`, or none if those are all gaps.
+fn half_of(row: Row, first: Int) -> Row? {
+  require 0 <= first <= 1
+  claim (result is not none) == has_place_in_half(row, first)
+  claim if result is some(half) { is_half(half, row, first) and not is_all_gaps(half) }
+
+  cells = List.filled_by((row.cells.size + 1 - first) / 2, at => row.cells[2 * at + first])
+  if cells.all(cell => cell is none) { return none }
+  Row { cells }
 }
 
 fn needs_folding(row: Row, most_across: Int) -> Bool {

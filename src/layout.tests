@@ -91,7 +91,7 @@ test "an even row folds into pairs, one behind the other" {
 test "gaps fold with their row" {
   var formation = drawn([".oo.oo", "o.o.o", "o"])
   for edit row in formation.rows { row.may_fold = true }
-  expect points(lay_out([item_of([formation])], stage_of(3000, 5000))[0]) == [
+  expect points(lay_out([item_of([formation])], stage_of(3000, 4000))[0]) == [
     (0, 500),
     (1000, 500),
     (-1000, 1500),
@@ -99,7 +99,7 @@ test "gaps fold with their row" {
     (-1000, 2500),
     (0, 2500),
     (1000, 2500),
-    (0, 4500),
+    (0, 3500),
   ]
 }
 

@@ -4,7 +4,9 @@ part of layout
 // Whether the tutors' rows have a place for `who` at this point of the grid.
 spec fn is_drawn(rows: [Row], folds: [Bool], who: Who, grid: OnGrid) -> Bool {
   any index, row in rows {
-    any position, cell in row.cells { cell == who and on_grid(row, index, position, folds) == grid }
+    any position, cell in row.cells {
+      cell == who and on_grid(rows, index, position, folds) == grid
+    }
   }
 }
 
@@ -15,7 +17,7 @@ spec fn are_slots_of(slots: [Slot], rows: [Row], folds: [Bool]) -> Bool {
     and every index, row in rows {
       every position, cell in row.cells {
         cell is none or any slot in slots {
-          cell == slot.who and slot.grid() == on_grid(row, index, position, folds)
+          cell == slot.who and slot.grid() == on_grid(rows, index, position, folds)
         }
       }
     }
@@ -29,18 +31,24 @@ spec fn is_half(half: Row?, row: Row, first: Int) -> Bool {
 }
 
 spec fn is_fitted_at(fitted: [Row], front: Int, row: Row, folds: Bool) -> Bool {
-  if folds {
-    is_half(fitted.get(front), row, 0) and is_half(fitted.get(front + 1), row, 1)
-  } else {
+  if not folds {
     fitted.get(front) == row
+  } else if not has_place_in_half(row, 0) {
+    is_half(fitted.get(front), row, 1)
+  } else if not has_place_in_half(row, 1) {
+    is_half(fitted.get(front), row, 0)
+  } else {
+    is_half(fitted.get(front), row, 0) and is_half(fitted.get(front + 1), row, 1)
   }
 }
 
 // Whether `fitted` is what folding makes of the first `count` rows.
 spec fn is_folding(fitted: [Row], rows: [Row], folds: [Bool], count: Int) -> Bool {
-  count <= rows.size and fitted.size == rows_before(folds, count) and every index in 0..count {
-    is_fitted_at(fitted, rows_before(folds, index), rows[index], folds.get(index) == true)
-  }
+  count <= rows.size
+    and fitted.size == rows_before(rows, folds, count)
+    and every index in 0..count {
+      is_fitted_at(fitted, rows_before(rows, folds, index), rows[index], folds.get(index) == true)
+    }
 }
 
 spec fn Slot.is_cell(self, index: Int, row: Row, position: Int) -> Bool {
@@ -68,17 +76,17 @@ spec fn are_cells_of(slots: [Slot], rows: [Row]) -> Bool {
 }
 
 // Which of the first `count` rows a fitted row comes from.
-spec fn source_of(folds: [Bool], count: Int, fitted: Int) -> Int {
-  claim if count >= 0 and 0 <= fitted < rows_before(folds, count) {
+spec fn source_of(rows: [Row], folds: [Bool], count: Int, fitted: Int) -> Int {
+  claim if count >= 0 and 0 <= fitted < rows_before(rows, folds, count) {
     0 <= result < count
-      and (fitted == rows_before(folds, result)
-        or folds.get(result) == true and fitted == rows_before(folds, result) + 1)
+      and (fitted == rows_before(rows, folds, result)
+        or takes_two_rows(rows, folds, result) and fitted == rows_before(rows, folds, result) + 1)
   }
 
-  if count <= 0 or rows_before(folds, count - 1) <= fitted {
+  if count <= 0 or rows_before(rows, folds, count - 1) <= fitted {
     count - 1
   } else {
-    source_of(folds, count - 1, fitted)
+    source_of(rows, folds, count - 1, fitted)
   }
 }
 
@@ -86,9 +94,9 @@ proof fn slot_is_drawn(slot: Slot, fitted: [Row], rows: [Row], folds: [Bool]) {
   require is_folding(fitted, rows, folds, rows.size), slot.is_in(fitted)
   claim is_drawn(rows, folds, slot.who, slot.grid())
 
-  index = source_of(folds, rows.size, slot.row)
+  index = source_of(rows, folds, rows.size, slot.row)
 
-  prove is_fitted_at(fitted, rows_before(folds, index), rows[index], folds.get(index) == true)
+  prove is_fitted_at(fitted, rows_before(rows, folds, index), rows[index], folds.get(index) == true)
 }
 
 proof fn cell_has_slot(
@@ -104,7 +112,7 @@ proof fn cell_has_slot(
 
   spec cell = rows[index].cells[position]
   claim cell is none or any slot in slots {
-    cell == slot.who and slot.grid() == on_grid(rows[index], index, position, folds)
+    cell == slot.who and slot.grid() == on_grid(rows, index, position, folds)
   }
 }
 
@@ -119,7 +127,7 @@ proof fn folding_keeps_cells(slots: [Slot], fitted: [Row], rows: [Row], folds: [
   prove every index, row in rows {
     every position, cell in row.cells {
       cell is none or any slot in slots {
-        cell == slot.who and slot.grid() == on_grid(row, index, position, folds)
+        cell == slot.who and slot.grid() == on_grid(rows, index, position, folds)
       }
     }
   } by {
@@ -165,11 +173,11 @@ pub proof fn plain_row_is_unmoved(
 
   folds = folds_within(rows, most_abreast(items[layout.item], stage.size.across - 2 * stage.margin))
   unfold are_as_drawn(layout.places, rows, folds, layout.spacing, stage)
-  prove range_list(0, index).count(earlier => folds.get(earlier) == true)
+  prove range_list(0, index).count(earlier => takes_two_rows(rows, folds, earlier))
     <= range_list(0, index).count(earlier => rows.get(earlier)?.may_fold == true)
   prove every place in layout.places {
     if not rows[index].may_fold
-        and is_at(place.at, on_grid(rows[index], index, position, folds), layout.spacing, stage) {
+        and is_at(place.at, on_grid(rows, index, position, folds), layout.spacing, stage) {
       is_unmoved(place.at, rows, index, position, layout.spacing, stage)
     }
   }

@@ -61,24 +61,38 @@ spec fn folds_within(rows: [Row], most_across: Int) -> [Bool] {
   rows.map(row => must_fold(row, most_across))
 }
 
+// Whether there's a place among every second cell of a row, starting from `first`.
+spec fn has_place_in_half(row: Row, first: Int) -> Bool {
+  any position, cell in row.cells { position % 2 == first and cell is not none }
+}
+
+// A folded row only takes a second row if someone stands in each half.
+spec fn takes_two_rows(rows: [Row], folds: [Bool], index: Int) -> Bool {
+  folds.get(index) == true
+    and rows.get(index) is some(row)
+    and has_place_in_half(row, 0)
+    and has_place_in_half(row, 1)
+}
+
 // How many rows stand in front of the tutors' row `index`.
-spec fn rows_before(folds: [Bool], index: Int) -> Int {
-  index + range_list(0, index).count(earlier => folds.get(earlier) == true)
+spec fn rows_before(rows: [Row], folds: [Bool], index: Int) -> Int {
+  index + range_list(0, index).count(earlier => takes_two_rows(rows, folds, earlier))
 }
 
 // A row of the grid, counted from the front, and a number of half steps from the centre line.
 spec data OnGrid { row: Int, column: Int }
 
-// Where a cell of the tutors' row `index` belongs. If the row folds, every second cell steps back,
-// and each half is centred.
-spec fn on_grid(row: Row, index: Int, position: Int, folds: [Bool]) -> OnGrid {
-  front = rows_before(folds, index)
+// Where a cell of the tutors' row `index` belongs. If the row folds, each half is centred, and
+// every second cell steps back if the other half has someone to stand in front.
+spec fn on_grid(rows: [Row], index: Int, position: Int, folds: [Bool]) -> OnGrid {
+  (front, cells) = (rows_before(rows, folds, index), rows.get(index)?.cells.size else 0)
   if folds.get(index) != true {
-    OnGrid { row: front, column: off_centre(position, row.cells.size) }
+    OnGrid { row: front, column: off_centre(position, cells) }
   } else if position % 2 == 0 {
-    OnGrid { row: front, column: off_centre(position / 2, row.cells.size - row.cells.size / 2) }
+    OnGrid { row: front, column: off_centre(position / 2, cells - cells / 2) }
   } else {
-    OnGrid { row: front + 1, column: off_centre(position / 2, row.cells.size / 2) }
+    row = if takes_two_rows(rows, folds, index) { front + 1 } else { front }
+    OnGrid { row, column: off_centre(position / 2, cells / 2) }
   }
 }
 
@@ -101,7 +115,7 @@ spec fn are_as_drawn(
   (every index, row in rows {
     every position, cell in row.cells {
       cell is none or any place in places {
-        cell == place.who and is_at(place.at, on_grid(row, index, position, folds), spacing, stage)
+        cell == place.who and is_at(place.at, on_grid(rows, index, position, folds), spacing, stage)
       }
     }
   })
@@ -109,7 +123,7 @@ spec fn are_as_drawn(
       any index, row in rows {
         any position, cell in row.cells {
           cell == place.who
-            and is_at(place.at, on_grid(row, index, position, folds), spacing, stage)
+            and is_at(place.at, on_grid(rows, index, position, folds), spacing, stage)
         }
       }
     }
@@ -167,7 +181,7 @@ pub spec fn is_unmoved(
 spec fn is_within(rows: [Row], folds: [Bool], across: Int, deep: Int) -> Bool {
   every index, row in rows {
     every position, cell in row.cells {
-      grid = on_grid(row, index, position, folds)
+      grid = on_grid(rows, index, position, folds)
       cell is none or grid.column.abs() < across and grid.row < deep
     }
   }

@@ -11,15 +11,15 @@ proof fn attempt_is_within(attempt: Attempt, item: Item, rows: [Row], stage: Sta
   Attempt { folds, spacing, places } = attempt
   prove every index, row in rows {
     every position, cell in row.cells {
-      grid = on_grid(row, index, position, folds)
+      grid = on_grid(rows, index, position, folds)
       cell is none or grid.column.abs() < across and grid.row < deep
     }
   } by {
     prove every place in places {
-      grid = on_grid(row, index, position, folds)
+      grid = on_grid(rows, index, position, folds)
       if is_at(place.at, grid, spacing, stage) { grid.column.abs() < across and grid.row < deep }
     } by {
-      on_stage_is_within(item, stage, spacing, place.at, on_grid(row, index, position, folds))
+      on_stage_is_within(item, stage, spacing, place.at, on_grid(rows, index, position, folds))
     }
   }
 

@@ -441,3 +441,42 @@ test "a folded row's empty half takes no row" with scenarios {
     expect marks.contains("B1            1.50 m  on the centre line")
   })
 }
+
+const closed_row = "\nformation: Closed row\nrow: 3 anyone\nrow: Tama"
+
+test "if the front half is all gaps, the back half stands in its place" with scenarios {
+  rows = "row may fold: gap, anyone, gap, anyone, gap, anyone, gap"
+  stdout = """
+    Hall, 4.00 x 6.00 m
+       Formation           Spacing        Total walk  Longest
+    1  Waiata: Open row    1.30 x 2.00 m
+    2  Waiata: Closed row  1.30 x 2.00 m      0.00 m   0.00 m
+
+    """
+  with_tool(() => {
+    write_file("show", open_row("4 x 6", rows) + closed_row)
+    expect run_command("show") == CommandResult { stdout }
+
+    write_file("show", open_row("2 x 1", rows))
+    expect run_command("show") == refusal(1, [
+      "Hall is 2.00 x 1.00 m, but Waiata needs 3.00 x 2.00 m, counting the margins",
+      "Hall would hold the whole show at 3.00 x 2.00 m, counting the margins",
+    ])
+  })
+}
+
+test "a row of gaps that the tutors wrote still takes a row" with scenarios {
+  rows =
+    "row may fold: anyone, gap, anyone, gap, anyone\n{each("row: gap", "row may fold: 9 gaps")}"
+  stdout = """
+    Hall, 4.00 x 3.00 m
+       Formation           Spacing        Total walk  Longest
+    1  Waiata: Open row    1.30 x 1.00 m
+    2  Waiata: Closed row  1.30 x 1.00 m      1.00 m   1.00 m
+
+    """
+  with_tool(() => {
+    write_file("show", open_row("4 x 3", rows) + closed_row)
+    expect run_command("show") == CommandResult { stdout }
+  })
+}
