@@ -139,16 +139,17 @@ fn size_for_all(items: [Item], stage: Stage) -> Span {
   var across: Size = stage.size.across
   spec var ample_depth: Size = 0
   for at, item in items {
+    // The items so far need this width, and fit it if there's depth enough.
     invariant is_width_for(Span { across, deep: ample_depth }, items, at, stage)
 
     needed = size_needed(item, stage.size.across, stage.margin)
-    proof widening_holds(Span { across, deep: ample_depth }, needed, items, at, stage)
     across = max(across, needed.across)
     spec ample_depth = max(ample_depth, needed.deep)
   }
 
   var deep: Size = stage.size.deep
   for at, item in items {
+    // The items so far fit this size, and need its depth.
     invariant is_depth_for(Span { across, deep }, items, at, stage)
 
     needed = size_needed(item, across, stage.margin)
@@ -162,10 +163,7 @@ fn size_for_all(items: [Item], stage: Stage) -> Span {
 fn least_grid(item: Item, most_across: Int) -> Span {
   claim is_least_grid(result, item, most_across)
 
-  formations = slots_within(item, most_across)
-  steps = steps_to_hold(formations)
-  proof tight_grid_is_least(steps, formations, item, most_across)
-  steps
+  steps_to_hold(slots_within(item, most_across))
 }
 
 // The room that the tutors asked for, widened to hold a full swing of the poi.
@@ -267,8 +265,6 @@ fn slots_of(rows: [Row]) -> List<Slot> {
 
   var slots = List<Slot>()
   for row, drawn in rows {
-    invariant are_apart(slots) and every slot in slots { slot.row < row }
-
     for position, cell in drawn.cells {
       if cell is some(who) {
         slots.push(Slot { row, column: 2 * position + 1 - drawn.cells.size, who })

@@ -175,10 +175,4 @@ pub proof fn plain_row_is_unmoved(
   unfold are_as_drawn(layout.places, rows, folds, layout.spacing, stage)
   prove range_list(0, index).count(earlier => takes_two_rows(rows, folds, earlier))
     <= range_list(0, index).count(earlier => rows.get(earlier)?.may_fold == true)
-  prove every place in layout.places {
-    if not rows[index].may_fold
-        and is_at(place.at, on_grid(rows, index, position, folds), layout.spacing, stage) {
-      is_unmoved(place.at, rows, index, position, layout.spacing, stage)
-    }
-  }
 }

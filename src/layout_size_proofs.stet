@@ -132,7 +132,6 @@ proof fn size_is_true(
 
   across = most_abreast(item, other.across - edges)
   deep = (other.deep - edges) / least_deep(item)
-  steps_in(width - edges, least_across(item), here.across)
 
   // The size is enough, and so is any larger one.
   refolding_holds(item, most_across, here.across, here.deep, here.across, here.deep)
@@ -172,14 +171,6 @@ spec fn is_width_for(size: Span, items: [Item], count: Int, stage: Stage) -> Boo
   }
 }
 
-proof fn widening_holds(size: Span, needed: Span, items: [Item], at: Int, stage: Stage) {
-  require 0 <= at < items.size, is_width_for(size, items, at, stage)
-  require is_size_needed(needed, items[at], stage.size.across, stage.margin)
-
-  spec grown = Span { across: max(size.across, needed.across), deep: max(size.deep, needed.deep) }
-  claim is_width_for(grown, items, at + 1, stage)
-}
-
 // Whether the first `count` items fit this size, and the show needs its depth unless it's wider.
 spec fn is_depth_for(size: Span, items: [Item], count: Int, stage: Stage) -> Bool {
   0 <= count <= items.size
@@ -210,7 +201,6 @@ proof fn deepening_holds(
   claim is_depth_for(grown, items, at + 1, stage)
 
   prove holds_all(ample, items, stage.margin)
-  prove is_true_of(needed, items[at], size.across, stage.margin, ample)
   prove needed.across <= size.across
   prove is_true_of(needed, items[at], size.across, stage.margin, grown)
 }
