@@ -1,13 +1,14 @@
 # Notes
 
 ## Open questions about the spec
-- **What if the whole show needs more than 1000 m?** The refusal gives the true size, though a show
-  file can't have a stage that large.
+None.
 
 ## Rules that must always hold
-1. I have exactly one place in each formation, and nobody else has it.
-2. A place that the tutors fixed for a leader, or kept for a group, goes to nobody else.
-3. At each change, no other way to fill the places would save even a millimetre of walking in total.
+1. I have exactly one place in each formation, and nobody else has it. If I'm away, I have none.
+2. A place that the tutors kept for a group goes to nobody else. A fixed place only goes to its owner
+   or, when they're away, to their understudy.
+3. At each change, no other way to fill the same places would save even a millimetre of walking in
+   total.
 4. I always have the room that the item asks for: nobody stands in it, our poi can't meet, and all
    of it is on the stage.
 5. A show is only refused if it really can't be done, and then the tutors are told why.
@@ -16,7 +17,10 @@
 7. Lists that the tutors wrote under different headings are never merged into one group.
 8. A stage that's enlarged to the size given for the whole show is no longer too small. With a
    centimetre less, on a side that had to grow, it still is.
-9. Folding never adds a row that nobody stands in.
+9. Folding never adds a row that nobody stands in when the whole group is there.
+10. An absence never changes the tape sheet.
+11. A place that isn't fixed is only empty if filling it would empty a fixed or higher-ranked one, or
+    break a grouping.
 
 ## Other rules
 - A grouping is a named set of performers, such as wāhine or altos. The tutors mark places for it,
@@ -25,9 +29,10 @@
   change like any other. Walking on and off the stage isn't counted.
 - Walking is least at each change, to within a millimetre, from wherever the formation before left
   everyone. A longer move is never taken to save walking later.
-- The first formation starts from the performers' listed order, and is rearranged while that shortens
-  the first change. This doesn't always find the best start, where the first two formations keep
-  places for different groups. The tutors can fix more of the first formation's places.
+- The first formation starts with those present in their listed order, over the places that are
+  filled, and is rearranged while that shortens the first change. This doesn't always find the best
+  start, where the first two formations keep places for different groups. The tutors can fix more of
+  the first formation's places.
 - Each stage gets its own least walking, so a free performer's place may differ between stages. To
   rehearse for one, lay its tape marks in the hall.
 - Of the ways with the least walking, one that shares it most evenly is taken. A way that's more even
@@ -50,6 +55,21 @@
 - A stage's report ends with a size for the whole show: the least width at which every item can fit,
   and the least depth at that width, neither less than the stage's own. Fewer rows may fold there, so
   it may be shallower than the size that's given for one item.
+- A refusal gives the true size even above 1000 m, though a show file can't have a stage that large.
+- A stage that's too small for the whole group, or a formation that the whole group can't fill, is
+  refused whoever's away.
+- Each chosen stage that everyone's away from, and each formation whose leaders can't all be covered
+  there, is reported along with any other refusal. A formation's line names all of its absent leaders
+  who have understudy lines, in the order of those lines.
+- An understudy only covers the leader whose line names them, and never for another understudy. A
+  line for someone who has no fixed place does nothing.
+- These are mistakes in `away`, `--away` or `understudy`: a name that isn't a performer's, an empty
+  list, `away` outside a stage, a second line for one leader, and someone understudying themself. They
+  count even under a stage that isn't chosen. Naming someone twice is harmless.
+- Under the table, stand-ins are in the order of the understudy lines, marks in the tape sheet's
+  order, and names as the performers were listed.
+- A card's neighbour is the nearest person in the row, even across an empty place. A card's file has
+  the same name whoever's away.
 - Sheets are replaced one at a time, and none is ever deleted. A plan or a card that's left in a
   stage's folder from an earlier run is pointed out, and isn't in print.html. No others are: the
   folder of a stage that's been renamed, removed or left out by `--stage` keeps its old sheets, with
