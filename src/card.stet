@@ -14,7 +14,13 @@ const panel_height = 82.0
 const gutter = 4.0
 
 // `marks` has an entry for each item.
-pub data Card { show: read Show, stage: Stage, scenes: [Scene], marks: [Marks], performer: Size }
+pub data Card {
+  show: read Show,
+  stage: read Stage,
+  scenes: [Scene],
+  marks: [Marks],
+  performer: Size,
+}
 
 pub fn Card.page_count(self) -> Size { @scenes.size.ceil_div(panels_per_page) }
 

@@ -24,7 +24,7 @@ pub table Viewer | sign: F64 {
 }
 
 // A stage on paper. `scale` is millimetres of paper for each millimetre of floor.
-pub data View { stage: Stage, frame: Frame, scale: F64, viewer: Viewer }
+pub data View { stage: read Stage, frame: Frame, scale: F64, viewer: Viewer }
 
 // Draws the stage as large as it can be, in the middle of `within`.
 pub fn View.new(stage: Stage, within: Frame, viewer: Viewer) -> View {

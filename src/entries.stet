@@ -6,9 +6,11 @@ pub type Keyword =
   | title
   | performers
   | group
+  | understudy
   | stage
   | size
   | margin
+  | away
   | item
   | room
   | poi
@@ -54,7 +56,7 @@ fn read_entry(line: Size, text: Str) -> Entry {
   }
 
   entry = Entry { line, keyword, label: label else "", value: value.trim() }
-  if label is not none and keyword is not :performers | :group | :row {
+  if label is not none and keyword is not :performers | :group | :understudy | :row {
     fail entry.mistake("the colon goes straight after '{word}'")
   }
 
@@ -133,10 +135,11 @@ pub fn sections(entries: [Entry], headings: [Keyword]) -> List<Section> {
 
 pub fn Entry.misplaced(self) -> Mistake {
   home = match @keyword {
-    :size | :margin => "under a 'stage' line"
+    :size | :margin | :away => "under a 'stage' line"
     :room | :poi | :spread | :formation => "under an 'item' line"
     :row => "under a 'formation' line"
-    :title | :performers | :group | :stage | :item => panic("this keyword may be anywhere")
+    :title | :performers | :group | :understudy | :stage | :item =>
+      panic("this keyword may be anywhere")
   }
 
   @mistake("'{@keyword.name}' belongs {home}")

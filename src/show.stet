@@ -6,14 +6,18 @@ pub data Show {
   title: Text,
   performers: List<Text>,
   groups: List<Group>,
+  understudies: Understudies = Map(),
   stages: List<Stage>,
   items: List<Item>,
 }
 
 pub data Group { name: Text, members: Set<Size> }
 
-// `margin` is kept clear along all four edges.
-pub data Stage { name: Text, size: Extent, margin: Length = 0 }
+// Each leader's understudies, first choice first. The leaders are in the order of their lines.
+pub type Understudies = Map<Size, List<Size>>
+
+// `margin` is kept clear along all four edges. `away` has the performers who miss this stage.
+pub data Stage { name: Text, size: Extent, margin: Length = 0, away: Set<Size> = Set() }
 
 // One song or dance.
 pub data Item {

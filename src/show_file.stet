@@ -1,7 +1,7 @@
 // Reads the tutors' show file. README.md describes its lines.
 import unicode
 import ./entries { Entry, Mistake, Section, read_entries, sections, take_all, take_single }
-import ./show { Formation, Group, Item, Row, Show, Stage, Who }
+import ./show { Formation, Group, Item, Row, Show, Stage, Understudies, Who }
 
 // How many times a cell is repeated, as in `4 wāhine`.
 type Count = Int where 1 <= it <= 1000
@@ -36,6 +36,7 @@ pub fn read_show(text: Str) -> Show {
   title = take_single(edit rest, :title)
   cast = read_cast(edit rest)
   check_groups_are_together(lines)
+  understudies = read_understudies(take_all(edit rest, :understudy), cast)
 
   var stages = List<Stage>(), items = List<Item>()
   for section in sections(rest, [:stage, :item]) {
@@ -44,7 +45,7 @@ pub fn read_show(text: Str) -> Show {
       continue
     }
 
-    stage = read_stage(section)
+    stage = read_stage(section, cast)
     if stages.any(other => unicode.name_key(other.name) == unicode.name_key(stage.name)) {
       fail section.heading.mistake("there's already a stage called {stage.name}")
     }
@@ -58,6 +59,7 @@ pub fn read_show(text: Str) -> Show {
     title: title?.value else "Floor sheets",
     performers: cast.performers,
     groups: cast.groups,
+    understudies,
     stages,
     items,
   }
@@ -132,16 +134,50 @@ fn Cast.add_members(edit self, entry: Entry) {
   }
 
   for name in entry.list() {
-    some(:fixed(performer)) = @find(name) else fail entry.mistake("no performer is called {name}")
+    performer = @performer(entry, name)
     _ = @groups[index].members.add(performer)
   }
 }
 
 fn Cast.find(self, name: Str) -> Who? { @by_key.get(unicode.name_key(name)) }
 
-fn read_stage(section: Section) -> Stage {
+fn Cast.performer(self, entry: Entry, name: Str) -> Size {
+  some(:fixed(performer)) = @find(name) else fail entry.mistake("no performer is called {name}")
+  performer
+}
+
+fn read_understudies(lines: [Entry], cast: Cast) -> Understudies {
+  var understudies: Understudies = Map(), first_lines = Map<Size, Size>()
+  for entry in lines {
+    if entry.label.is_empty() {
+      fail entry.mistake("name the leader, as in 'understudy Tama: Wiremu'")
+    }
+
+    leader = cast.performer(entry, entry.label)
+    if first_lines.get(leader) is some(line) {
+      fail entry.mistake("{entry.label}'s understudies were already given on line {line}")
+    }
+
+    listed = entry.list().map(name => cast.performer(entry, name))
+    if listed.has(leader) {
+      fail entry.mistake("{entry.label} can't be their own understudy")
+    }
+
+    first_lines[leader] = entry.line
+    understudies[leader] = listed
+  }
+
+  understudies
+}
+
+fn read_stage(section: Section, cast: Cast) -> Stage {
   var rest = section.body
   (size, margin) = (take_single(edit rest, :size), take_single(edit rest, :margin))
+  var away = Set<Size>()
+  for entry in take_all(edit rest, :away) {
+    away.extend(entry.list().map(name => cast.performer(entry, name)))
+  }
+
   if rest.first() is some(stray) { fail stray.misplaced() }
 
   size_entry = size else fail section.heading.mistake("this stage needs a line like 'size: 12 x 8'")
@@ -149,6 +185,7 @@ fn read_stage(section: Section) -> Stage {
     name: section.heading.value,
     size: size_entry.extent(),
     margin: if margin is some(entry) { entry.length() } else { 0 },
+    away,
   }
 }
 

@@ -187,3 +187,41 @@ test "a group has just the performers who are listed for it in one place" (listi
       == expected[group.name.lower_ascii()].names
   }
 }
+
+test "a stage's away lines add up, and naming someone twice is harmless" {
+  lines = "away: tama, Tama\nmargin: 0.5\naway: Te Aroha, Tama\nstage: Porch\nsize: 4 x 4"
+  show = read_show(sample.replace("margin: 0.5", lines))
+  expect show.stages.map(stage => stage.away.keys().sorted()) == [[1, 2], []]
+}
+
+test "understudy lines keep their order, wherever they're written" {
+  below = each("title:", "size:", "room:", "row: anyone")
+  text = sample.replace(below, "understudy TAMA: Te Aroha, hana\n{below}")
+  understudies = read_show("{text}\nunderstudy Hana: Tama").understudies
+  expect understudies.keys() == [2, 0] and understudies.values() == [[1, 0], [2]]
+}
+
+test "mistakes in who's away" {
+  expect complaint("margin: 0.5", "away: Hana, Tana") == "7: no performer is called Tana"
+  expect complaint("margin: 0.5", "away: wāhine") == "7: no performer is called wāhine"
+  expect complaint("margin: 0.5", "away:") == "7: there's nothing after the colon"
+  expect complaint("margin: 0.5", "away: ,") == "7: there's nothing before one of the commas"
+  (line, below) = each((5, "stage:"), (9, "room:"), (14, "row: anyone"))
+  expect complaint(below, "away: Hana\n{below}") == "{line}: 'away' belongs under a 'stage' line"
+}
+
+test "mistakes in understudies" {
+  (lines, expected) = each(
+    ("understudy Tana: Hana", "7: no performer is called Tana"),
+    ("understudy poi: Hana", "7: no performer is called poi"),
+    ("understudy Tama: wāhine", "7: no performer is called wāhine"),
+    ("understudy Tama:", "7: there's nothing after the colon"),
+    ("understudy: Hana", "7: name the leader, as in 'understudy Tama: Wiremu'"),
+    ("understudy Tama: Hana, tama", "7: Tama can't be their own understudy"),
+    (
+      "understudy tama: Hana\nunderstudy Tama: Te Aroha",
+      "8: Tama's understudies were already given on line 7",
+    ),
+  )
+  expect complaint("margin: 0.5", lines) == expected
+}
