@@ -77,7 +77,7 @@ fn Card.picture(self, at: Size, within: Frame) -> Html {
   view = View(@stage, within, :performer)
   radius = min(1.3, 0.25 * view.on_paper(min(layout.spacing.across, layout.spacing.deep)))
   var parts: List<Html> = [view.floor()]
-  for place in layout.places { parts.push(dot(view.spot(place.at), radius, "#cbc1b6")) }
+  for (_, place) in @scenes[at].lineup() { parts.push(dot(view.spot(place.at), radius, "#cbc1b6")) }
 
   here = view.spot(@scenes[at].spot(@performer))
   if at > 0 {
@@ -117,8 +117,8 @@ fn move(from: Point, to: Point) -> Text {
 fn Card.neighbour(self, scene: Scene, leftward: Int) -> Text {
   here = scene.spot(@performer)
   var beside = List<(Int, Size)>()
-  for other in 0..@show.performers.size {
-    there = scene.spot(other)
+  for (other, place) in scene.lineup() {
+    there = place.at
     offset = leftward * (there.left - here.left)
     if there.back == here.back and offset > 0 { beside.push((offset, other)) }
   }

@@ -28,10 +28,11 @@ pub fn draw(show: Show, stage: Stage, scenes: [Scene], at: Size, marks: Marks) -
     view.floor(),
     edges(view, layout),
   ]
-  for place in layout.places { parts.push(room(view, show.items[layout.item], place.at)) }
+  lineup = scene.lineup()
+  for (_, place) in lineup { parts.push(room(view, show.items[layout.item], place.at)) }
 
   if at > 0 {
-    for performer in 0..show.performers.size {
+    for performer in scene.turnout.present {
       (from, to) = (view.spot(scenes[at - 1].spot(performer)), view.spot(scene.spot(performer)))
       parts.push(dot(from, 0.16 * radius, trail_colour))
       parts.push(arrow(from, to, 1.15 * radius, 0.1 * radius, trail_colour))
@@ -39,8 +40,8 @@ pub fn draw(show: Show, stage: Stage, scenes: [Scene], at: Size, marks: Marks) -
   }
 
   name_room = 0.96 * view.on_paper(layout.spacing.across)
-  for performer, name in show.performers {
-    place = scene.place(performer)
+  for (performer, place) in lineup {
+    name = show.performers[performer]
     spot = view.spot(place.at)
     parts.push(token(spot, radius, place.who, marks.name(place.at)))
     parts.push(name_tag(name, Spot { ..spot, y: spot.y + 2.0 * radius }, name_room, radius))

@@ -5,40 +5,57 @@ import ./layout {
   plain_row_is_unmoved, position_of, rows_of, running_order,
 }
 import ./length { Point, distance, nanometres_per_mm }
-import ./show { Group, Show, Stage, Who }
+import ./show { Show, Stage }
+import ./turnout { Turnout, admits, filled_place, is_whole_group, may_stand }
 
 part plan_rules
 
 // Totals of walking that differ by less than this count as the same.
 const negligible_walk = nanometres_per_mm
 
-// A formation with its performers in it. `place_of[performer]` is a position in the layout's
-// places.
-pub data Scene { layout: Layout, place_of: List<Size> }
+// A formation with its performers in it. For each of the turnout's `present` in turn, `place_of`
+// has a position in its `filled`.
+pub data Scene { layout: Layout, turnout: Turnout, place_of: List<Size> }
 
 // The fixed places and groupings of this formation can't all be kept.
-pub data Unfillable { layout: Layout, shortage: Shortage }
+pub data Unfillable { layout: Layout, turnout: Turnout, shortage: Shortage }
 
-// Returns a scene for each of the show's formations, in order. The failures are listed so that a
-// new kind of refusal can't slip past the claims.
+// Returns the whole group's scene for each of the show's formations, in order. The failures are
+// listed so that a new kind of refusal can't slip past the claims.
 pub fn plan_stage(show: Show, stage: Stage) -> List<Scene> fails TooSmall | Unfillable {
   claim if succeeds { is_plan(result, show, stage) }
   claim if not all_fit(show.items, stage) { fails TooSmall(_) }
   claim if fails TooSmall(problem) { is_too_small(problem, show.items, stage) }
   claim if fails Unfillable(problem) {
-    follows_rows(problem.layout, show.items, stage) and is_unfillable(problem, show)
+    follows_rows(problem.layout, show.items, stage)
+      and is_whole_group(problem.turnout, show.performers.size)
+      and is_unfillable(problem, show)
   }
 
   layouts = lay_out(show.items, stage)
+  turnouts = List.filled(layouts.size, Turnout.whole_group(show.performers.size))
+  scenes = line_up(show, layouts, turnouts)
+  prove every scene in scenes {
+    is_filled(show, scene) and leaders_are_unmoved(show, stage, scene)
+  } by {
+    lineup_keeps_rows(show, stage, scene)
+  }
+
+  scenes
+}
+
+// Puts each turnout's performers in its places.
+fn line_up(show: Show, layouts: [Layout], turnouts: [Turnout]) -> List<Scene> {
+  require turnouts.size == layouts.size
+
   var scenes = List<Scene>()
-  for layout in layouts {
+  for at, layout in layouts {
     scene = if scenes.last() is some(previous) {
-      change_to(show, previous, layout)
+      change_to(show, previous, layout, turnouts[at])
     } else {
-      opening(show, layout, layouts.get(1))
+      opening(show, layouts, turnouts)
     }
 
-    proof lineup_keeps_rows(show, stage, scene)
     scenes.push(scene)
   }
 
@@ -47,95 +64,101 @@ pub fn plan_stage(show: Show, stage: Stage) -> List<Scene> fails TooSmall | Unfi
 
 // Nobody walks to the first formation, so its places are free to suit the second. This starts with
 // the performers in their listed order, and works back from the second while that saves walking.
-fn opening(show: Show, first: Layout, second: Layout?) -> Scene {
-  claim if succeeds {
-    result.layout == first and is_lineup(show, first.places, result.place_of)
-  }
-
+fn opening(show: Show, layouts: [Layout], turnouts: [Turnout]) -> Scene {
+  require 0 < layouts.size == turnouts.size
+  claim if succeeds { is_scene_of(result, show, layouts[0], turnouts[0]) }
   claim if fails Unfillable(problem) {
-    (problem.layout == first or problem.layout == second) and is_unfillable(problem, show)
+    layouts.has(problem.layout) and turnouts.has(problem.turnout) and is_unfillable(problem, show)
   }
 
-  listed = Scene { layout: first, place_of: List.filled_by(first.places.size, place => place) }
-  var best = change_to(show, listed, first)
-  next_layout = second else return best
+  (layout, turnout) = (layouts[0], turnouts[0])
+  listed = Scene { layout, turnout, place_of: List.filled_by(turnout.filled.size, place => place) }
+  var best = change_to(show, listed, layout, turnout)
+  next_layout = layouts.get(1) else return best
   loop {
-    next = change_to(show, best, next_layout)
-    worked_back = change_to(show, next, first)
+    next = change_to(show, best, next_layout, turnouts[1])
+    worked_back = change_to(show, next, layout, turnout)
     if total_walk(best, next) - total_walk(worked_back, next) < negligible_walk { return best }
     best = worked_back
   }
 }
 
-fn change_to(show: Show, from: Scene, layout: Layout) -> Scene {
+fn change_to(show: Show, from: Scene, layout: Layout, turnout: Turnout) -> Scene {
   require layout.places.size == show.performers.size
-  claim if succeeds {
-    result.layout == layout and is_lineup(show, layout.places, result.place_of)
-  }
-
+  require turnout.filled.size == turnout.present.size
+  claim if succeeds { is_scene_of(result, show, layout, turnout) }
   claim if succeeds { is_least_walking(show, from, result) }
   claim if fails {
-    every other: List<Size> { not is_lineup(show, layout.places, other) }
+    every other: List<Size> { not is_lineup(show, layout.places, turnout, other) }
   }
 
-  claim if fails Unfillable(problem) { problem.layout == layout and is_unfillable(problem, show) }
+  claim if fails Unfillable(problem) {
+    problem.layout == layout and problem.turnout == turnout and is_unfillable(problem, show)
+  }
 
-  costs = walks(show.groups, from, layout.places)
+  costs = walks(show, from, layout.places, turnout)
   prove every other: List<Size> {
-    is_lineup(show, layout.places, other) == assignment.is_allowed(costs, other)
+    is_lineup(show, layout.places, turnout, other) == assignment.is_allowed(costs, other)
   }
 
   prove every other: List<Size> {
-    if is_lineup(show, layout.places, other) {
-      walking(from, layout.places, other) == assignment.total_cost(costs, other)
+    if is_lineup(show, layout.places, turnout, other) {
+      walking(from, layout.places, turnout, other) == assignment.total_cost(costs, other)
     }
   }
 
   place_of = cheapest(costs, grain: negligible_walk) catch shortage {
-    fail Unfillable { layout, shortage }
+    fail Unfillable { layout, turnout, shortage }
   }
 
-  Scene { layout, place_of }
+  Scene { layout, turnout, place_of }
 }
 
-// How far each performer would walk to each place that they're allowed.
-fn walks(groups: [Group], from: Scene, places: [Place]) -> Costs {
-  claim result.size == places.size
-  claim every at, place in places {
-    every performer in 0..places.size {
-      assignment.cost_of(result, at, performer)
-        == if may_stand(groups, place.who, performer) {
-          some(Int(distance(spot_of(from.layout.places, from.place_of, performer), place.at)))
+// How far each of those present would walk to each of the filled places that they're allowed.
+fn walks(show: Show, from: Scene, places: [Place], turnout: Turnout) -> Costs {
+  require turnout.filled.size == turnout.present.size
+  claim result.size == turnout.filled.size
+  claim every place in 0..result.size {
+    every person in 0..result.size {
+      assignment.cost_of(result, place, person)
+        == if may_take(show, places, turnout, person, place) {
+          some(Int(distance(spot_in(from, person), spot_of(places, turnout, place))))
         } else {
           none
         }
     }
   }
 
-  places.map(place => List.filled_by(places.size, performer => {
-    if admits(groups, place.who, performer) {
-      some(Int(distance(from.spot(performer), place.at)))
+  turnout.filled.map(at => List.filled_by(turnout.present.size, person => {
+    if admits(show.groups, places[at].who, turnout.present[person]) {
+      some(Int(distance(from.nth_place(person).at, places[at].at)))
     } else {
       none
     }
   }))
 }
 
-fn admits(groups: [Group], who: Who, performer: Size) -> Bool {
-  match who {
-    :anyone => true
-    :group(index) => groups[index].members.has(performer)
-    :fixed(leader) => performer == leader
-  }
+// `person` is a position among those who are present.
+fn Scene.nth_place(self, person: Size) -> Place {
+  @layout.places[@turnout.filled[@place_of[person]]]
 }
 
-pub fn Scene.place(self, performer: Size) -> Place { @layout.places[@place_of[performer]] }
+pub fn Scene.place(self, performer: Size) -> Place {
+  person = @turnout.present.partition_point(other => other < performer)
+  if @turnout.present.get(person) != performer { panic("someone who's away has no place") }
+  @nth_place(person)
+}
 
 pub fn Scene.spot(self, performer: Size) -> Point { @place(performer).at }
 
-// How far each performer walks at a change, in nanometres.
+// Everyone who's present, in their listed order, with their place.
+pub fn Scene.lineup(self) -> List<(Size, Place)> {
+  List.filled_by(@place_of.size, person => (@turnout.present[person], @nth_place(person)))
+}
+
+// How far each of those present walks at a change, in nanometres.
 pub fn each_walk(from: Scene, to: Scene) -> List<Size> {
-  List.filled_by(to.place_of.size, performer => distance(from.spot(performer), to.spot(performer)))
+  to.turnout.present.map(performer => distance(from.spot(performer), to.spot(performer)))
 }
 
 pub fn total_walk(from: Scene, to: Scene) -> Size { each_walk(from, to).sum() }

@@ -169,8 +169,9 @@ test "the least walking is shared most evenly, in any direction" (
   starts: [NearLine; 4],
   ends: [NearLine; 4],
 ) {
-  from = Scene { layout: layout_near_line(across, deep, starts), place_of: [0, 1, 2, 3] }
-  to = change_to(show_of(["4 anyone"]), from, layout_near_line(across, deep, ends))
+  turnout = Turnout.whole_group(4)
+  from = Scene { layout: layout_near_line(across, deep, starts), turnout, place_of: [0, 1, 2, 3] }
+  to = change_to(show_of(["4 anyone"]), from, layout_near_line(across, deep, ends), turnout)
   places = to.layout.places
   free = Drawn { mark: :anyone, after_gap: false, starts_row: false }
   lineups =

@@ -1,43 +1,47 @@
-// The terms in which a stage's plan is claimed to be right.
+// The terms in which a stage's plan is claimed to be right. A `person` is a position in a turnout's
+// `present`, and their `place` is one in its `filled`.
 part of plan
 
-spec fn may_stand(groups: [Group], who: Who, performer: Size) -> Bool {
-  (if who is :fixed(leader) { performer == leader } else { true })
-    and if who is :group(index) {
-      groups.get(index) is some(group) and group.members.has(performer)
-    } else {
-      true
-    }
+spec fn may_take(show: Show, places: [Place], turnout: Turnout, person: Int, place: Int) -> Bool {
+  turnout.present.get(person) is some(performer)
+    and filled_place(places, turnout, place) is some(found)
+    and may_stand(show.groups, found.who, performer)
 }
 
-// Whether everyone has exactly one place, and it's one that the tutors allow them.
-spec fn is_lineup(show: Show, places: [Place], place_of: [Size]) -> Bool {
+// Whether everyone present has exactly one filled place, and it's one that the tutors allow them.
+spec fn is_lineup(show: Show, places: [Place], turnout: Turnout, place_of: [Size]) -> Bool {
   places.size == show.performers.size
-    and is_one_each(show.performers.size, place_of)
-    and every performer, place in place_of {
-      places.get(place) is some(found) and may_stand(show.groups, found.who, performer)
-    }
+    and turnout.filled.size == turnout.present.size
+    and is_one_each(turnout.present.size, place_of)
+    and every person, place in place_of { may_take(show, places, turnout, person, place) }
 }
 
-spec fn spot_of(places: [Place], place_of: [Size], performer: Int) -> Point {
-  places.get(place_of.get(performer) else 0)?.at else Point { left: 0, back: 0 }
+spec fn is_scene_of(scene: Scene, show: Show, layout: Layout, turnout: Turnout) -> Bool {
+  scene.layout == layout
+    and identical(scene.turnout, turnout)
+    and is_lineup(show, layout.places, turnout, scene.place_of)
 }
 
-spec fn walking(from: Scene, places: [Place], place_of: [Size]) -> Int {
+spec fn spot_of(places: [Place], turnout: Turnout, place: Int) -> Point {
+  filled_place(places, turnout, place)?.at else Point { left: 0, back: 0 }
+}
+
+spec fn spot_in(scene: Scene, person: Int) -> Point {
+  spot_of(scene.layout.places, scene.turnout, scene.place_of.get(person) else 0)
+}
+
+spec fn walking(from: Scene, places: [Place], turnout: Turnout, place_of: [Size]) -> Int {
   range_list(0, place_of.size).sum(
-    performer => distance(
-      spot_of(from.layout.places, from.place_of, performer),
-      spot_of(places, place_of, performer),
-    )
+    person => distance(spot_in(from, person), spot_of(places, turnout, place_of.get(person) else 0))
   )
 }
 
-// Whether no other lineup would save as much as a millimetre in all.
+// Whether no other lineup of the same people and places would save as much as a millimetre in all.
 spec fn is_least_walking(show: Show, from: Scene, to: Scene) -> Bool {
   every other: List<Size> {
-    if is_lineup(show, to.layout.places, other) {
-      walking(from, to.layout.places, to.place_of)
-        < walking(from, to.layout.places, other) + nanometres_per_mm
+    if is_lineup(show, to.layout.places, to.turnout, other) {
+      walking(from, to.layout.places, to.turnout, to.place_of)
+        < walking(from, to.layout.places, to.turnout, other) + nanometres_per_mm
     }
   }
 }
@@ -48,7 +52,7 @@ spec fn leaders_are_unmoved(show: Show, stage: Stage, scene: Scene) -> Bool {
   every index, row in rows {
     every position, cell in row.cells {
       if not row.may_fold and cell is some(:fixed(leader)) {
-        spot = spot_of(scene.layout.places, scene.place_of, leader)
+        spot = spot_in(scene, leader)
         is_unmoved(spot, rows, index, position, scene.layout.spacing, stage)
       }
     }
@@ -69,17 +73,21 @@ pub spec fn is_plan(scenes: [Scene], show: Show, stage: Stage) -> Bool {
     and scenes.map(scene => position_of(scene.layout)) == running_order(show.items)
     and (every scene in scenes { keeps_room(scene.layout, show.items, stage) })
     and (every scene in scenes { follows_rows(scene.layout, show.items, stage) })
-    and (every scene in scenes { is_lineup(show, scene.layout.places, scene.place_of) })
+    and (every scene in scenes {
+      is_lineup(show, scene.layout.places, scene.turnout, scene.place_of)
+    })
     and (every scene in scenes { is_filled(show, scene) })
     and (every scene in scenes { leaders_are_unmoved(show, stage, scene) })
     and every at in 1..scenes.size { is_least_walking(show, scenes[at - 1], scenes[at]) }
 }
 
-// Whether these are all of the layout's places for each leader or group that they name.
-spec fn are_counted_in_full(counted: [Size], places: [Place]) -> Bool {
+// Whether these are all of the places to fill for each leader or group that they name.
+spec fn are_counted_in_full(counted: [Size], places: [Place], turnout: Turnout) -> Bool {
   every at in counted {
-    every other, place in places {
-      if places.get(at)?.who == place.who { counted.has(other) }
+    every other in 0..turnout.filled.size {
+      if filled_place(places, turnout, at)?.who == filled_place(places, turnout, other)?.who {
+        counted.has(other)
+      }
     }
   }
 }
@@ -87,21 +95,22 @@ spec fn are_counted_in_full(counted: [Size], places: [Place]) -> Bool {
 // Whether there's no lineup, for the reason given: these places outnumber all who may stand in
 // them.
 spec fn is_unfillable(problem: Unfillable, show: Show) -> Bool {
-  Unfillable { layout, shortage } = problem
-  (every other: List<Size> { not is_lineup(show, layout.places, other) })
+  Unfillable { layout, turnout, shortage } = problem
+  layout.places.size == show.performers.size
+    and (every other: List<Size> { not is_lineup(show, layout.places, turnout, other) })
     and shortage.performers.size < shortage.places.size
     and shortage.places.all_distinct(at => at)
-    and are_counted_in_full(shortage.places, layout.places)
+    and are_counted_in_full(shortage.places, layout.places, turnout)
     and every at in shortage.places {
-      layout.places.get(at) is some(place) and every performer in 0..show.performers.size {
-        if may_stand(show.groups, place.who, performer) { shortage.performers.has(performer) }
+      at < turnout.filled.size and every person in 0..turnout.present.size {
+        if may_take(show, layout.places, turnout, person, at) { shortage.performers.has(person) }
       }
     }
 }
 
 proof fn lineup_keeps_rows(show: Show, stage: Stage, scene: Scene) {
   require follows_rows(scene.layout, show.items, stage)
-  require is_lineup(show, scene.layout.places, scene.place_of)
+  require is_lineup(show, scene.layout.places, scene.turnout, scene.place_of)
   claim is_filled(show, scene) and leaders_are_unmoved(show, stage, scene)
 
   pigeonhole_in_range(scene.place_of, place => place, 0, scene.place_of.size)
@@ -110,7 +119,7 @@ proof fn lineup_keeps_rows(show: Show, stage: Stage, scene: Scene) {
   prove every index, row in rows {
     every position, cell in row.cells {
       if not row.may_fold and cell is some(:fixed(leader)) {
-        spot = spot_of(scene.layout.places, scene.place_of, leader)
+        spot = spot_in(scene, leader)
         is_unmoved(spot, rows, index, position, scene.layout.spacing, stage)
       }
     }
