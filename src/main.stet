@@ -4,7 +4,7 @@ import io
 import system
 import unicode
 import ./layout { TooSmall }
-import ./plan { Scene, Unfillable, is_plan, plan_stage }
+import ./plan { Plan, Unfillable, is_plan, plan_around, plan_stage }
 import ./report
 import ./sheets
 import ./show { Show, Stage }
@@ -50,18 +50,20 @@ fn chosen_stages(show: Show, wanted: Str?) -> List<Stage> {
   stages
 }
 
-// Plans every stage, or fails with all of those that are too small, and any formation that can't be
-// filled. That doesn't depend on the stage, so it's only reported once.
-fn plan_all(show: Show, stages: [Stage]) -> List<(Stage, List<Scene>)> {
-  claim if succeeds { result.map(((stage, _)) => stage) == stages }
+// Plans every stage, or fails with all of those that are too small or short-handed, and any
+// formation that can't be filled. That doesn't depend on the stage, so it's only reported once.
+fn plan_all(show: Show, stages: [Stage]) -> List<Plan> {
+  claim if succeeds { result.map(plan => plan.stage) == stages }
   claim if succeeds {
-    every (stage, scenes) in result { is_plan(scenes, show, stage) }
+    every plan in result { is_plan(plan.usual, show, plan.stage) }
   }
 
-  var plans = List<(Stage, List<Scene>)>(), messages = List<Text>()
+  var plans = List<Plan>(), messages = List<Text>()
   var unfillable: Unfillable? = none
   for stage in stages {
-    scenes = plan_stage(show, stage) catch e {
+    shortfalls = report.why_short_handed(show, stage)
+    messages.extend(shortfalls)
+    usual = plan_stage(show, stage) catch e {
       match e {
         Unfillable(problem) => unfillable = problem
         TooSmall(problem) => messages.append(report.why_too_small(show, stage, problem))
@@ -70,7 +72,7 @@ fn plan_all(show: Show, stages: [Stage]) -> List<(Stage, List<Scene>)> {
       continue
     }
 
-    plans.push((stage, scenes))
+    if shortfalls.is_empty() { plans.push(plan_around(show, stage, usual)) }
   }
 
   if unfillable is some(problem) { messages.push(report.why_unfillable(show, problem)) }
@@ -78,12 +80,12 @@ fn plan_all(show: Show, stages: [Stage]) -> List<(Stage, List<Scene>)> {
   plans
 }
 
-fn save_sheets(folder: Path, show_path: Path, show: Show, stage: Stage, scenes: [Scene]) {
-  proved require is_plan(scenes, show, stage)
+fn save_sheets(folder: Path, show_path: Path, show: Show, plan: Plan) {
+  proved require is_plan(plan.usual, show, plan.stage)
 
   io.make_folders(folder)
   var saved = Set<Text>()
-  sheets.each_sheet(show, stage, scenes, (name, contents) => {
+  sheets.each_sheet(show, plan, (name, contents) => {
     path: Path = "{folder}/{name}"
     if io.is_same_file(path, show_path) { fail io.error(path, :exists) }
     io.save(path, contents, durable: false)
@@ -102,15 +104,15 @@ fn run(options: Options) {
   show = load_show(options.show.path())
   plans = plan_all(show, chosen_stages(show, options.stage))
   if options.out is some(out) {
-    for (stage, scenes) in plans {
-      folder: Path = "{out.path()}/{sheets.folder_name(show, stage)}"
-      save_sheets(folder, options.show.path(), show, stage, scenes) catch e {
+    for plan in plans {
+      folder: Path = "{out.path()}/{sheets.folder_name(show, plan.stage)}"
+      save_sheets(folder, options.show.path(), show, plan) catch e {
         fail failure(:output_lost, "{e}")
       }
     }
   }
 
-  output = plans.map(((stage, scenes)) => report.summary(show, stage, scenes)).join("\n")
+  output = plans.map(plan => report.summary(show, plan)).join("\n")
   io.with_stdout(add => add(output)) catch e { fail failure(:output_lost, "{e}") }
 }
 

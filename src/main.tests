@@ -480,3 +480,114 @@ test "a row of gaps that the tutors wrote still takes a row" with scenarios {
     expect run_command("show") == CommandResult { stdout }
   })
 }
+
+const kiri_away = """
+  performers: Hana, Mere, Kiri, Moana, Aroha
+  stage: Hall
+    size: 8 x 6
+    away: Kiri
+  stage: Marae
+    size: 6 x 4
+  item: Waiata
+    room: 1 x 1
+    spread: 1 x 1
+    formation: Line
+      row: Hana, Mere, Kiri, Moana, Aroha
+    formation: Two rows
+      row: 3 anyone
+      row: anyone, 3 gap, anyone
+  """
+
+test "a stage is planned around whoever's away from it" with scenarios {
+  stdout = """
+    Hall, 8.00 x 6.00 m
+       Formation         Spacing        Total walk  Longest
+    1  Waiata: Line      1.00 x 1.00 m
+    2  Waiata: Two rows  1.00 x 1.00 m      3.00 m   1.00 m
+    Away: Kiri
+    In 1, leave empty: A3
+    In 2, leave empty: B2
+    Changed marks: Moana, Aroha
+
+    Marae, 6.00 x 4.00 m
+       Formation         Spacing        Total walk  Longest
+    1  Waiata: Line      1.00 x 1.00 m
+    2  Waiata: Two rows  1.00 x 1.00 m      2.00 m   1.00 m
+
+    """
+  with_tool(() => {
+    write_file("show", kiri_away)
+    expect run_command("show --out sheets") == CommandResult { stdout }
+  })
+}
+
+test "places are ranked after folding" with scenarios {
+  text = """
+    performers: Hana, Mere, Kiri, Moana, Aroha
+    stage: Porch
+      size: 3 x 4
+      away: Hana
+    item: Poi
+      room: 1 x 1
+      spread: 1 x 1
+      formation: Start
+        row: Hana, Mere, Kiri
+        row: Moana, gap, Aroha
+      formation: Long row
+        row may fold: 5 anyone
+    """
+  stdout = """
+    Porch, 3.00 x 4.00 m
+       Formation      Spacing        Total walk  Longest
+    1  Poi: Start     1.00 x 1.00 m
+    2  Poi: Long row  1.00 x 1.00 m      2.50 m   1.50 m
+    Away: Hana
+    In 1, leave empty: A1
+    In 2, leave empty: B3
+    Changed marks: Moana, Aroha
+
+    """
+  with_tool(() => {
+    write_file("show", text)
+    expect run_command("show") == CommandResult { stdout }
+  })
+}
+
+test "an absence may change nobody's marks" with scenarios {
+  with_tool(() => {
+    write_file("show", kiri_away.cut_text("formation: Two rows").0)
+    expect run_command("show --stage Hall").stdout
+      .ends_with("Away: Kiri\nIn 1, leave empty: A3\nChanged marks: nobody\n")
+  })
+}
+
+test "an absence keeps the tape sheet, and the old card is pointed out" with scenarios {
+  // These two names have the same slug, and the second mustn't take over the first one's file.
+  text = kiri_away.replace("Moana", "Kiri?")
+  with_tool(() => {
+    write_file("show", text.replace("away: Kiri", ""))
+    expect run_command("show --out sheets").exit_code == 0
+    (tape, card) = (read_file("sheets/hall/tape-marks.txt"), read_file("sheets/hall/card-kiri.svg"))
+
+    write_file("show", text)
+    expect run_command("show --out sheets").stderr
+      == "floor-sheets: sheets/hall/card-kiri.svg is from an earlier run, so don't hand it out\n"
+    expect read_file("sheets/hall/tape-marks.txt") == tape
+    expect read_file("sheets/hall/card-kiri.svg") == card
+    page = read_file("sheets/hall/print.html") else panic("there's no page")
+    expect page.count("./card-") == 4 and not page.contains("card-kiri.svg")
+  })
+}
+
+test "each chosen stage that everyone's away from is refused" with scenarios {
+  with_tool(() => {
+    write_file(
+      "show",
+      trio.replace("size:", "away: Hana, Mere, Tama\nsize:") + "\nstage: Marae\nsize: 4 x 4",
+    )
+    expect run_command("show --out sheets")
+      == refusal(1, ["everyone is away from Hall", "everyone is away from Porch"])
+    expect read_file("sheets/marae/tape-marks.txt") is none
+    expect run_command("show --stage Marae").exit_code == 0
+  })
+}

@@ -17,6 +17,9 @@ const negligible_walk = nanometres_per_mm
 // has a position in its `filled`.
 pub data Scene { layout: Layout, turnout: Turnout, place_of: List<Size> }
 
+// `scenes` are what's performed on a stage, and `usual` is what would be if nobody were away.
+pub data Plan { stage: Stage, usual: List<Scene>, scenes: List<Scene> }
+
 // The fixed places and groupings of this formation can't all be kept.
 pub data Unfillable { layout: Layout, turnout: Turnout, shortage: Shortage }
 
@@ -42,6 +45,19 @@ pub fn plan_stage(show: Show, stage: Stage) -> List<Scene> fails TooSmall | Unfi
   }
 
   scenes
+}
+
+// Plans for those who are present at a stage, on the whole group's marks.
+pub fn plan_around(show: Show, stage: Stage, take usual: List<Scene>) -> Plan {
+  if stage.away.is_empty() { return Plan { stage, usual, scenes: usual } }
+
+  layouts = usual.map(scene => scene.layout)
+  turnouts = layouts.map(layout => Turnout.without(stage.away, show, layout.places))
+  scenes = line_up(show, layouts, turnouts) catch _ {
+    panic("the places were chosen so that those present can fill them")
+  }
+
+  Plan { stage, usual, scenes }
 }
 
 // Puts each turnout's performers in its places.
@@ -154,6 +170,22 @@ pub fn Scene.spot(self, performer: Size) -> Point { @place(performer).at }
 // Everyone who's present, in their listed order, with their place.
 pub fn Scene.lineup(self) -> List<(Size, Place)> {
   List.filled_by(@place_of.size, person => (@turnout.present[person], @nth_place(person)))
+}
+
+// In the tape sheet's order.
+pub fn Scene.empty_spots(self) -> List<Point> {
+  var spots = List<Point>()
+  for at, place in @layout.places {
+    if not @turnout.filled.has(at) { spots.push(place.at) }
+  }
+
+  spots.sorted_by(point => (point.back, point.left))
+}
+
+// Where a performer usually stands in scene `at`, if an absence has put them somewhere else.
+pub fn Plan.moved_from(self, at: Size, performer: Size) -> Point? {
+  usual = @usual[at].spot(performer)
+  if usual == @scenes[at].spot(performer) { none } else { usual }
 }
 
 // How far each of those present walks at a change, in nanometres.

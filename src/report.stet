@@ -2,10 +2,12 @@
 import unicode
 import ./layout { TooSmall }
 import ./length { walk_in_metres }
-import ./plan { Scene, Unfillable, each_walk }
+import ./marks { Marks }
+import ./plan { Plan, Unfillable, each_walk }
 import ./show { Show, Stage }
 
-pub fn summary(show: Show, stage: Stage, scenes: [Scene]) -> Text {
+pub fn summary(show: Show, plan: Plan) -> Text {
+  Plan { stage, scenes, .. } = plan
   var rows: List<List<Text>> = [["", "Formation", "Spacing", "Total walk", "Longest"]]
   for at, scene in scenes {
     layout = scene.layout
@@ -25,6 +27,29 @@ pub fn summary(show: Show, stage: Stage, scenes: [Scene]) -> Text {
 
   "{stage.name}, {stage.size}\n"
     + unicode.format_table(rows, [:right, :left, :left, :right, :right])
+    + absences(show, plan)
+}
+
+fn absences(show: Show, plan: Plan) -> Text {
+  if plan.stage.away.is_empty() { return "" }
+
+  var text = "Away: {show.names(plan.stage.away.keys().sorted())}\n", changed = Set<Size>()
+  marks = List.filled_by(show.items.size, item => Marks(plan.usual, item))
+  for at, scene in plan.scenes {
+    empty = scene.empty_spots().map(spot => marks[scene.layout.item].name(spot))
+    text.add("In {at + 1}, leave empty: {empty.join(", ")}\n")
+    changed.extend(scene.turnout.present.filter(each => plan.moved_from(at, each) is not none))
+  }
+
+  names = if changed.is_empty() { "nobody" } else { show.names(changed.keys().sorted()) }
+  "{text}Changed marks: {names}\n"
+}
+
+// The reasons that a stage can't do without those who are away, if there are any.
+pub fn why_short_handed(show: Show, stage: Stage) -> List<Text> {
+  var lines = List<Text>()
+  if stage.away.size == show.performers.size { lines.push("everyone is away from {stage.name}") }
+  lines
 }
 
 pub fn why_too_small(show: Show, stage: Stage, problem: TooSmall) -> List<Text> {
@@ -43,7 +68,7 @@ pub fn why_unfillable(show: Show, problem: Unfillable) -> Text {
   for place in shortage.places.sorted() { counts.increment(show.name_of(layout.places[place].who)) }
 
   places = counts.map((name, count) => "{count} for {name}").join(", ")
-  names = shortage.performers.sorted().map(performer => show.performers[performer]).join(", ")
+  names = show.names(shortage.performers.sorted())
   heading = show.heading(layout.item, layout.formation)
   "{heading} has {shortage.places.size} places ({places}) that only {shortage.performers.size} can fill ({names})"
 }

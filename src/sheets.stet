@@ -4,7 +4,7 @@ import unicode
 import ./card { Card }
 import ./floor_plan
 import ./marks { Marks, tape_sheet }
-import ./plan { Scene, is_plan }
+import ./plan { Plan, is_plan }
 import ./show { Show, Stage }
 
 const print_style: Html = embed "print_style.html"
@@ -13,13 +13,14 @@ const print_style: Html = embed "print_style.html"
 const max_slug_bytes = 100
 
 // Passes each file's name and contents to `save`.
-pub fn each_sheet<E>(show: Show, stage: Stage, scenes: [Scene], save: fn(Str, Str) fails E) {
-  proved require is_plan(scenes, show, stage)
+pub fn each_sheet<E>(show: Show, plan: Plan, save: fn(Str, Str) fails E) {
+  proved require is_plan(plan.usual, show, plan.stage)
 
-  tape = tape_sheet(show, stage, scenes)
+  Plan { stage, usual, scenes } = plan
+  tape = tape_sheet(show, stage, usual)
   save("tape-marks.txt", tape)
 
-  marks = List.filled_by(show.items.size, item => Marks(scenes, item))
+  marks = List.filled_by(show.items.size, item => Marks(usual, item))
   var pictures = List<Html>()
   for at, scene in scenes {
     file = "plan-{(at + 1).zero_pad(2)}.svg"
@@ -28,6 +29,7 @@ pub fn each_sheet<E>(show: Show, stage: Stage, scenes: [Scene], save: fn(Str, St
   }
 
   for performer, name in file_names(show.performers) {
+    if stage.away.has(performer) { continue }
     card = Card { show, stage, scenes, marks, performer }
     for page in 0..card.page_count() {
       suffix = if page == 0 { "" } else { ".{page + 1}" }

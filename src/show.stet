@@ -49,6 +49,10 @@ pub fn Show.name_of(self, who: Who) -> Str {
   }
 }
 
+pub fn Show.names(self, performers: [Size]) -> Text {
+  performers.map(performer => @performers[performer]).join(", ")
+}
+
 // A formation's name after its item's, as in "Haka: Wedge".
 pub fn Show.heading(self, item: Size, formation: Size) -> Text {
   "{@items[item].name}: {@items[item].formations[formation].name}"

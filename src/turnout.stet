@@ -1,6 +1,7 @@
 // Who takes part in a formation, and which of its places they fill.
 import ./layout { Place }
-import ./show { Group, Who }
+import ./matching { fill_in_order }
+import ./show { Group, Show, Who }
 
 part turnout_rules
 
@@ -11,9 +12,29 @@ pub data Turnout { present: List<Size>, filled: List<Size> }
 pub fn Turnout.whole_group(count: Size) -> Turnout {
   claim is_whole_group(result, count)
 
-  all = List.filled_by(count, at => Size(at))
-  Turnout { present: all, filled: all }
+  Turnout { present: positions(count), filled: positions(count) }
 }
+
+// Those who aren't away, in the highest-ranked places that they can fill.
+pub fn Turnout.without(away: Set<Size>, show: Show, places: [Place]) -> Turnout {
+  present = positions(show.performers.size).filter(performer => not away.has(performer))
+  Turnout { present, filled: places_to_fill(show, present, places) }
+}
+
+fn places_to_fill(show: Show, present: [Size], places: [Place]) -> List<Size> {
+  ranked = positions(places.size).sorted_by(at => rank(places[at]))
+  takers =
+    ranked.map(at => present.filter(performer => admits(show.groups, places[at].who, performer)))
+  is_filled = fill_in_order(takers, show.performers.size)
+  positions(places.size).filter(at => is_filled[ranked.find(at) else panic("each place is ranked")])
+}
+
+// Fixed places come first, and the rest leave their holes at the back and the ends.
+fn rank(place: Place) -> (Bool, Int, Int, Int) {
+  (place.who is not :fixed(_), place.at.back, place.at.left.abs(), place.at.left)
+}
+
+fn positions(count: Size) -> List<Size> { List.filled_by(count, at => at) }
 
 pub fn admits(groups: [Group], who: Who, performer: Size) -> Bool {
   match who {
