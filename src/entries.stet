@@ -30,13 +30,15 @@ pub fn read_entries(text: Str) -> List<Entry> {
   plain = text.trim_prefix("\u{feff}").replace("\r\n", "\n")
   var entries = List<Entry>()
   for index, raw in unicode.split_where(plain, c => ends_line(c)) {
-    line = unicode.words(raw).join(" ")
+    line = tidy_spaces(raw)
     if line.is_empty() or line.starts_with("#") { continue }
     entries.push(read_entry(index + 1, line))
   }
 
   entries
 }
+
+pub fn tidy_spaces(text: Str) -> Text { unicode.words(text).join(" ") }
 
 // Text that's pasted from a word processor or a notes app may have any of Unicode's line ends.
 fn ends_line(c: Char) -> Bool { c is '\n'..='\r' | '\u{85}' | '\u{2028}' | '\u{2029}' }
@@ -66,9 +68,13 @@ fn read_entry(line: Size, text: Str) -> Entry {
 
 pub fn Entry.mistake(self, message: Str) -> Mistake { Mistake { line: @line, message } }
 
-// The value's parts between commas. A comma at the end of the line is ignored.
+// The parts between commas. A comma at the end is ignored.
+pub fn split_list(text: Str) -> List<Text> {
+  text.trim_suffix(",").split(',').map(part => Text(part.trim()))
+}
+
 pub fn Entry.list(self) -> List<Text> {
-  parts = @value.trim_suffix(",").split(',').map(part => Text(part.trim()))
+  parts = split_list(@value)
   if parts.has("") { fail @mistake("there's nothing before one of the commas") }
   parts
 }

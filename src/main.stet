@@ -3,6 +3,7 @@ import cli
 import io
 import system
 import unicode
+import ./entries { split_list, tidy_spaces }
 import ./layout { TooSmall }
 import ./plan { Plan, Unfillable, is_plan, plan_around, plan_stage }
 import ./report
@@ -13,12 +14,13 @@ import ./show_file { read_show }
 // Fits a performing group's formations to each stage, and gives everyone their places.
 data Options {
   show: cli.File,
-  stage: Text?,    // plan only this stage
-  out: cli.File?,  // save the sheets here, in a folder for each stage
+  stage: Text?,      // plan only this stage
+  away: List<Text>,  // plan without these performers, as in "Mere, Tama"
+  out: cli.File?,    // save the sheets here, in a folder for each stage
 }
 
 Options is cli.Cli {
-  show as "SHOW", stage as "-s --stage NAME", out as "-o --out FOLDER"
+  show as "SHOW", stage as "-s --stage NAME", away as "--away NAMES", out as "-o --out FOLDER"
 }
 
 table Trouble  | exit_code: u8 {
@@ -37,6 +39,16 @@ fn load_show(path: Path) -> Show {
     place = if mistake.line is some(line) { "line {line}: " } else { "" }
     fail failure(:bad_input, place + mistake.message)
   }
+}
+
+// The performers in a list that was given to `--away`.
+fn read_away(show: Show, list: Str) -> List<Size> {
+  keys = show.performers.map(name => unicode.name_key(name))
+  split_list(tidy_spaces(list)).map(name => {
+    if name.is_empty() { fail failure(:bad_input, "--away: a name is missing") }
+    keys.find(unicode.name_key(name))
+      else fail failure(:bad_input, "--away: no performer is called {name}")
+  })
 }
 
 fn chosen_stages(show: Show, wanted: Str?) -> List<Stage> {
@@ -101,7 +113,10 @@ fn save_sheets(folder: Path, show_path: Path, show: Show, plan: Plan) {
 }
 
 fn run(options: Options) {
-  show = load_show(options.show.path())
+  var show = load_show(options.show.path())
+  away = options.away.flat_map(list => read_away(show, list))
+  for edit stage in show.stages { stage.away.extend(away) }
+
   plans = plan_all(show, chosen_stages(show, options.stage))
   if options.out is some(out) {
     for plan in plans {

@@ -591,3 +591,73 @@ test "each chosen stage that everyone's away from is refused" with scenarios {
     expect run_command("show --stage Marae").exit_code == 0
   })
 }
+
+test "--away adds to a stage's own list" with scenarios {
+  away = each(`--away "moana, Kiri"`, `--away " Moana, " --away Kiri,KIRI`)
+  stdout = """
+    Hall, 8.00 x 6.00 m
+       Formation         Spacing        Total walk  Longest
+    1  Waiata: Line      1.00 x 1.00 m
+    2  Waiata: Two rows  1.00 x 1.00 m      3.00 m   1.00 m
+    Away: Kiri, Moana
+    In 1, leave empty: A3, A4
+    In 2, leave empty: B1, B2
+    Changed marks: Hana, Mere, Aroha
+
+    """
+  with_tool(() => {
+    write_file("show", kiri_away)
+    expect run_command("show --stage Hall {away}") == CommandResult { stdout }
+    expect run_command("show {away}").stdout.count("Away: Kiri, Moana\n") == 2
+  })
+}
+
+const windows = """
+  performers wāhine: Hana, Mere, Kiri
+  performers tāne: Tama, Hēmi
+  stage: Hall
+    size: 8 x 6
+  item: Waiata
+    room: 1 x 1
+    spread: 1 x 1
+    formation: Start
+      row: Hana, Mere
+      row: Kiri
+      row: Tama, gap, gap, Hēmi, gap
+    formation: Windows
+      row: 2 wāhine
+      row: anyone
+      row: 2 tāne
+  """
+
+test "a hole goes as far back as the groupings allow" with scenarios {
+  stdout = """
+    Hall, 8.00 x 6.00 m
+       Formation        Spacing        Total walk  Longest
+    1  Waiata: Start    1.00 x 1.00 m
+    2  Waiata: Windows  1.00 x 1.00 m      4.03 m   1.50 m
+    Away: Hana
+    In 1, leave empty: A1
+    In 2, leave empty: C3
+    Changed marks: Kiri, Hēmi
+
+    """
+  with_tool(() => {
+    write_file("show", windows)
+    expect run_command("show --away Hana") == CommandResult { stdout }
+  })
+}
+
+test "only performers can be away" with scenarios {
+  with_tool(() => {
+    write_file("show", windows)
+    name = each("tāne", "Hemi")
+    expect run_command("show --away {name}")
+      == refusal(2, ["--away: no performer is called {name}"])
+    expect run_command("show --away '{each("", " , ", "Hana,,Mere")}'")
+      == refusal(2, ["--away: a name is missing"])
+
+    write_file("show", windows.replace("item:", "  away: {name}\nitem:"))
+    expect run_command("show") == refusal(2, ["line 5: no performer is called {name}"])
+  })
+}
