@@ -84,7 +84,8 @@ fn plan_all(show: Show, stages: [Stage]) -> List<Plan> {
       continue
     }
 
-    if shortfalls.is_empty() { plans.push(plan_around(show, stage, usual)) }
+    if not shortfalls.is_empty() { continue }
+    plans.push(plan_around(show, stage, usual) catch _ { panic("the stage isn't short-handed") })
   }
 
   if unfillable is some(problem) { messages.push(report.why_unfillable(show, problem)) }

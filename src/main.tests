@@ -661,3 +661,105 @@ test "only performers can be away" with scenarios {
     expect run_command("show") == refusal(2, ["line 5: no performer is called {name}"])
   })
 }
+
+const tama_away = """
+  performers: Tama, Wiremu, Hēmi, Pita
+  understudy Tama: Wiremu, Hēmi
+  stage: Hall
+    size: 8 x 6
+    away: Tama
+  item: Haka
+    room: 1 x 1
+    spread: 1 x 1
+    formation: Wedge
+      row: Tama
+      row: Hēmi, anyone, Pita
+    formation: Call from behind
+      row: anyone, Wiremu, anyone
+      row: Tama, gap
+    formation: Block
+      row: 3 anyone
+      row: anyone
+  """
+
+test "an understudy with a fixed place of their own is passed over" with scenarios {
+  stdout = """
+    Hall, 8.00 x 6.00 m
+       Formation               Spacing        Total walk  Longest
+    1  Haka: Wedge             1.00 x 1.00 m
+    2  Haka: Call from behind  1.00 x 1.00 m      2.74 m   2.24 m
+    3  Haka: Block             1.00 x 1.00 m      1.80 m   1.80 m
+    Away: Tama
+    In 1, Wiremu stands in for Tama
+    In 1, leave empty: B3
+    In 2, Hēmi stands in for Tama
+    In 2, leave empty: A3
+    In 3, leave empty: B3
+    Changed marks: Wiremu, Hēmi, Pita
+
+    """
+  with_tool(() => {
+    write_file("show", tama_away)
+    expect run_command("show") == CommandResult { stdout }
+  })
+}
+
+const two_leaders = """
+  performers wāhine: Hinewai, Mere
+  performers tāne: Tama, Wiremu
+  understudy Tama: Mere, Wiremu
+  understudy Hinewai: Mere
+  stage: Hall
+    size: 8 x 6
+  item: Waiata
+    room: 1 x 1
+    spread: 1 x 1
+    formation: Leaders forward
+      row: Hinewai, Tama
+      row: wāhine, tāne
+  """
+
+test "a leader leaves their first choice to a later leader who has no other" with scenarios {
+  stdout = """
+    Hall, 8.00 x 6.00 m
+       Formation                Spacing        Total walk  Longest
+    1  Waiata: Leaders forward  1.00 x 1.00 m
+    Away: Hinewai, Tama
+    In 1, Wiremu stands in for Tama
+    In 1, Mere stands in for Hinewai
+    In 1, leave empty: B1, B2
+    Changed marks: Mere, Wiremu
+
+    """
+  with_tool(() => {
+    write_file("show", two_leaders)
+    expect run_command(`show --away "Tama, Hinewai"`) == CommandResult { stdout }
+  })
+}
+
+test "leaders who can't all be covered are refused, and nothing is saved" with scenarios {
+  with_tool(() => {
+    write_file("show", tama_away)
+    expect run_command("show --away Hēmi --out sheets")
+      == refusal(1, ["at Hall, Haka: Call from behind has too few understudies free to cover Tama"])
+    expect read_file("sheets/hall/tape-marks.txt") is none
+
+    write_file("show", two_leaders)
+    expect run_command("show --away Hinewai,Tama,Wiremu") == refusal(1, [
+      "at Hall, Waiata: Leaders forward has too few understudies free to cover Tama, Hinewai",
+    ])
+  })
+}
+
+test "one run reports every uncovered formation, even on a stage that's too small" with scenarios {
+  with_tool(() => {
+    write_file("show", tama_away + "\nstage: Porch\nsize: 2 x 2\naway: Tama, Wiremu")
+    expect run_command("show --away Hēmi") == refusal(1, [
+      "at Hall, Haka: Call from behind has too few understudies free to cover Tama",
+      "at Porch, Haka: Wedge has too few understudies free to cover Tama",
+      "at Porch, Haka: Call from behind has too few understudies free to cover Tama",
+      "Porch is 2.00 x 2.00 m, but Haka needs 3.00 x 2.00 m, counting the margins",
+      "Porch would hold the whole show at 3.00 x 2.00 m, counting the margins",
+    ])
+  })
+}

@@ -63,6 +63,31 @@ pub fn fill_in_order(takers: [List<Size>], performer_count: Size) -> List<Bool> 
   is_filled
 }
 
+// Each place in turn gets the first of its takers that still lets all the later places be filled.
+// Returns the performer for each, or none if they can't all be filled.
+pub fn first_choices(takers: [List<Size>], performer_count: Size) -> List<Size>? {
+  var matching = Matching { place_of: List.filled(performer_count, none) }
+  for place in 0..takers.size {
+    var is_tried = List.filled(performer_count, false)
+    if not matching.fill(takers, place, edit is_tried) { return none }
+  }
+
+  // Each place chooses again while all the others stay filled, and earlier choices stand.
+  for place in 0..takers.size {
+    matching.place_of[matching.performer_at(place)] = none
+    var is_tried = matching.place_of.map(held => held is some(other) and other < place)
+    if not matching.fill_by_preference(takers, place, edit is_tried) {
+      panic("whoever had the place can take it back")
+    }
+  }
+
+  List.filled_by(takers.size, place => matching.performer_at(place))
+}
+
+fn Matching.performer_at(self, place: Size) -> Size {
+  @place_of.find(some(place)) else panic("the place is filled")
+}
+
 // Gives a place to any of its takers, moving others if it has to. Returns false if it can't.
 fn Matching.fill(edit self, takers: [List<Size>], place: Size, edit is_tried: List<Bool>) -> Bool {
   free = takers[place].first_where(performer => @place_of[performer] is none)

@@ -37,3 +37,16 @@ test "the check rejects a place that's empty for no reason" {
   expect not shows_stuck([[0, 1], [0]], [true, false], [some(0), none], [1, each(1, 2)])
   expect not shows_stuck([[0], [0]], [false, true], [some(1)], [each(0, 2)])
 }
+
+type PlaceCount = Int where 0 <= it <= 5
+
+test "first choices match trying every way" (drawn: [[Performer; 3]; 5], count: PlaceCount) {
+  takers = drawn[..count].map(performers => performers.map(each => Size(each)))
+  expect first_choices(takers, 5) == first_by_trying_all(takers, [])
+}
+
+test "a first choice is only given up if a later place needs it" {
+  expect first_choices([[0, 1], [0, 2], [2, 3]], 4) == [0, 2, 3]
+  expect first_choices([[0, 1], [0, 2], [2]], 4) == [1, 0, 2]
+  expect first_choices([[0], []], 4) is none
+}

@@ -7,6 +7,7 @@ import ./layout {
 import ./length { Point, distance, nanometres_per_mm }
 import ./show { Show, Stage }
 import ./turnout { Turnout, admits, filled_place, is_whole_group, may_stand }
+import ./understudy { Uncovered, choose_stand_ins }
 
 part plan_rules
 
@@ -48,11 +49,15 @@ pub fn plan_stage(show: Show, stage: Stage) -> List<Scene> fails TooSmall | Unfi
 }
 
 // Plans for those who are present at a stage, on the whole group's marks.
-pub fn plan_around(show: Show, stage: Stage, take usual: List<Scene>) -> Plan {
+pub fn plan_around(show: Show, stage: Stage, take usual: List<Scene>) -> Plan fails Uncovered {
   if stage.away.is_empty() { return Plan { stage, usual, scenes: usual } }
 
   layouts = usual.map(scene => scene.layout)
-  turnouts = layouts.map(layout => Turnout.without(stage.away, show, layout.places))
+  turnouts = layouts.map(layout => {
+    formation = show.items[layout.item].formations[layout.formation]
+    Turnout.around(show, stage.away, choose_stand_ins(show, stage.away, formation), layout.places)
+  })
+
   scenes = line_up(show, layouts, turnouts) catch _ {
     panic("the places were chosen so that those present can fill them")
   }
@@ -146,7 +151,7 @@ fn walks(show: Show, from: Scene, places: [Place], turnout: Turnout) -> Costs {
   }
 
   turnout.filled.map(at => List.filled_by(turnout.present.size, person => {
-    if admits(show.groups, places[at].who, turnout.present[person]) {
+    if admits(show.groups, turnout.stand_ins, places[at].who, turnout.present[person]) {
       some(Int(distance(from.nth_place(person).at, places[at].at)))
     } else {
       none

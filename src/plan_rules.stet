@@ -5,7 +5,7 @@ part of plan
 spec fn may_take(show: Show, places: [Place], turnout: Turnout, person: Int, place: Int) -> Bool {
   turnout.present.get(person) is some(performer)
     and filled_place(places, turnout, place) is some(found)
-    and may_stand(show.groups, found.who, performer)
+    and may_stand(show.groups, turnout.stand_ins, found.who, performer)
 }
 
 // Whether everyone present has exactly one filled place, and it's one that the tutors allow them.
@@ -63,7 +63,7 @@ spec fn leaders_are_unmoved(show: Show, stage: Stage, scene: Scene) -> Bool {
 spec fn is_filled(show: Show, scene: Scene) -> Bool {
   every at, place in scene.layout.places {
     scene.place_of.find_where(taken => taken == at) is some(performer)
-      and may_stand(show.groups, place.who, performer)
+      and may_stand(show.groups, scene.turnout.stand_ins, place.who, performer)
   }
 }
 

@@ -5,6 +5,7 @@ import ./length { walk_in_metres }
 import ./marks { Marks }
 import ./plan { Plan, Unfillable, each_walk }
 import ./show { Show, Stage }
+import ./understudy { choose_stand_ins }
 
 pub fn summary(show: Show, plan: Plan) -> Text {
   Plan { stage, scenes, .. } = plan
@@ -36,6 +37,12 @@ fn absences(show: Show, plan: Plan) -> Text {
   var text = "Away: {show.names(plan.stage.away.keys().sorted())}\n", changed = Set<Size>()
   marks = List.filled_by(show.items.size, item => Marks(plan.usual, item))
   for at, scene in plan.scenes {
+    for leader, understudy in scene.turnout.stand_ins {
+      text.add(
+        "In {at + 1}, {show.performers[understudy]} stands in for {show.performers[leader]}\n"
+      )
+    }
+
     empty = scene.empty_spots().map(spot => marks[scene.layout.item].name(spot))
     text.add("In {at + 1}, leave empty: {empty.join(", ")}\n")
     changed.extend(scene.turnout.present.filter(each => plan.moved_from(at, each) is not none))
@@ -49,6 +56,17 @@ fn absences(show: Show, plan: Plan) -> Text {
 pub fn why_short_handed(show: Show, stage: Stage) -> List<Text> {
   var lines = List<Text>()
   if stage.away.size == show.performers.size { lines.push("everyone is away from {stage.name}") }
+  for index, item in show.items {
+    for at, formation in item.formations {
+      _ = choose_stand_ins(show, stage.away, formation) catch uncovered {
+        leaders = show.names(uncovered.leaders)
+        lines.push(
+          "at {stage.name}, {show.heading(index, at)} has too few understudies free to cover {leaders}"
+        )
+      }
+    }
+  }
+
   lines
 }
 

@@ -2,12 +2,13 @@
 import ./layout { Place }
 import ./matching { fill_in_order }
 import ./show { Group, Show, Who }
+import ./understudy { StandIns }
 
 part turnout_rules
 
 // `present` has performers in their listed order, and `filled` has positions in the formation's
 // places, also in order.
-pub data Turnout { present: List<Size>, filled: List<Size> }
+pub data Turnout { present: List<Size>, stand_ins: StandIns = Map(), filled: List<Size> }
 
 pub fn Turnout.whole_group(count: Size) -> Turnout {
   claim is_whole_group(result, count)
@@ -16,15 +17,21 @@ pub fn Turnout.whole_group(count: Size) -> Turnout {
 }
 
 // Those who aren't away, in the highest-ranked places that they can fill.
-pub fn Turnout.without(away: Set<Size>, show: Show, places: [Place]) -> Turnout {
+pub fn Turnout.around(
+  show: Show,
+  away: Set<Size>,
+  stand_ins: StandIns,
+  places: [Place],
+) -> Turnout {
   present = positions(show.performers.size).filter(performer => not away.has(performer))
-  Turnout { present, filled: places_to_fill(show, present, places) }
+  Turnout { present, stand_ins, filled: places_to_fill(show, present, stand_ins, places) }
 }
 
-fn places_to_fill(show: Show, present: [Size], places: [Place]) -> List<Size> {
+fn places_to_fill(show: Show, present: [Size], stand_ins: StandIns, places: [Place]) -> List<Size> {
   ranked = positions(places.size).sorted_by(at => rank(places[at]))
-  takers =
-    ranked.map(at => present.filter(performer => admits(show.groups, places[at].who, performer)))
+  takers = ranked.map(
+    at => present.filter(performer => admits(show.groups, stand_ins, places[at].who, performer))
+  )
   is_filled = fill_in_order(takers, show.performers.size)
   positions(places.size).filter(at => is_filled[ranked.find(at) else panic("each place is ranked")])
 }
@@ -36,10 +43,10 @@ fn rank(place: Place) -> (Bool, Int, Int, Int) {
 
 fn positions(count: Size) -> List<Size> { List.filled_by(count, at => at) }
 
-pub fn admits(groups: [Group], who: Who, performer: Size) -> Bool {
+pub fn admits(groups: [Group], stand_ins: StandIns, who: Who, performer: Size) -> Bool {
   match who {
     :anyone => true
     :group(index) => groups[index].members.has(performer)
-    :fixed(leader) => performer == leader
+    :fixed(leader) => performer == (stand_ins.get(leader) else leader)
   }
 }

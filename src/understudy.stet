@@ -1,0 +1,35 @@
+// Chooses who stands in for the leaders who are away.
+import ./matching { first_choices }
+import ./show { Formation, Show }
+
+// Who takes each absent leader's fixed place in a formation, in the order of the understudy lines.
+pub type StandIns = Map<Size, Size>
+
+// A formation's absent leaders who have understudy lines. They can't all be covered.
+pub data Uncovered { leaders: List<Size> }
+
+pub fn choose_stand_ins(show: Show, away: Set<Size>, formation: Formation) -> StandIns
+    fails Uncovered {
+  fixed = leaders_of(formation)
+  leaders = show.understudies.keys().filter(leader => away.has(leader) and fixed.has(leader))
+  takers = leaders.map(
+    leader => show.understudies[leader].filter(each => not away.has(each) and not fixed.has(each))
+  )
+  chosen = first_choices(takers, show.performers.size) else fail Uncovered { leaders }
+
+  var stand_ins: StandIns = Map()
+  for at, leader in leaders { stand_ins[leader] = chosen[at] }
+  stand_ins
+}
+
+// Everyone who has a fixed place.
+fn leaders_of(formation: Formation) -> Set<Size> {
+  var leaders = Set<Size>()
+  for row in formation.rows {
+    for cell in row.cells {
+      if cell is some(:fixed(leader)) { _ = leaders.add(leader) }
+    }
+  }
+
+  leaders
+}
