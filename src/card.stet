@@ -4,8 +4,8 @@ import markup
 import ./drawing { Frame, Lettering, Spot, View, arrow, dot, faint_ink, label, mm, red }
 import ./length { Point, distance, in_metres, walk_in_metres }
 import ./marks { Marks, from_centre }
-import ./plan { Scene }
-import ./show { Show, Stage }
+import ./plan { Plan, Scene }
+import ./show { Show }
 
 // An A4 page has two columns of panels.
 const panels_per_page = 6
@@ -14,19 +14,13 @@ const panel_height = 82.0
 const gutter = 4.0
 
 // `marks` has an entry for each item.
-pub data Card {
-  show: read Show,
-  stage: read Stage,
-  scenes: [Scene],
-  marks: [Marks],
-  performer: Size,
-}
+pub data Card { show: read Show, plan: read Plan, marks: [Marks], performer: Size }
 
-pub fn Card.page_count(self) -> Size { @scenes.size.ceil_div(panels_per_page) }
+pub fn Card.page_count(self) -> Size { @plan.scenes.size.ceil_div(panels_per_page) }
 
 pub fn Card.draw(self, page: Size) -> Text {
   name = @show.performers[@performer]
-  var about = "{@show.title} · {@stage.name}, {@stage.size}"
+  var about = "{@show.title} · {@plan.stage.name}, {@plan.stage.size}"
   if @page_count() > 1 { about.add(" · Page {page + 1} of {@page_count()}") }
   help =
     "The audience is at the top of each picture. Left and right are your own, as you face them."
@@ -38,7 +32,7 @@ pub fn Card.draw(self, page: Size) -> Text {
   ]
 
   first = page * panels_per_page
-  for panel in 0..min(panels_per_page, @scenes.size - first) {
+  for panel in 0..min(panels_per_page, @plan.scenes.size - first) {
     x = 12.0 + F64(panel % 2) * (panel_width + gutter)
     y = 34.0 + F64(panel / 2) * (panel_height + gutter)
     parts.push(@panel(first + panel, Spot { x, y }))
@@ -48,7 +42,7 @@ pub fn Card.draw(self, page: Size) -> Text {
 }
 
 fn Card.panel(self, at: Size, corner: Spot) -> Html {
-  layout = @scenes[at].layout
+  layout = @plan.scenes[at].layout
   (x, width) = (corner.x + 3.0, panel_width - 6.0)
   heading = "{at + 1}. {@show.heading(layout.item, layout.formation)}"
   var parts: List<Html> = [
@@ -73,15 +67,17 @@ fn Card.panel(self, at: Size, corner: Spot) -> Html {
 }
 
 fn Card.picture(self, at: Size, within: Frame) -> Html {
-  layout = @scenes[at].layout
-  view = View(@stage, within, :performer)
+  layout = @plan.scenes[at].layout
+  view = View(@plan.stage, within, :performer)
   radius = min(1.3, 0.25 * view.on_paper(min(layout.spacing.across, layout.spacing.deep)))
   var parts: List<Html> = [view.floor()]
-  for (_, place) in @scenes[at].lineup() { parts.push(dot(view.spot(place.at), radius, "#cbc1b6")) }
+  for (_, place) in @plan.scenes[at].lineup() {
+    parts.push(dot(view.spot(place.at), radius, "#cbc1b6"))
+  }
 
-  here = view.spot(@scenes[at].spot(@performer))
+  here = view.spot(@plan.scenes[at].spot(@performer))
   if at > 0 {
-    before = view.spot(@scenes[at - 1].spot(@performer))
+    before = view.spot(@plan.scenes[at - 1].spot(@performer))
     parts.push(arrow(before, here, 1.9, 0.5, red))
     parts.push(dot(before, 1.0, "white", red))
   }
@@ -91,16 +87,33 @@ fn Card.picture(self, at: Size, within: Frame) -> Html {
 }
 
 fn Card.directions(self, at: Size) -> List<Text> {
-  scene = @scenes[at]
+  scene = @plan.scenes[at]
   place = scene.place(@performer)
-  mark = @marks[scene.layout.item].name(place.at)
-  kind = if place.who is :fixed(_) { ", your fixed place" } else { "" }
   [
-    "Mark {mark}{kind}",
+    @mark_line(at),
     "{in_metres(place.at.back)} m from the front, {from_centre(place.at)}",
-    if at == 0 { "Start here" } else { move(@scenes[at - 1].spot(@performer), place.at) },
+    if at == 0 { "Start here" } else { move(@plan.scenes[at - 1].spot(@performer), place.at) },
     "Left: {@neighbour(scene, 1)} · Right: {@neighbour(scene, -1)}",
   ]
+}
+
+fn Card.mark_line(self, at: Size) -> Text {
+  scene = @plan.scenes[at]
+  marks = @marks[scene.layout.item]
+  place = scene.place(@performer)
+  var line = "Mark {marks.name(place.at)}"
+  if place.who is :fixed(leader) {
+    line.add(
+      if leader == @performer {
+        ", your fixed place"
+      } else {
+        ", standing in for {@show.performers[leader]}"
+      }
+    )
+  }
+
+  if @plan.moved_from(at, @performer) is some(usual) { line.add(", usually {marks.name(usual)}") }
+  line
 }
 
 fn move(from: Point, to: Point) -> Text {

@@ -1,4 +1,4 @@
-import ./plan { plan_stage }
+import ./plan { plan_around, plan_stage }
 import ./show_file { read_show }
 
 // The audience sees Ana on their left in the first formation, so she's on the performers' right.
@@ -18,11 +18,11 @@ const sample = """
   row: Kiri, Hemi, Ana
   """
 
-fn all_directions(performer: Size) -> List<List<Text>> {
-  show = read_show(sample)
-  scenes = plan_stage(show, show.stages[0])
-  marks = [Marks(scenes, 0)]
-  card = Card { show, stage: show.stages[0], scenes, marks, performer }
+fn all_directions(performer: Size, text: Str = sample) -> List<List<Text>> {
+  show = read_show(text)
+  plan = plan_around(show, show.stages[0], plan_stage(show, show.stages[0]))
+  marks = [Marks(plan.usual, 0)]
+  card = Card { show, plan, marks, performer }
   List.filled_by(3, at => card.directions(at))
 }
 
@@ -54,4 +54,24 @@ test "a move may be straight, or no move at all" {
     == ["Start here", "Stay where you are", "Walk 1.00 m back"]
   expect move(Point { left: 0, back: 900 }, Point { left: -300, back: 500 })
     == "Walk 0.50 m: 0.40 m forward, 0.30 m to your right"
+}
+
+test "someone who's away isn't a neighbour" {
+  directions = all_directions(
+    0,
+    sample.replace("size:", "away: Hemi\nsize:").replace("3 anyone", "Ana, Hemi, Kiri"),
+  )
+  expect directions.map(lines => lines[3])
+    == ["Left: Kiri · Right: nobody", "Left: Kiri · Right: nobody", "Left: nobody · Right: Kiri"]
+}
+
+test "a panel says whom you stand in for, and your usual mark if it's changed" {
+  text = sample
+    .replace("size:", "away: Hemi\nunderstudy Hemi: Kiri\nsize:")
+    .replace("Kiri, Hemi, Ana", "Kiri, anyone, Ana")
+  expect all_directions(2, text).map(lines => lines[0]) == [
+    "Mark A2, usually A3",
+    "Mark A2, standing in for Hemi, usually B4",
+    "Mark B1, your fixed place",
+  ]
 }

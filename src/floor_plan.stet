@@ -28,8 +28,13 @@ pub fn draw(show: Show, stage: Stage, scenes: [Scene], at: Size, marks: Marks) -
     view.floor(),
     edges(view, layout),
   ]
+  if not stage.away.is_empty() { parts.push(note(show.away_line(stage), 31.8)) }
+
   lineup = scene.lineup()
   for (_, place) in lineup { parts.push(room(view, show.items[layout.item], place.at)) }
+  for spot in scene.empty_spots() {
+    parts.push(empty_place(view.spot(spot), radius, marks.name(spot)))
+  }
 
   if at > 0 {
     for performer in scene.turnout.present {
@@ -138,6 +143,19 @@ fn token(at: Spot, radius: F64, who: Who, mark: Str) -> Html {
   if mark.is_empty() { return shape }
   style = Lettering { size: 0.85 * radius, anchor: :middle, colour: "white", is_bold: true }
   "{shape}{label(mark, Spot { ..at, y: at.y + 0.3 * radius }, 1.6 * radius, style)}"
+}
+
+fn empty_place(at: Spot, radius: F64, mark: Str) -> Html {
+  (width, height) = (3.0 * radius, 2.4 * radius)
+  style = Lettering { size: 0.85 * radius, anchor: :middle, colour: faint_ink }
+  words = [
+    label(mark, Spot { ..at, y: at.y - 0.2 * radius }, width, style),
+    label("empty", Spot { ..at, y: at.y + 0.7 * radius }, width, style),
+  ]
+  """
+    <rect x="{mm(at.x - width / 2.0)}" y="{mm(at.y - height / 2.0)}" width="{mm(width)}" height="{mm(height)}" fill="none" stroke="{trail_colour}" stroke-width="0.25" stroke-dasharray="0.8 0.6"/>
+    {words}
+    """
 }
 
 // There are only so many colours that people can tell apart, so later groups have a number too.

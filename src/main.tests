@@ -763,3 +763,17 @@ test "one run reports every uncovered formation, even on a stage that's too smal
     ])
   })
 }
+
+test "a plan names who's away, and shows each empty place" with scenarios {
+  with_tool(() => {
+    write_file("show", kiri_away)
+    expect run_command("show --out sheets").exit_code == 0
+    file = each("plan-01.svg", "plan-02.svg")
+    hall = read_file("sheets/hall/{file}") else panic("there's no plan")
+    expect hall.contains(">Away: Kiri<")
+      and not hall.contains(">Kiri<")
+      and hall.count(">empty<") == 1
+    marae = read_file("sheets/marae/{file}") else panic("there's no plan")
+    expect not marae.contains("Away") and not marae.contains("empty")
+  })
+}

@@ -34,7 +34,7 @@ pub fn summary(show: Show, plan: Plan) -> Text {
 fn absences(show: Show, plan: Plan) -> Text {
   if plan.stage.away.is_empty() { return "" }
 
-  var text = "Away: {show.names(plan.stage.away.keys().sorted())}\n", changed = Set<Size>()
+  var text = "{show.away_line(plan.stage)}\n", changed = Set<Size>()
   marks = List.filled_by(show.items.size, item => Marks(plan.usual, item))
   for at, scene in plan.scenes {
     for leader, understudy in scene.turnout.stand_ins {

@@ -30,7 +30,7 @@ pub fn each_sheet<E>(show: Show, plan: Plan, save: fn(Str, Str) fails E) {
 
   for performer, name in file_names(show.performers) {
     if stage.away.has(performer) { continue }
-    card = Card { show, stage, scenes, marks, performer }
+    card = Card { show, plan, marks, performer }
     for page in 0..card.page_count() {
       suffix = if page == 0 { "" } else { ".{page + 1}" }
       file = "card-{name}{suffix}.svg"

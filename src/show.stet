@@ -53,6 +53,8 @@ pub fn Show.names(self, performers: [Size]) -> Text {
   performers.map(performer => @performers[performer]).join(", ")
 }
 
+pub fn Show.away_line(self, stage: Stage) -> Text { "Away: {@names(stage.away.keys().sorted())}" }
+
 // A formation's name after its item's, as in "Haka: Wedge".
 pub fn Show.heading(self, item: Size, formation: Size) -> Text {
   "{@items[item].name}: {@items[item].formations[formation].name}"

@@ -1,7 +1,8 @@
 #!/usr/bin/env python3
 """Reads the saved sheets as people would, and checks that they agree and keep the rules.
 
-It runs the built program, $PROGRAM, on the example, a lopsided show and a very large group.
+It runs the built program, $PROGRAM, on the example, a lopsided show and a very large group,
+and on the first and last of those with people away.
 """
 import collections
 import itertools
@@ -25,7 +26,7 @@ Stage = collections.namedtuple("Stage", "across deep margin")
 Room = collections.namedtuple("Room", "across deep poi", defaults=[0])
 
 # What a floor plan says. The maps give each performer's mark, its point, and whom it's kept for.
-Plan = collections.namedtuple("Plan", "heading marks points kinds")
+Plan = collections.namedtuple("Plan", "heading marks points kinds empty_marks")
 
 
 def millimetres(pattern, text):
@@ -154,16 +155,28 @@ def read_places(page, picture, points, radius):
             (mark_x, mark_y), (name_x, name_y) = numbers(mark, "x", "y"), numbers(tag[0], "x", "y")
             assert is_near((mark_x, name_x), (x, x))
             assert y < mark_y < y + radius < name_y < y + 2 * radius + PAPER_ROUNDING
-    assert sorted(placed.values()) == sorted(points)
     return placed
 
 
-def check_floor(page, picture, stage, room, points):
+def read_empty_places(page, picture, points):
+    """Returns the names of the marks that have an outline with "empty" in it."""
+    empty = []
+    for outline, mark, word in zip(page, page[1:], page[2:]):
+        if word.text == "empty":
+            [(x, y, width, height)] = rects([outline], fill="none")
+            assert is_near((x + width / 2, y + height / 2), picture.spot(points[mark.text]))
+            word_x, word_y = numbers(word, "x", "y")
+            assert x < word_x < x + width and y < word_y < y + height
+            empty.append(mark.text)
+    return empty
+
+
+def check_floor(page, picture, stage, room, points, filled):
     """Checks the margin, everyone's room and poi, and the distances that are written beside the rows."""
     inside = picture.rect((0, stage.deep / 2), stage.across - 2 * stage.margin, stage.deep - 2 * stage.margin)
     check_drawn(rects(page, stroke=GUIDE), [inside] if stage.margin else [])
-    check_drawn(rects(page, fill=ROOM), [picture.rect(point, room.across, room.deep) for point in points])
-    swings = [(*picture.spot(point), room.poi * picture.scale) for point in points if room.poi]
+    check_drawn(rects(page, fill=ROOM), [picture.rect(point, room.across, room.deep) for point in filled])
+    swings = [(*picture.spot(point), room.poi * picture.scale) for point in filled if room.poi]
     check_drawn(circles(page, stroke=SWING), swings)
 
     labels = [text for text in shapes(page, "text") if re.fullmatch(r"[\d.]+ m", text.text)]
@@ -194,7 +207,7 @@ def check_walk(text, pattern, walks):
     assert abs(printed - sum(math.dist(*walk) for walk in walks)) <= 5 + len(walks) / 2, text
 
 
-def read_plans(folder, stage, rooms, marks):
+def read_plans(folder, stage, rooms, marks, away):
     plans, before = [], {}
     for number, path in enumerate(sorted(folder.glob("plan-*.svg")), 1):
         page = xml.parse(path).getroot()
@@ -203,10 +216,16 @@ def read_plans(folder, stage, rooms, marks):
         tokens = [token for token, tag in zip(page, page[2:]) if tag.tag == SVG + "g"]
         [radius] = {radius for _, _, radius in circles(tokens)}
         placed = read_places(page, picture, points, radius)
-        room = rooms[number - 1]
-        check_floor(page, picture, stage, room, points.values())
+        empty = read_empty_places(page, picture, points)
+        assert sorted([*placed.values(), *empty]) == sorted(points)
+        assert len(empty) == len(away) and not set(away) & set(placed)
+        notes = [text.text for text in shapes(page, "text") if text.text.startswith("Away")]
+        assert notes == (["Away: " + ", ".join(away)] if away else [])
 
+        room = rooms[number - 1]
         now = {name: points[mark] for name, mark in placed.items()}
+        check_floor(page, picture, stage, room, points.values(), now.values())
+
         walks = [(picture.spot(before[name]), picture.spot(now[name])) for name in before]
         check_drawn(circles(page, fill=TRAIL), [start for start, _ in walks])
         check_arrows(shapes(page, "path", fill=TRAIL), walks, radius, shortest=1.55 * radius)
@@ -215,7 +234,7 @@ def read_plans(folder, stage, rooms, marks):
         assert (f"Poi reach {room.poi / 1000:.2f} m" in facts) == (room.poi > 0)
         if before:
             check_walk(facts, "Total walk", [(before[name], now[name]) for name in before])
-        plans.append(Plan(heading, placed, now, read_kinds(page)))
+        plans.append(Plan(heading, placed, now, read_kinds(page), empty))
         before = now
     return plans
 
@@ -247,17 +266,27 @@ def neighbours(plan, name):
     return f"Left: {row[row.index(name) + 1]} · Right: {row[row.index(name) - 1]}"
 
 
-def check_card(pages, stage, plans):
+def mark_line(name, plan, usual):
+    mark = plan.marks[name]
+    parts = [f"Mark {mark}"]
+    if plan.kinds[name] == "fixed place":
+        [owner] = [other for other in usual.marks if usual.marks[other] == mark]
+        parts.append("your fixed place" if owner == name else f"standing in for {owner}")
+    if usual.marks[name] != mark:
+        parts.append(f"usually {usual.marks[name]}")
+    return ", ".join(parts)
+
+
+def check_card(pages, stage, plans, usual_plans):
     name = pages[0].find(SVG + "title").text
     panels = read_panels(pages)
     assert len(panels) == len(plans)
 
     before = None
-    for panel, plan in zip(panels, plans):
+    for panel, plan, usual in zip(panels, plans, usual_plans):
         heading, mark, position, move, beside = (text.text for text in shapes(panel, "text"))
         point = plan.points[name]
-        fixed = ", your fixed place" if plan.kinds[name] == "fixed place" else ""
-        assert (heading, mark) == (plan.heading, f"Mark {plan.marks[name]}{fixed}")
+        assert (heading, mark) == (plan.heading, mark_line(name, plan, usual))
         assert point == (leftward(position), millimetres("from the front", position))
         assert beside == neighbours(plan, name)
         check_card_picture(panel, stage, plan.points.values(), before, point)
@@ -271,10 +300,10 @@ def check_card(pages, stage, plans):
     return name
 
 
-def check_stage(folder, stage, performer_count, rooms):
-    """`rooms` has the room that each formation's item asks for."""
+def check_stage(folder, stage, performer_count, rooms, away=(), usual_plans=None):
+    """`rooms` has the room that each formation's item asks for. The count leaves out who's away."""
     marks = read_marks(folder)
-    plans = read_plans(folder, stage, rooms, marks)
+    plans = read_plans(folder, stage, rooms, marks, away)
     assert [len(plan.marks) for plan in plans] == [performer_count] * len(rooms)
     for plan, room in zip(plans, rooms):
         points = plan.points.values()
@@ -290,17 +319,36 @@ def check_stage(folder, stage, performer_count, rooms):
     owners = set()
     for card in cards:
         pages = [card, *sorted(folder.glob(card.stem + ".*.svg"))]
-        owners.add(check_card([xml.parse(page).getroot() for page in pages], stage, plans))
+        owners.add(check_card([xml.parse(page).getroot() for page in pages], stage, plans, usual_plans or plans))
     assert all(set(plan.marks) == owners for plan in plans)
     return plans
 
 
-def run(show):
-    subprocess.run([os.environ["PROGRAM"], show, "--out", "."], check=True, stdout=subprocess.DEVNULL)
+def run(show, *options, out="."):
+    return subprocess.check_output([os.environ["PROGRAM"], show, *options, "--out", out], encoding="utf-8")
+
+
+def check_absence(show, name, stage, rooms, away, usual_plans):
+    """Runs a show again without some people, and compares one stage's sheets with the usual ones."""
+    printed = run(show, "--away", ", ".join(away), "--stage", name.replace("-", " "), out="away")
+    folder = pathlib.Path("away", name)
+    assert (folder / "tape-marks.txt").read_bytes() == pathlib.Path(name, "tape-marks.txt").read_bytes()
+    plans = check_stage(folder, stage, len(usual_plans[0].marks) - len(away), rooms, away, usual_plans)
+
+    assert re.findall("leave empty: (.*)", printed) == [", ".join(plan.empty_marks) for plan in plans]
+    changed = [
+        performer
+        for performer in plans[0].marks
+        if any(plan.marks[performer] != usual.marks[performer] for plan, usual in zip(plans, usual_plans))
+    ]
+    assert printed.endswith(f"Changed marks: {', '.join(changed)}\n")
+    return plans
 
 
 def check_example():
-    run(pathlib.Path(__file__).parent.parent / "examples" / "bracket.txt")
+    example = pathlib.Path(__file__).parent.parent / "examples" / "bracket.txt"
+    run(example)
+    pathlib.Path("covered.txt").write_bytes(example.read_bytes() + b"understudy Tama: Wiremu, Pita")
     rooms = [Room(900, 1000)] * 2 + [Room(1000, 1100)] * 2 + [Room(1000, 1000, 750), Room(1100, 1200)]
     stages = {
         "rehearsal-hall": Stage(16000, 10000, 500),
@@ -323,6 +371,9 @@ def check_example():
             "5. Poi: Long poi forward",
             "6. Haka: Tāne forward",
         ]
+
+        fewer = check_absence("covered.txt", name, stage, rooms, ["Hinewai", "Mere", "Tama", "Wiremu"], plans)
+        assert "A4" in fewer[0].empty_marks and fewer[5].marks["Pita"] == "A1"
 
 
 LOPSIDED = """
@@ -371,7 +422,9 @@ def check_massed_group():
         lines += [f"row: {width} {'ab'[(row + at) % 2]}" for row in range(240 // width)]
     pathlib.Path("massed.txt").write_text("\n".join(lines))
     run("massed.txt")
-    check_stage(pathlib.Path("field"), Stage(60000, 40000, 0), 240, [Room(850, 1000)] * 8)
+    stage, rooms = Stage(60000, 40000, 0), [Room(850, 1000)] * 8
+    plans = check_stage(pathlib.Path("field"), stage, 240, rooms)
+    check_absence("massed.txt", "field", stage, rooms, [f"<a&{n}>" for n in range(0, 120, 3)], plans)
 
 
 check_example()
