@@ -71,8 +71,8 @@ fn Card.picture(self, at: Size, within: Frame) -> Html {
   view = View(@plan.stage, within, :performer)
   radius = min(1.3, 0.25 * view.on_paper(min(layout.spacing.across, layout.spacing.deep)))
   var parts: List<Html> = [view.floor()]
-  for (_, place) in @plan.scenes[at].lineup() {
-    parts.push(dot(view.spot(place.at), radius, "#cbc1b6"))
+  for spot in @plan.scenes[at].filled_spots() {
+    parts.push(dot(view.spot(spot), radius, "#cbc1b6"))
   }
 
   here = view.spot(@plan.scenes[at].spot(@performer))

@@ -30,8 +30,7 @@ pub fn draw(show: Show, stage: Stage, scenes: [Scene], at: Size, marks: Marks) -
   ]
   if not stage.away.is_empty() { parts.push(note(show.away_line(stage), 31.8)) }
 
-  lineup = scene.lineup()
-  for (_, place) in lineup { parts.push(room(view, show.items[layout.item], place.at)) }
+  for spot in scene.filled_spots() { parts.push(room(view, show.items[layout.item], spot)) }
   for spot in scene.empty_spots() {
     parts.push(empty_place(view.spot(spot), radius, marks.name(spot)))
   }
@@ -45,7 +44,7 @@ pub fn draw(show: Show, stage: Stage, scenes: [Scene], at: Size, marks: Marks) -
   }
 
   name_room = 0.96 * view.on_paper(layout.spacing.across)
-  for (performer, place) in lineup {
+  for (performer, place) in scene.lineup() {
     name = show.performers[performer]
     spot = view.spot(place.at)
     parts.push(token(spot, radius, place.who, marks.name(place.at)))

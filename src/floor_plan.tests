@@ -68,3 +68,10 @@ test "the legend tells each kind of place from the rest" (used: List<GroupNumber
   expect Set.of(looks).size == looks.size
   expect List.filled_by(looks.size, at => place_look(plan, "A{at + 1}")) == looks
 }
+
+test "rooms are drawn in the order of the places, whoever stands in them" {
+  rooms = [plan_of([], ["P0", "P1"]), plan_of([], ["P1", "P0"])].map(
+    plan => plan.lines().filter(line => line.starts_with("<rect")).join("")
+  )
+  expect rooms[0] == rooms[1]
+}

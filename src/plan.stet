@@ -177,6 +177,8 @@ pub fn Scene.lineup(self) -> List<(Size, Place)> {
   List.filled_by(@place_of.size, person => (@turnout.present[person], @nth_place(person)))
 }
 
+pub fn Scene.filled_spots(self) -> List<Point> { @turnout.filled.map(at => @layout.places[at].at) }
+
 // In the tape sheet's order.
 pub fn Scene.empty_spots(self) -> List<Point> {
   var spots = List<Point>()
