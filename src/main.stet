@@ -5,7 +5,7 @@ import system
 import unicode
 import ./entries { split_list, tidy_spaces }
 import ./layout { TooSmall }
-import ./plan { Plan, Unfillable, is_plan, plan_around, plan_stage }
+import ./plan { Plan, Unfillable, is_plan_around, plan_around, plan_stage }
 import ./report
 import ./sheets
 import ./show { Show, Stage }
@@ -67,7 +67,7 @@ fn chosen_stages(show: Show, wanted: Str?) -> List<Stage> {
 fn plan_all(show: Show, stages: [Stage]) -> List<Plan> {
   claim if succeeds { result.map(plan => plan.stage) == stages }
   claim if succeeds {
-    every plan in result { is_plan(plan.usual, show, plan.stage) }
+    every plan in result { is_plan_around(plan, show) }
   }
 
   var plans = List<Plan>(), messages = List<Text>()
@@ -94,7 +94,7 @@ fn plan_all(show: Show, stages: [Stage]) -> List<Plan> {
 }
 
 fn save_sheets(folder: Path, show_path: Path, show: Show, plan: Plan) {
-  proved require is_plan(plan.usual, show, plan.stage)
+  proved require is_plan_around(plan, show)
 
   io.make_folders(folder)
   var saved = Set<Text>()

@@ -23,15 +23,19 @@ pub spec fn with_earlier(is_filled: [Bool], last: Int) -> [Bool] {
     .map(place => place == last or place < last and is_filled.get(place) == true)
 }
 
+// Whether no empty place could be filled along with the filled ones before it.
+pub spec fn is_filled_in_order(is_filled: [Bool], takers: [List<Size>]) -> Bool {
+  is_filled.size == takers.size and every place in 0..takers.size {
+    every other: List<Size> {
+      is_filled[place] or not fills(takers, with_earlier(is_filled, place), other)
+    }
+  }
+}
+
 // Goes through the places in order, and fills each that can be filled along with those already
 // chosen. Returns whether each was.
 pub fn fill_in_order(takers: [List<Size>], performer_count: Size) -> List<Bool> {
-  claim result.size == takers.size
-  claim every place in 0..takers.size {
-    every other: List<Size> {
-      result[place] or not fills(takers, with_earlier(result, place), other)
-    }
-  }
+  claim is_filled_in_order(result, takers)
 
   var matching = Matching { place_of: List.filled(performer_count, none) }
   var is_filled = List<Bool>()
@@ -66,6 +70,10 @@ pub fn fill_in_order(takers: [List<Size>], performer_count: Size) -> List<Bool> 
 // Each place in turn gets the first of its takers that still lets all the later places be filled.
 // Returns the performer for each, or none if they can't all be filled.
 pub fn first_choices(takers: [List<Size>], performer_count: Size) -> List<Size>? {
+  claim if result is some(chosen) {
+    chosen.size == takers.size and every place, performer in chosen { takers[place].has(performer) }
+  }
+
   var matching = Matching { place_of: List.filled(performer_count, none) }
   for place in 0..takers.size {
     var is_tried = List.filled(performer_count, false)
@@ -74,18 +82,19 @@ pub fn first_choices(takers: [List<Size>], performer_count: Size) -> List<Size>?
 
   // Each place chooses again while all the others stay filled, and earlier choices stand.
   for place in 0..takers.size {
-    matching.place_of[matching.performer_at(place)] = none
+    matching.place_of[matching.performer_at(takers, place)] = none
     var is_tried = matching.place_of.map(held => held is some(other) and other < place)
     if not matching.fill_by_preference(takers, place, edit is_tried) {
       panic("whoever had the place can take it back")
     }
   }
 
-  List.filled_by(takers.size, place => matching.performer_at(place))
+  List.filled_by(takers.size, place => matching.performer_at(takers, place))
 }
 
-fn Matching.performer_at(self, place: Size) -> Size {
-  @place_of.find(some(place)) else panic("the place is filled")
+fn Matching.performer_at(self, takers: [List<Size>], place: Size) -> Size {
+  takers[place].first_where(performer => @place_of[performer] == place)
+    else panic("the place is filled")
 }
 
 // Gives a place to any of its takers, moving others if it has to. Returns false if it can't.

@@ -6,7 +6,9 @@ import ./layout {
 }
 import ./length { Point, distance, nanometres_per_mm }
 import ./show { Show, Stage }
-import ./turnout { Turnout, admits, filled_place, is_whole_group, may_stand }
+import ./turnout {
+  Turnout, admits, filled_place, is_turnout, is_whole_group, may_stand, whole_group_is_turnout,
+}
 import ./understudy { Uncovered, choose_stand_ins }
 
 part plan_rules
@@ -50,16 +52,38 @@ pub fn plan_stage(show: Show, stage: Stage) -> List<Scene> fails TooSmall | Unfi
 
 // Plans for those who are present at a stage, on the whole group's marks.
 pub fn plan_around(show: Show, stage: Stage, take usual: List<Scene>) -> Plan fails Uncovered {
-  if stage.away.is_empty() { return Plan { stage, usual, scenes: usual } }
+  proved require is_plan(usual, show, stage)
+  claim if succeeds {
+    identical(result.stage, stage) and is_plan_around(result, show)
+  }
+
+  if stage.away.is_empty() {
+    prove every scene in usual { is_scene_around(scene, show, stage.away) } by {
+      whole_group_is_turnout(scene.turnout, show, stage.away, scene.layout.places)
+      lineup_honours_leaders(scene, show, stage.away)
+    }
+
+    return Plan { stage, usual, scenes: usual }
+  }
 
   layouts = usual.map(scene => scene.layout)
-  turnouts = layouts.map(layout => {
+  var turnouts = List<Turnout>()
+  for layout in layouts {
+    invariant every at, turnout in turnouts {
+      is_turnout(turnout, show, stage.away, layouts[at].places)
+    }
+
     formation = show.items[layout.item].formations[layout.formation]
-    Turnout.around(show, stage.away, choose_stand_ins(show, stage.away, formation), layout.places)
-  })
+    stand_ins = choose_stand_ins(show, stage.away, formation)
+    turnouts.push(Turnout.around(show, stage.away, stand_ins, layout.places))
+  }
 
   scenes = line_up(show, layouts, turnouts) catch _ {
     panic("the places were chosen so that those present can fill them")
+  }
+
+  prove every scene in scenes { is_scene_around(scene, show, stage.away) } by {
+    lineup_honours_leaders(scene, show, stage.away)
   }
 
   Plan { stage, usual, scenes }
@@ -68,6 +92,18 @@ pub fn plan_around(show: Show, stage: Stage, take usual: List<Scene>) -> Plan fa
 // Puts each turnout's performers in its places.
 fn line_up(show: Show, layouts: [Layout], turnouts: [Turnout]) -> List<Scene> {
   require turnouts.size == layouts.size
+  claim if succeeds {
+    result.size == layouts.size
+      and every at, scene in result { is_scene_of(scene, show, layouts[at], turnouts[at]) }
+  }
+
+  claim if succeeds {
+    every at in 1..result.size { is_least_walking(show, result[at - 1], result[at]) }
+  }
+
+  claim if fails Unfillable(problem) {
+    layouts.has(problem.layout) and turnouts.has(problem.turnout) and is_unfillable(problem, show)
+  }
 
   var scenes = List<Scene>()
   for at, layout in layouts {

@@ -67,7 +67,7 @@ spec fn is_filled(show: Show, scene: Scene) -> Bool {
   }
 }
 
-// All that's promised of a stage's plan.
+// All that's promised of the whole group's plan for a stage.
 pub spec fn is_plan(scenes: [Scene], show: Show, stage: Stage) -> Bool {
   scenes.size == show.items.sum(item => item.formations.size)
     and scenes.map(scene => position_of(scene.layout)) == running_order(show.items)
@@ -76,8 +76,38 @@ pub spec fn is_plan(scenes: [Scene], show: Show, stage: Stage) -> Bool {
     and (every scene in scenes {
       is_lineup(show, scene.layout.places, scene.turnout, scene.place_of)
     })
+    and (every scene in scenes { is_whole_group(scene.turnout, show.performers.size) })
     and (every scene in scenes { is_filled(show, scene) })
     and (every scene in scenes { leaders_are_unmoved(show, stage, scene) })
+    and every at in 1..scenes.size { is_least_walking(show, scenes[at - 1], scenes[at]) }
+}
+
+// Whether a fixed place only goes to its owner or, when they're away, to one of their understudies.
+spec fn honours_leaders(scene: Scene, show: Show, away: Set<Size>) -> Bool {
+  every person, place in scene.place_of {
+    if filled_place(scene.layout.places, scene.turnout, place)?.who is some(:fixed(leader)) {
+      scene.turnout.present.get(person) is some(performer)
+        and (performer == leader
+          or away.has(leader)
+            and show.understudies.get(leader) is some(listed)
+            and listed.has(performer))
+    }
+  }
+}
+
+spec fn is_scene_around(scene: Scene, show: Show, away: Set<Size>) -> Bool {
+  is_turnout(scene.turnout, show, away, scene.layout.places)
+    and is_lineup(show, scene.layout.places, scene.turnout, scene.place_of)
+    and honours_leaders(scene, show, away)
+}
+
+// All that's promised of the plan for those who are present.
+pub spec fn is_plan_around(plan: Plan, show: Show) -> Bool {
+  Plan { stage, usual, scenes } = plan
+  is_plan(usual, show, stage)
+    and scenes.size == usual.size
+    and (every at, scene in scenes { scene.layout == usual[at].layout })
+    and (every scene in scenes { is_scene_around(scene, show, stage.away) })
     and every at in 1..scenes.size { is_least_walking(show, scenes[at - 1], scenes[at]) }
 }
 
@@ -111,6 +141,7 @@ spec fn is_unfillable(problem: Unfillable, show: Show) -> Bool {
 proof fn lineup_keeps_rows(show: Show, stage: Stage, scene: Scene) {
   require follows_rows(scene.layout, show.items, stage)
   require is_lineup(show, scene.layout.places, scene.turnout, scene.place_of)
+  require is_whole_group(scene.turnout, show.performers.size)
   claim is_filled(show, scene) and leaders_are_unmoved(show, stage, scene)
 
   pigeonhole_in_range(scene.place_of, place => place, 0, scene.place_of.size)
@@ -126,4 +157,10 @@ proof fn lineup_keeps_rows(show: Show, stage: Stage, scene: Scene) {
   } by {
     plain_row_is_unmoved(scene.layout, show.items, stage, index, position)
   }
+}
+
+proof fn lineup_honours_leaders(scene: Scene, show: Show, away: Set<Size>) {
+  require is_turnout(scene.turnout, show, away, scene.layout.places)
+  require is_lineup(show, scene.layout.places, scene.turnout, scene.place_of)
+  claim is_scene_around(scene, show, away)
 }

@@ -4,7 +4,7 @@ import unicode
 import ./card { Card }
 import ./floor_plan
 import ./marks { Marks, tape_sheet }
-import ./plan { Plan, is_plan }
+import ./plan { Plan, is_plan_around }
 import ./show { Show, Stage }
 
 const print_style: Html = embed "print_style.html"
@@ -14,7 +14,7 @@ const max_slug_bytes = 100
 
 // Passes each file's name and contents to `save`.
 pub fn each_sheet<E>(show: Show, plan: Plan, save: fn(Str, Str) fails E) {
-  proved require is_plan(plan.usual, show, plan.stage)
+  proved require is_plan_around(plan, show)
 
   Plan { stage, usual, scenes } = plan
   tape = tape_sheet(show, stage, usual)

@@ -8,8 +8,17 @@ pub type StandIns = Map<Size, Size>
 // A formation's absent leaders who have understudy lines. They can't all be covered.
 pub data Uncovered { leaders: List<Size> }
 
+// Whether each is on the list of a leader who's away.
+pub spec fn are_understudies(stand_ins: StandIns, show: Show, away: Set<Size>) -> Bool {
+  every leader, stand_in in stand_ins {
+    away.has(leader) and show.understudies.get(leader) is some(listed) and listed.has(stand_in)
+  }
+}
+
 pub fn choose_stand_ins(show: Show, away: Set<Size>, formation: Formation) -> StandIns
     fails Uncovered {
+  claim if succeeds { are_understudies(result, show, away) }
+
   fixed = leaders_of(formation)
   leaders = show.understudies.keys().filter(leader => away.has(leader) and fixed.has(leader))
   takers = leaders.map(
