@@ -196,8 +196,6 @@ proof fn stuck_rules_out(
     prove every performer, first in stuck_from { stuck.has(performer) == (first <= empty) }
     prove with_earlier(is_filled, empty)[empty]
     prove takers[empty].has(other[empty])
-    prove stuck_from.get(other[empty]) is some(first) and first <= empty
-    prove stuck.has(other[empty])
     prove every performer in stuck { stuck_from.get(performer) is some(first) and first <= empty }
     prove every performer in stuck {
       place_of[performer] is some(place)
@@ -208,15 +206,6 @@ proof fn stuck_rules_out(
 
     prove every performer in stuck {
       stuck_from.get(replacement(place_of, other, performer)) is some(first) and first <= empty
-    }
-
-    prove every performer in stuck { replacement(place_of, other, performer) != other[empty] }
-    prove every i in 0..stuck.size {
-      every j in 0..i { stuck[j] < stuck[i] }
-    }
-
-    prove every i in 0..stuck.size {
-      every j in 0..i { place_of[stuck[j]] != place_of[stuck[i]] }
     }
 
     pigeonhole(stuck, performer => replacement(place_of, other, performer), stuck)

@@ -69,10 +69,6 @@ pub fn plan_around(show: Show, stage: Stage, take usual: List<Scene>) -> Plan fa
   layouts = usual.map(scene => scene.layout)
   var turnouts = List<Turnout>()
   for layout in layouts {
-    invariant every at, turnout in turnouts {
-      is_turnout(turnout, show, stage.away, layouts[at].places)
-    }
-
     formation = show.items[layout.item].formations[layout.formation]
     stand_ins = choose_stand_ins(show, stage.away, formation)
     turnouts.push(Turnout.around(show, stage.away, stand_ins, layout.places))
@@ -80,10 +76,6 @@ pub fn plan_around(show: Show, stage: Stage, take usual: List<Scene>) -> Plan fa
 
   scenes = line_up(show, layouts, turnouts) catch _ {
     panic("the places were chosen so that those present can fill them")
-  }
-
-  prove every scene in scenes { is_scene_around(scene, show, stage.away) } by {
-    lineup_honours_leaders(scene, show, stage.away)
   }
 
   Plan { stage, usual, scenes }

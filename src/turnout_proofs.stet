@@ -10,8 +10,6 @@ pub proof fn whole_group_is_turnout(
   require is_whole_group(turnout, show.performers.size)
   require places.size == show.performers.size, away.is_empty()
   claim is_turnout(turnout, show, away, places)
-
-  prove every at in 0..places.size { turnout.filled[at] == at and turnout.filled.has(at) }
 }
 
 // Whether this has each place once, after all those that are fixed or rank above it.
