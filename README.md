@@ -7,6 +7,7 @@ walking at each change, and saves floor plans, tape mark measurements and a card
     tmp/main examples/bracket.txt                     # prints each stage's spacing and walking
     tmp/main examples/bracket.txt --out tmp/sheets    # saves the sheets too
     tmp/main examples/bracket.txt --out tmp/sheets --stage "Town Hall"
+    tmp/main examples/bracket.txt --away "Mere, Tama" # plans around those two
 
 Each stage gets a folder:
 
@@ -17,9 +18,10 @@ Each stage gets a folder:
 | `card-aroha.svg`, … | One performer's marks, moves and neighbours, as they see the stage |
 | `print.html` | All of those on A4 pages, to print from a browser |
 
-It exits with 1 if a stage is too small or the groupings can't be kept, with 2 for a mistake in the
-show file or the command, and with 3 if the output couldn't be written. For a stage that's too
-small, it lists each item that doesn't fit, and then the size that would hold the whole show.
+It exits with 1 if a stage is too small, the groupings can't be kept, everyone's away from a stage or
+the understudies can't cover a formation. It exits with 2 for a mistake in the show file or the
+command, and with 3 if the output couldn't be written. For a stage that's too small, it lists each
+item that doesn't fit, and then the size that would hold the whole show.
 
 ## The show file
 
@@ -65,19 +67,54 @@ small, it lists each item that doesn't fit, and then the size that would hold th
 
 `title`, `group`, `margin`, `poi` and `spread` are optional, and so is the indenting.
 
+## When people are away
+
+    understudy Tama: Wiremu, Hēmi
+
+    stage: Town Hall
+      size: 12 x 8
+      margin: 0.5
+      away: Mere, Tama
+
+- `away` names performers who miss that stage, and may be repeated. `--away` adds people for every
+  chosen stage.
+- The tape marks stay as they are for the whole group, and rows don't close up. Fixed places are filled
+  first. The rest are ranked by row from the front, then nearest the centre line, then the audience's
+  left first, and each in turn is filled if the groupings allow. So holes go to the back and the ends.
+- `understudy` serves the whole show. An absent leader's fixed place goes to one of those listed,
+  whatever their groups, who's present, has no fixed place in that formation and covers nobody else
+  there. Leaders choose in the order of their lines, and each takes the first in their list that
+  still lets the later ones be covered. With no `understudy` line, the place stays empty.
+
+With those lines in the example, this follows Town Hall's table:
+
+    Away: Mere, Tama
+    In 1, Wiremu stands in for Tama
+    In 1, leave empty: E7, E8
+    In 2, Wiremu stands in for Tama
+    In 2, leave empty: B5, C7
+    …
+    Changed marks: Kiri, Ngaire, Marama, …
+
+The last line says whom to re-teach: everyone with a mark that differs from the whole group's plan.
+Their cards say so too, as in "Mark C4, standing in for Tama, usually D3". Plans name who's away and
+outline the empty places. Someone who's away gets no card.
+
 ## How sure it is
 
 The claims start from the show as it was read, and end at the plan that's handed over for drawing.
-Their terms are in src/layout_rules.stet and src/plan_rules.stet. They're about runs that finish:
-it isn't proved that the program never stops on an internal error.
+Their terms are in src/layout_rules.stet, src/plan_rules.stet and src/turnout_rules.stet. They're about
+runs that finish: it isn't proved that the program never stops on an internal error.
 
 **Proved,** for every plan that's made:
 - It has each formation of each item once, in the show's order.
 - A formation's places are just those of the tutors' rows, each where they drew it and for the leader
   or group that they named. A row folds only if it may and is too wide, and then as described above.
-  Folding never adds a row that nobody stands in.
+  Folding never adds a row that has no place in it.
 - Every place has its own item's room and the whole swing of the poi to itself, inside the stage's
   margins. Spacing is never less than that, and grows no further than the spread.
+- An absence never moves, adds or removes a place. It's planned for just those who aren't away.
+- Whoever stands in for a leader is on that leader's list, and the leader is away.
 - A stage's sheets are only drawn from such a plan, made for that stage.
 
 **Proved,** about refusals:
@@ -95,22 +132,31 @@ it isn't proved that the program never stops on an internal error.
 
 **Checked on every run,** by checks that are proved to be enough. The search itself isn't proved,
 and the program would stop if its answer failed them.
-- Everyone has exactly one place in each formation, and no place is shared or left empty.
-- Each leader stands where the tutors wrote their name, a row further back for each row in front that
-  folds into two. A group's place goes to one of its members.
+- Everyone present has exactly one place in each formation, nobody who's away has any, and no place is
+  shared. With nobody away, none is empty.
+- A fixed place is where the tutors wrote the name, a row further back for each row in front that
+  folds into two. It only goes to its owner or, when they're away, to their understudy, and it's empty
+  just when they're away with no understudy line. A group's place only goes to one of its members.
+- A place that isn't fixed is only empty if filling it would empty a fixed or higher-ranked one, or
+  break a grouping.
 - At each change, from where everyone was standing, the total of the straight walks is the least
-  that's allowed, to within a millimetre. Other starting places may give a shorter first change.
-- A plan for a stage that's large enough is only refused if there's no way to fill one of the show's
-  formations. The places in that refusal do outnumber everyone who may stand in them, and all of each
-  named group's places are counted.
+  that's allowed to the filled places, to within a millimetre. Other starting places may give a
+  shorter first change.
+- The whole group's plan for a stage that's large enough is only refused if there's no way to fill one
+  of the show's formations. The places in that refusal do outnumber everyone who may stand in them,
+  and all of each named group's places are counted.
 
 **Only tested:**
 - The rest of reading the show file, including that a good one is accepted and means what it says,
   and that a group that's listed under different headings is refused.
 - How wide the spacing is between its limits, that an item's formations share it, the choice of
   starting places, and sharing the walking evenly.
+- Which understudy is chosen, and that absences are only refused when everyone's away or the leaders
+  can't all be covered. The choice and the cover are compared with trying every way, on small shows.
 - The wording of messages, that each stage that's too small gets one, the exit codes, and saving
   the files.
 - All that's printed and drawn. test/sheets_agree.py reads back the sheets of three shows, and checks
   the plans and cards against the tape marks: where everyone is drawn, where each arrow starts and
-  ends, the size of the room and the poi circles, and each card's directions.
+  ends, the size of the room and the poi circles, and each card's directions. It does two of them
+  again with people away, and checks the empty places, the changed marks and that the tape sheet is
+  the same.
