@@ -1,7 +1,11 @@
 # Notes
 
 ## Open questions about the spec
-None.
+- Does rule 12 have to cover every way that's within a millimetre of the least walking? It does,
+  unless several swaps that each add a fraction of a millimetre come to more than one together. That
+  takes very long walks, as with hundreds of people on a field. Finding the best few of those swaps
+  could take too long, so there the millimetre is halved until the swaps that are left fit within it
+  together, and only the ways within that smaller allowance count as having the least walking.
 
 ## Rules that must always hold
 1. I have exactly one place in each formation, and nobody else has it. If I'm away, I have none.
@@ -21,6 +25,9 @@ None.
 10. An absence never changes the tape sheet.
 11. A place that isn't fixed is only empty if filling it would empty a fixed or higher-ranked one, or
     break a grouping.
+12. In each formation, no other way that's allowed leaves more people on their usual marks, which are
+    theirs in the whole group's plan for that stage. A way is allowed if it fills the same places with
+    the same stand-ins, keeps rules 1 and 2 and, after the first formation, has the least walking.
 
 ## Other rules
 - A grouping is a named set of performers, such as wāhine or altos. The tutors mark places for it,
@@ -29,14 +36,17 @@ None.
   change like any other. Walking on and off the stage isn't counted.
 - Walking is least at each change, to within a millimetre, from wherever the formation before left
   everyone. A longer move is never taken to save walking later.
-- The first formation starts with those present in their listed order, over the places that are
-  filled, and is rearranged while that shortens the first change. This doesn't always find the best
-  start, where the first two formations keep places for different groups. The tutors can fix more of
-  the first formation's places.
+- The whole group's first formation starts in the listed order, and is rearranged while that shortens
+  the first change. This doesn't always find the best start, where the first two formations keep
+  places for different groups. The tutors can fix more of the first formation's places.
+- With anyone away, the first formation leaves the most people on their usual marks, and then has the
+  least total distance between the others' usual marks and their new ones. It takes no account of the
+  first change.
 - Each stage gets its own least walking, so a free performer's place may differ between stages. To
   rehearse for one, lay its tape marks in the hall.
-- Of the ways with the least walking, one that shares it most evenly is taken. A way that's more even
-  still may be taken if it adds less than a millimetre in all.
+- Of the ways with the least walking that leave the most people on their usual marks, one that shares
+  the walking most evenly is taken. A way that's more even still may be taken if it leaves as many on
+  their marks, and adds less than a millimetre in all. A tie goes the same way on every run.
 - An item's formations share one spacing and one set of marks. Marks are lettered by row from the
   front, and numbered from the audience's left, so a row in one formation may skip numbers.
 - Spacing that's between the room and the spread is rounded down to 10 cm.
