@@ -2,7 +2,7 @@
 //
 // The search is the Hungarian method, which isn't proved. Each answer comes with evidence that's
 // quick to check, and it's proved that an answer whose evidence passes is the right one.
-part assignment_search
+part assignment_search, assignment_penalties
 
 // `costs[place][performer]` is none if that performer may not stand there.
 pub type Costs = List<List<Int?>> where every row in it { row.size == it.size }
@@ -41,10 +41,19 @@ pub spec fn total_cost(costs: [List<Int?>], place_of: [Size]) -> Int {
 // less than `grain` apart may count as the same, so that rounding in the costs doesn't break a tie.
 pub fn cheapest(costs: Costs, grain: Size = 1) -> List<Size> {
   require grain > 0
+
+  cheapest_within(costs, grain - 1, grain)
+}
+
+// Spends at most `allowance` above the least total to share the cost, as measured in whole grains.
+fn cheapest_within(costs: Costs, allowance: Size, grain: Size) -> List<Size> {
+  require grain > 0
   claim if succeeds { is_allowed(costs, result) }
   claim if succeeds {
     every other: List<Size> {
-      if is_allowed(costs, other) { total_cost(costs, result) < total_cost(costs, other) + grain }
+      if is_allowed(costs, other) {
+        total_cost(costs, result) <= total_cost(costs, other) + allowance
+      }
     }
   }
 
@@ -65,7 +74,7 @@ pub fn cheapest(costs: Costs, grain: Size = 1) -> List<Size> {
     fail shortage
   }
 
-  slack = (grain - 1) / max(costs.size, 1)
+  slack = allowance / max(costs.size, 1)
   evenest = search(squares_near_price(costs, least, slack, grain)) catch _ {
     panic("the first answer is an assignment of the pairs that are left")
   }
@@ -74,7 +83,7 @@ pub fn cheapest(costs: Costs, grain: Size = 1) -> List<Size> {
   if not shows_least(costs, answer, slack) { panic("the search's prices don't support its answer") }
   prove every other: List<Size> {
     if is_allowed(costs, other) {
-      total_cost(costs, answer.place_of) < total_cost(costs, other) + grain
+      total_cost(costs, answer.place_of) <= total_cost(costs, other) + allowance
     }
   } by {
     prices_bound_total(costs, answer, answer.place_of, slack)

@@ -65,3 +65,13 @@ test "the checks reject wrong answers" {
   expect not shows_least(costs, Priced { ..right, place_of: [0, 1], place_prices: [0, 7] })
   expect not shows_shortage(costs, Shortage { places: [0, 1], performers: [0] })
 }
+
+test "a smaller penalty outweighs any cost, and the cost settles a tie" {
+  costs: Costs = [[900, 1], [1, 900]]
+  expect by_penalty_then_cost(costs, [[0, 1], [1, 1]]) == [0, 1]
+  expect by_penalty_then_cost(costs, [[0, 1], [0, 1]]) == [1, 0]
+}
+
+test "after the penalty, nothing is spent on sharing the cost" {
+  expect by_penalty_then_cost([[1001, 0], [2000, 1001]], [[1, 1], [1, 1]], grain: 10) == [1, 0]
+}

@@ -777,3 +777,178 @@ test "a plan names who's away, and shows each empty place" with scenarios {
     expect not marae.contains("Away") and not marae.contains("empty")
   })
 }
+
+const seven = """
+  performers: Hana, Mere, Kiri, Moana, Aroha, Ngaire, Marama
+  stage: Hall
+    size: 8 x 6
+  item: Waiata
+    room: 1 x 1
+    spread: 1 x 1
+    formation: Two rows
+      row: 4 anyone
+      row: 3 anyone
+  """
+
+test "one person steps into the hole, and only their card has a new mark" with scenarios {
+  stdout = """
+    Hall, 8.00 x 6.00 m
+       Formation         Spacing        Total walk  Longest
+    1  Waiata: Two rows  1.00 x 1.00 m
+    Away: Hana
+    In 1, leave empty: B3
+    Changed marks: Marama
+
+    """
+  with_tool(() => {
+    write_file("show", seven.replace("item:", "  away: Hana\nitem:"))
+    expect run_command("show --out sheets") == CommandResult { stdout }
+    card = read_file("sheets/hall/card-marama.svg") else panic("there's no card")
+    expect card.contains(">Mark A1, usually B3<")
+    for name in ["mere", "kiri", "moana", "aroha", "ngaire"] {
+      other = read_file("sheets/hall/card-{name}.svg") else panic("there's no card")
+      expect not other.contains("usually")
+    }
+  })
+}
+
+test "a second person moves if the hole is kept for a group" with scenarios {
+  text = """
+    performers wāhine: Hana, Mere, Kiri, Moana
+    performers tāne: Tama, Hēmi, Pita
+    stage: Hall
+      size: 8 x 6
+    item: Waiata
+      room: 1 x 1
+      spread: 1 x 1
+      formation: Block
+        row: 3 wāhine
+        row: 2 anyone
+        row: 2 tāne
+    """
+  stdout = """
+    Hall, 8.00 x 6.00 m
+       Formation      Spacing        Total walk  Longest
+    1  Waiata: Block  1.00 x 1.00 m
+    Away: Hana
+    In 1, leave empty: C2
+    Changed marks: Moana, Pita
+
+    """
+  with_tool(() => {
+    write_file("show", text)
+    expect run_command("show --away Hana") == CommandResult { stdout }
+  })
+}
+
+test "one person steps into the place that an understudy leaves" with scenarios {
+  text = """
+    performers: Tama, Wiremu, Hēmi, Nikau, Ihaia, Pita
+    understudy Tama: Wiremu
+    stage: Hall
+      size: 8 x 6
+      away: Tama
+    item: Haka
+      room: 1 x 1
+      spread: 1 x 1
+      formation: Wedge
+        row: Tama
+        row: 2 anyone
+        row: 3 anyone
+    """
+  stdout = """
+    Hall, 8.00 x 6.00 m
+       Formation    Spacing        Total walk  Longest
+    1  Haka: Wedge  1.00 x 1.00 m
+    Away: Tama
+    In 1, Wiremu stands in for Tama
+    In 1, leave empty: C3
+    Changed marks: Wiremu, Pita
+
+    """
+  with_tool(() => {
+    write_file("show", text)
+    expect run_command("show") == CommandResult { stdout }
+  })
+}
+
+test "those who start on new marks take the nearest to their usual ones" with scenarios {
+  stdout = """
+    Hall, 8.00 x 6.00 m
+       Formation         Spacing        Total walk  Longest
+    1  Waiata: Two rows  1.00 x 1.00 m
+    2  Waiata: Line      1.00 x 1.00 m      5.00 m   1.50 m
+    Away: Hana, Moana
+    In 1, leave empty: B1, B3
+    In 2, leave empty: A2, A10
+    Changed marks: Aroha, Marama
+
+    """
+  with_tool(() => {
+    write_file(
+      "show",
+      seven + "\nformation: Line\nrow: Aroha, Hana, Mere, Ngaire, Kiri, Moana, Marama",
+    )
+    expect run_command("show --away 'Hana, Moana'") == CommandResult { stdout }
+  })
+}
+
+test "usual marks are those of the same stage, after folding" with scenarios {
+  text = """
+    performers: Hana, Mere, Kiri, Moana, Aroha
+    stage: Hall
+      size: 8 x 6
+    stage: Porch
+      size: 3 x 4
+      away: Mere
+    item: Poi
+      room: 1 x 1
+      spread: 1 x 1
+      formation: Long row
+        row may fold: 5 anyone
+      formation: Chorus
+        row: 3 anyone
+        row: 2 anyone
+    """
+  stdout = """
+    Hall, 8.00 x 6.00 m
+       Formation      Spacing        Total walk  Longest
+    1  Poi: Long row  1.00 x 1.00 m
+    2  Poi: Chorus    1.00 x 1.00 m      3.61 m   1.80 m
+
+    Porch, 3.00 x 4.00 m
+       Formation      Spacing        Total walk  Longest
+    1  Poi: Long row  1.00 x 1.00 m
+    2  Poi: Chorus    1.00 x 1.00 m      0.00 m   0.00 m
+    Away: Mere
+    In 1, leave empty: B2
+    In 2, leave empty: B2
+    Changed marks: Aroha
+
+    """
+  with_tool(() => {
+    write_file("show", text)
+    expect run_command("show") == CommandResult { stdout }
+  })
+}
+
+test "nobody moves if the empty places are the absent person's own" with scenarios {
+  stdout = """
+    Hall, 8.00 x 6.00 m
+       Formation              Spacing        Total walk  Longest
+    1  Waiata: Two rows       1.00 x 1.00 m
+    2  Waiata: Open back row  1.00 x 1.00 m      1.00 m   1.00 m
+    Away: Marama
+    In 1, leave empty: B4
+    In 2, leave empty: B5
+    Changed marks: nobody
+
+    """
+  with_tool(() => {
+    write_file(
+      "show",
+      seven + "\nformation: Open back row\nrow: 4 anyone\nrow: anyone, gap, anyone, gap, anyone",
+    )
+    expect run_command("show --away Marama") == CommandResult { stdout }
+  })
+}

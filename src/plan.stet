@@ -1,5 +1,5 @@
 // Decides where everyone stands in each formation, on one stage.
-import ./assignment { Costs, Shortage, cheapest, is_one_each }
+import ./assignment { Costs, Shortage, by_penalty_then_cost, cheapest, is_one_each }
 import ./layout {
   Layout, Place, TooSmall, all_fit, follows_rows, is_too_small, is_unmoved, keeps_room, lay_out,
   plain_row_is_unmoved, position_of, rows_of, running_order,
@@ -39,8 +39,7 @@ pub fn plan_stage(show: Show, stage: Stage) -> List<Scene> fails TooSmall | Unfi
   }
 
   layouts = lay_out(show.items, stage)
-  turnouts = List.filled(layouts.size, Turnout.whole_group(show.performers.size))
-  scenes = line_up(show, layouts, turnouts)
+  scenes = line_up(show, layouts, Turnout.whole_group(show.performers.size))
   prove every scene in scenes {
     is_filled(show, scene) and leaders_are_unmoved(show, stage, scene)
   } by {
@@ -66,27 +65,53 @@ pub fn plan_around(show: Show, stage: Stage, take usual: List<Scene>) -> Plan fa
     return Plan { stage, usual, scenes: usual }
   }
 
-  layouts = usual.map(scene => scene.layout)
-  var turnouts = List<Turnout>()
-  for layout in layouts {
+  var scenes = List<Scene>()
+  for usual_scene in usual {
+    layout = usual_scene.layout
     formation = show.items[layout.item].formations[layout.formation]
     stand_ins = choose_stand_ins(show, stage.away, formation)
-    turnouts.push(Turnout.around(show, stage.away, stand_ins, layout.places))
-  }
+    turnout = Turnout.around(show, stage.away, stand_ins, layout.places)
+    scene = {
+      if scenes.last() is some(previous) {
+        change_to(show, previous, layout, turnout)
+      } else {
+        opening_around(show, usual_scene, turnout)
+      }
+    } catch _ {
+      panic("the places were chosen so that those present can fill them")
+    }
 
-  scenes = line_up(show, layouts, turnouts) catch _ {
-    panic("the places were chosen so that those present can fill them")
+    scenes.push(scene)
   }
 
   Plan { stage, usual, scenes }
 }
 
-// Puts each turnout's performers in its places.
-fn line_up(show: Show, layouts: [Layout], turnouts: [Turnout]) -> List<Scene> {
-  require turnouts.size == layouts.size
+// Starts as many as possible on their usual marks, and the rest as near to theirs as possible.
+fn opening_around(show: Show, usual: Scene, turnout: Turnout) -> Scene {
+  on_usual_marks = Scene {
+    layout: usual.layout,
+    turnout: Turnout { ..usual.turnout, present: turnout.present },
+    place_of: turnout.present.map(performer => usual.place_of[performer]),
+  }
+
+  costs = walks(show, on_usual_marks, usual.layout.places, turnout)
+  place_of = by_penalty_then_cost(costs, new_marks(usual, turnout), grain: negligible_walk)
+  Scene { layout: usual.layout, turnout, place_of }
+}
+
+// For each of those present, 0 for their usual mark and 1 for any other filled place.
+fn new_marks(usual: Scene, turnout: Turnout) -> Costs {
+  turnout.filled.map(at => turnout.present.map(performer => {
+    some(if usual.layout.places[at].at == usual.nth_place(performer).at { 0 } else { 1 })
+  }))
+}
+
+// Puts the same performers in each layout's places.
+fn line_up(show: Show, layouts: [Layout], turnout: Turnout) -> List<Scene> {
   claim if succeeds {
     result.size == layouts.size
-      and every at, scene in result { is_scene_of(scene, show, layouts[at], turnouts[at]) }
+      and every at, scene in result { is_scene_of(scene, show, layouts[at], turnout) }
   }
 
   claim if succeeds {
@@ -94,15 +119,15 @@ fn line_up(show: Show, layouts: [Layout], turnouts: [Turnout]) -> List<Scene> {
   }
 
   claim if fails Unfillable(problem) {
-    layouts.has(problem.layout) and turnouts.has(problem.turnout) and is_unfillable(problem, show)
+    layouts.has(problem.layout) and problem.turnout == turnout and is_unfillable(problem, show)
   }
 
   var scenes = List<Scene>()
   for at, layout in layouts {
     scene = if scenes.last() is some(previous) {
-      change_to(show, previous, layout, turnouts[at])
+      change_to(show, previous, layout, turnout)
     } else {
-      opening(show, layouts, turnouts)
+      opening(show, layouts, turnout)
     }
 
     scenes.push(scene)
@@ -113,19 +138,19 @@ fn line_up(show: Show, layouts: [Layout], turnouts: [Turnout]) -> List<Scene> {
 
 // Nobody walks to the first formation, so its places are free to suit the second. This starts with
 // the performers in their listed order, and works back from the second while that saves walking.
-fn opening(show: Show, layouts: [Layout], turnouts: [Turnout]) -> Scene {
-  require 0 < layouts.size == turnouts.size
-  claim if succeeds { is_scene_of(result, show, layouts[0], turnouts[0]) }
+fn opening(show: Show, layouts: [Layout], turnout: Turnout) -> Scene {
+  require layouts.size > 0
+  claim if succeeds { is_scene_of(result, show, layouts[0], turnout) }
   claim if fails Unfillable(problem) {
-    layouts.has(problem.layout) and turnouts.has(problem.turnout) and is_unfillable(problem, show)
+    layouts.has(problem.layout) and problem.turnout == turnout and is_unfillable(problem, show)
   }
 
-  (layout, turnout) = (layouts[0], turnouts[0])
+  layout = layouts[0]
   listed = Scene { layout, turnout, place_of: List.filled_by(turnout.filled.size, place => place) }
   var best = change_to(show, listed, layout, turnout)
   next_layout = layouts.get(1) else return best
   loop {
-    next = change_to(show, best, next_layout, turnouts[1])
+    next = change_to(show, best, next_layout, turnout)
     worked_back = change_to(show, next, layout, turnout)
     if total_walk(best, next) - total_walk(worked_back, next) < negligible_walk { return best }
     best = worked_back

@@ -117,6 +117,10 @@ fn true_walking(from: Scene, places: [Place], performers: [Int]) -> F64 {
   total
 }
 
+fn count_unmoved(usual: Scene, places: [Place], performers: [Int]) -> Int {
+  List.filled_by(places.size, at => at).count(at => usual.spot(performers[at]) == places[at].at)
+}
+
 test "matches trying every way" (
   drawn: [[Drawn; 5]; 2],
   lines: [Line; 2],
@@ -143,7 +147,16 @@ test "matches trying every way" (
     ways = all_ways(filled.map(place => allowed[at][place]))
     chosen = places.map(place => performer_at[place.at])
     expect ways.has(chosen)
-    if at == 0 { continue }
+    unmoved = count_unmoved(usual[at], places, chosen)
+    if at == 0 {
+      expect ways.all(other => count_unmoved(usual[0], places, other) <= unmoved)
+      shifted = true_walking(usual[0], places, chosen)
+      for other in ways.filter(way => count_unmoved(usual[0], places, way) == unmoved) {
+        expect shifted <= true_walking(usual[0], places, other) + 0.00001
+      }
+
+      continue
+    }
 
     // Totals that are within a millimetre count as the same.
     walked = true_walking(scenes[at - 1], places, chosen)
