@@ -75,3 +75,21 @@ test "a smaller penalty outweighs any cost, and the cost settles a tie" {
 test "after the penalty, nothing is spent on sharing the cost" {
   expect by_penalty_then_cost([[1001, 0], [2000, 1001]], [[1, 1], [1, 1]], grain: 10) == [1, 0]
 }
+
+test "among the cheapest, a smaller penalty outweighs sharing the cost" {
+  expect by_cost_then_penalty([[1, 0], [2, 1]], [[1, 0], [1, 1]]) == [1, 0]
+  expect by_cost_then_penalty([[1, 0], [2, 1]], [[1, 1], [1, 1]]) == [0, 1]
+}
+
+test "a smaller penalty is worth less than a grain" {
+  penalties: Costs = [[0, 1], [1, 0]]
+  expect by_cost_then_penalty([[9, 0], [0, 0]], penalties, grain: 10) == [0, 1]
+  expect by_cost_then_penalty([[5, 0], [0, 5]], penalties, grain: 10) == [1, 0]
+}
+
+test "swaps that each add less than a grain can't add one together" {
+  costs: Costs = [[7, 0, none, none], [0, 0, none, none], [none, none, 4, 0], [none, none, 0, 0]]
+  penalties: Costs = [[0, 1, 1, 1], [1, 0, 1, 1], [1, 1, 0, 1], [1, 1, 1, 0]]
+  expect by_cost_then_penalty(costs, penalties, grain: 12) == [0, 1, 2, 3]
+  expect by_cost_then_penalty(costs, penalties, grain: 11) == [1, 0, 2, 3]
+}

@@ -503,11 +503,11 @@ test "a stage is planned around whoever's away from it" with scenarios {
     Hall, 8.00 x 6.00 m
        Formation         Spacing        Total walk  Longest
     1  Waiata: Line      1.00 x 1.00 m
-    2  Waiata: Two rows  1.00 x 1.00 m      3.00 m   1.00 m
+    2  Waiata: Two rows  1.00 x 1.00 m      3.00 m   2.00 m
     Away: Kiri
     In 1, leave empty: A3
     In 2, leave empty: B2
-    Changed marks: Moana, Aroha
+    Changed marks: Aroha
 
     Marae, 6.00 x 4.00 m
        Formation         Spacing        Total walk  Longest
@@ -598,11 +598,11 @@ test "--away adds to a stage's own list" with scenarios {
     Hall, 8.00 x 6.00 m
        Formation         Spacing        Total walk  Longest
     1  Waiata: Line      1.00 x 1.00 m
-    2  Waiata: Two rows  1.00 x 1.00 m      3.00 m   1.00 m
+    2  Waiata: Two rows  1.00 x 1.00 m      3.00 m   2.00 m
     Away: Kiri, Moana
     In 1, leave empty: A3, A4
     In 2, leave empty: B1, B2
-    Changed marks: Hana, Mere, Aroha
+    Changed marks: Hana, Aroha
 
     """
   with_tool(() => {
@@ -950,5 +950,36 @@ test "nobody moves if the empty places are the absent person's own" with scenari
       seven + "\nformation: Open back row\nrow: 4 anyone\nrow: anyone, gap, anyone, gap, anyone",
     )
     expect run_command("show --away Marama") == CommandResult { stdout }
+  })
+}
+
+test "one person learns a new mark, though three could share the walk" with scenarios {
+  text = """
+    performers: Hana, Mere, Kiri, Moana
+    stage: Hall
+      size: 8 x 6
+      away: Hana
+    item: Waiata
+      room: 1 x 1
+      spread: 1 x 1
+      formation: Named line
+        row: Hana, Mere, Kiri, Moana
+      formation: Free line
+        row: 4 anyone
+    """
+  stdout = """
+    Hall, 8.00 x 6.00 m
+       Formation           Spacing        Total walk  Longest
+    1  Waiata: Named line  1.00 x 1.00 m
+    2  Waiata: Free line   1.00 x 1.00 m      3.00 m   3.00 m
+    Away: Hana
+    In 1, leave empty: A1
+    In 2, leave empty: A4
+    Changed marks: Moana
+
+    """
+  with_tool(() => {
+    write_file("show", text)
+    expect run_command("show") == CommandResult { stdout }
   })
 }

@@ -1,5 +1,7 @@
 // Decides where everyone stands in each formation, on one stage.
-import ./assignment { Costs, Shortage, by_penalty_then_cost, cheapest, is_one_each }
+import ./assignment {
+  Costs, Shortage, by_cost_then_penalty, by_penalty_then_cost, cheapest, is_one_each,
+}
 import ./layout {
   Layout, Place, TooSmall, all_fit, follows_rows, is_too_small, is_unmoved, keeps_room, lay_out,
   plain_row_is_unmoved, position_of, rows_of, running_order,
@@ -73,7 +75,7 @@ pub fn plan_around(show: Show, stage: Stage, take usual: List<Scene>) -> Plan fa
     turnout = Turnout.around(show, stage.away, stand_ins, layout.places)
     scene = {
       if scenes.last() is some(previous) {
-        change_to(show, previous, layout, turnout)
+        change_around(show, previous, usual_scene, turnout)
       } else {
         opening_around(show, usual_scene, turnout)
       }
@@ -97,6 +99,13 @@ fn opening_around(show: Show, usual: Scene, turnout: Turnout) -> Scene {
 
   costs = walks(show, on_usual_marks, usual.layout.places, turnout)
   place_of = by_penalty_then_cost(costs, new_marks(usual, turnout), grain: negligible_walk)
+  Scene { layout: usual.layout, turnout, place_of }
+}
+
+// Takes the least walking, and then leaves as many as possible on their usual marks.
+fn change_around(show: Show, from: Scene, usual: Scene, turnout: Turnout) -> Scene {
+  costs = walks(show, from, usual.layout.places, turnout)
+  place_of = by_cost_then_penalty(costs, new_marks(usual, turnout), grain: negligible_walk)
   Scene { layout: usual.layout, turnout, place_of }
 }
 

@@ -187,3 +187,14 @@ test "the least walking is shared most evenly, in any direction" (
     expect unevenness(from, places, to.place_of) <= unevenness(from, places, lineup) + rounding
   }
 }
+
+test "rounding doesn't take anyone on a diagonal off their usual mark" {
+  var show = show_of([
+    "Ana, 3 gaps / gap, Hemi, 2 gaps / 2 gaps, Kiri, gap / 3 gaps, Tama",
+    "anyone, 3 gaps / gap, anyone, 2 gaps / 2 gaps, anyone, gap / 3 gaps, anyone",
+  ])
+  show.items[0].spread = Extent { across: 1000, deep: 100 * each(10..=20) }
+  show.stages[0].away = Set.of([0])
+  plan = plan_around(show, show.stages[0], plan_stage(show, show.stages[0]))
+  expect plan.scenes[1].place_of == [1, 2, 0]
+}
