@@ -93,3 +93,54 @@ test "swaps that each add less than a grain can't add one together" {
   expect by_cost_then_penalty(costs, penalties, grain: 12) == [0, 1, 2, 3]
   expect by_cost_then_penalty(costs, penalties, grain: 11) == [1, 0, 2, 3]
 }
+
+fn all_orders(count: Size) -> List<List<Size>> {
+  places: List<Size> = List.filled_by(count, place => place)
+  var orders: List<List<Size>> = [[]]
+  for _ in places {
+    orders =
+      orders.flat_map(order => places.filter(at => not order.has(at)).map(at => order + [at]))
+  }
+
+  orders
+}
+
+data Totals { cost: Int, penalty: Int, squares: Int }
+
+fn totals_of(costs: Costs, penalties: Costs, place_of: [Size]) -> Totals? {
+  var totals = Totals { cost: 0, penalty: 0, squares: 0 }
+  for performer, place in place_of {
+    cost = try costs[place][performer]
+    totals.cost += cost
+    totals.penalty += try penalties[place][performer]
+    totals.squares += cost * cost
+  }
+
+  totals
+}
+
+data Pair { cost: SmallCost?, is_penalised: Bool }
+type Grain = Int where 1 <= it <= 12
+
+test "with penalties, matches trying every assignment" (pairs: [[Pair; 5]; 5], grain: Grain) {
+  costs: Costs = pairs.map(row => row.map(pair => pair.cost.map(cost => Int(cost))))
+  penalties: Costs = pairs.map(row => row.map(pair => some(if pair.is_penalised { 1 } else { 0 })))
+  all = all_orders(5).filter_map(order => totals_of(costs, penalties, order))
+  best = all.map(each => (each.cost, each.penalty, each.squares)).min() else {
+    expect by_cost_then_penalty(costs, penalties) fails Shortage { .. }
+    expect by_penalty_then_cost(costs, penalties) fails Shortage { .. }
+    return
+  }
+
+  exact = totals_of(costs, penalties, by_cost_then_penalty(costs, penalties)) else panic("barred")
+  expect (exact.cost, exact.penalty, exact.squares) == best
+
+  near =
+    totals_of(costs, penalties, by_cost_then_penalty(costs, penalties, grain)) else panic("barred")
+  expect near.cost < exact.cost + grain
+  expect all.all(other => other.cost > near.cost or other.penalty >= near.penalty)
+
+  mildest =
+    totals_of(costs, penalties, by_penalty_then_cost(costs, penalties, grain)) else panic("barred")
+  expect all.map(each => (each.penalty, each.cost)).min() == (mildest.penalty, mildest.cost)
+}

@@ -117,6 +117,13 @@ fn true_walking(from: Scene, places: [Place], performers: [Int]) -> F64 {
   total
 }
 
+// The sum of the squares of the walks, which is less when they're more even.
+fn unevenness(from: Scene, places: [Place], performers: [Int]) -> F64 {
+  List
+    .filled_by(places.size, at => true_walking(from, [places[at]], [performers[at]]).powi(2))
+    .sum()
+}
+
 fn count_unmoved(usual: Scene, places: [Place], performers: [Int]) -> Int {
   List.filled_by(places.size, at => at).count(at => usual.spot(performers[at]) == places[at].at)
 }
@@ -161,5 +168,18 @@ test "matches trying every way" (
     // Totals that are within a millimetre count as the same.
     walked = true_walking(scenes[at - 1], places, chosen)
     expect ways.all(other => walked <= true_walking(scenes[at - 1], places, other) + 1.00001)
+
+    least = ways.map(other => true_walking(scenes[at - 1], places, other)).min()
+      else panic("there's a way")
+    for other in ways {
+      walk = true_walking(scenes[at - 1], places, other)
+      if walk > least + 0.99999 { continue }
+      expect count_unmoved(usual[at], places, other) <= unmoved
+      if walk > least + 1e-9 or count_unmoved(usual[at], places, other) < unmoved { continue }
+
+      // Evenness is judged on whole millimetres, which changes a square by up to twice the walk.
+      expect unevenness(scenes[at - 1], places, chosen)
+        <= unevenness(scenes[at - 1], places, other) + 2.0 * (least + 4.0)
+    }
   }
 }
