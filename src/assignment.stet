@@ -225,20 +225,26 @@ proof fn prices_bound_total(costs: [List<Int?>], priced: Priced, place_of: [Size
     total_cost(costs, place_of) <= all_prices(priced, costs.size) + costs.size * slack
   }
 
-  everyone = range_list(0, costs.size)
-  places = everyone.map(performer => Int(place_of.get(performer) else 0))
-  prove every place in places { 0 <= place < costs.size and everyone[place] == place }
-  same_items_same_sum(places, everyone, place => priced.place_prices.get(place) else 0)
-  prove everyone.sum(performer => priced.exact_price(place_of.get(performer) else 0, performer))
-    == all_prices(priced, costs.size)
-
+  pays_each_price(priced, place_of)
   if is_near_price(costs, priced, place_of, slack) {
     sum_le(
-      everyone,
+      range_list(0, costs.size),
       performer => cost_of(costs, place_of.get(performer) else 0, performer) else 0,
       performer => priced.exact_price(place_of.get(performer) else 0, performer) + slack,
     )
   }
+}
+
+proof fn pays_each_price(priced: Priced, place_of: [Size]) {
+  require is_one_each(place_of.size, place_of)
+  claim range_list(0, place_of.size)
+      .sum(performer => priced.exact_price(place_of.get(performer) else 0, performer))
+    == all_prices(priced, place_of.size)
+
+  everyone = range_list(0, place_of.size)
+  places = everyone.map(performer => Int(place_of.get(performer) else 0))
+  prove every place in places { 0 <= place < place_of.size and everyone[place] == place }
+  same_items_same_sum(places, everyone, place => priced.place_prices.get(place) else 0)
 }
 
 spec fn all_prices(priced: Priced, count: Int) -> Int {

@@ -91,10 +91,25 @@ pub fn plan_around(show: Show, stage: Stage, take usual: List<Scene>) -> Plan fa
 
 // Starts as many as possible on their usual marks, and the rest as near to theirs as possible.
 fn opening_around(show: Show, usual: Scene, turnout: Turnout) -> Scene {
+  require usual.layout.places.size == show.performers.size
+  claim if succeeds { is_scene_of(result, show, usual.layout, turnout) }
+  claim if succeeds { starts_on_usual_marks(show, usual, result) }
+
   on_usual_marks = Scene {
     layout: usual.layout,
     turnout: Turnout { ..usual.turnout, present: turnout.present },
     place_of: turnout.present.map(performer => usual.place_of[performer]),
+  }
+
+  prove every person in 0..turnout.present.size {
+    spot_in(on_usual_marks, person) == usual_spot(usual, turnout, person)
+  }
+
+  prove every other: List<Size> {
+    if other.size == turnout.present.size {
+      walking(on_usual_marks, usual.layout.places, turnout, other)
+        == distance_moved(usual, turnout, other)
+    }
   }
 
   costs = walks(show, on_usual_marks, usual.layout.places, turnout)
@@ -104,6 +119,11 @@ fn opening_around(show: Show, usual: Scene, turnout: Turnout) -> Scene {
 
 // Takes the least walking, and then leaves as many as possible on their usual marks.
 fn change_around(show: Show, from: Scene, usual: Scene, turnout: Turnout) -> Scene {
+  require usual.layout.places.size == show.performers.size
+  claim if succeeds { is_scene_of(result, show, usual.layout, turnout) }
+  claim if succeeds { is_least_walking(show, from, result) }
+  claim if succeeds { keeps_usual_marks(show, from, usual, result) }
+
   costs = walks(show, from, usual.layout.places, turnout)
   place_of = by_cost_then_penalty(costs, new_marks(usual, turnout), grain: negligible_walk)
   Scene { layout: usual.layout, turnout, place_of }
@@ -111,6 +131,13 @@ fn change_around(show: Show, from: Scene, usual: Scene, turnout: Turnout) -> Sce
 
 // For each of those present, 0 for their usual mark and 1 for any other filled place.
 fn new_marks(usual: Scene, turnout: Turnout) -> Costs {
+  require turnout.filled.size == turnout.present.size
+  claim every lineup: List<Size> {
+    if is_one_each(turnout.present.size, lineup) {
+      assignment.total_cost(result, lineup) == count_moved(usual, turnout, lineup)
+    }
+  }
+
   turnout.filled.map(at => turnout.present.map(performer => {
     some(if usual.layout.places[at].at == usual.nth_place(performer).at { 0 } else { 1 })
   }))
@@ -180,16 +207,6 @@ fn change_to(show: Show, from: Scene, layout: Layout, turnout: Turnout) -> Scene
   }
 
   costs = walks(show, from, layout.places, turnout)
-  prove every other: List<Size> {
-    is_lineup(show, layout.places, turnout, other) == assignment.is_allowed(costs, other)
-  }
-
-  prove every other: List<Size> {
-    if is_lineup(show, layout.places, turnout, other) {
-      walking(from, layout.places, turnout, other) == assignment.total_cost(costs, other)
-    }
-  }
-
   place_of = cheapest(costs, grain: negligible_walk) catch shortage {
     fail Unfillable { layout, turnout, shortage }
   }
@@ -199,6 +216,7 @@ fn change_to(show: Show, from: Scene, layout: Layout, turnout: Turnout) -> Scene
 
 // How far each of those present would walk to each of the filled places that they're allowed.
 fn walks(show: Show, from: Scene, places: [Place], turnout: Turnout) -> Costs {
+  require places.size == show.performers.size
   require turnout.filled.size == turnout.present.size
   claim result.size == turnout.filled.size
   claim every place in 0..result.size {
@@ -209,6 +227,16 @@ fn walks(show: Show, from: Scene, places: [Place], turnout: Turnout) -> Costs {
         } else {
           none
         }
+    }
+  }
+
+  claim every other: List<Size> {
+    is_lineup(show, places, turnout, other) == assignment.is_allowed(result, other)
+  }
+
+  claim every other: List<Size> {
+    if is_lineup(show, places, turnout, other) {
+      walking(from, places, turnout, other) == assignment.total_cost(result, other)
     }
   }
 

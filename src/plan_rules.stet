@@ -101,6 +101,59 @@ spec fn is_scene_around(scene: Scene, show: Show, away: Set<Size>) -> Bool {
     and honours_leaders(scene, show, away)
 }
 
+// A person's mark in the whole group's scene.
+spec fn usual_spot(usual: Scene, turnout: Turnout, person: Int) -> Point {
+  spot_in(usual, turnout.present.get(person) else 0)
+}
+
+spec fn is_usual_mark(usual: Scene, turnout: Turnout, person: Int, place: Int) -> Bool {
+  spot_of(usual.layout.places, turnout, place) == usual_spot(usual, turnout, person)
+}
+
+// How many people a lineup takes off their usual marks.
+spec fn count_moved(usual: Scene, turnout: Turnout, place_of: [Size]) -> Int {
+  range_list(0, place_of.size)
+    .sum(person => if is_usual_mark(usual, turnout, person, place_of.get(person) else 0) {
+      0
+    } else {
+      1
+    })
+}
+
+// The total of the straight distances between people's usual marks and those in a lineup.
+spec fn distance_moved(usual: Scene, turnout: Turnout, place_of: [Size]) -> Int {
+  range_list(0, place_of.size).sum(
+    person => distance(
+      usual_spot(usual, turnout, person),
+      spot_of(usual.layout.places, turnout, place_of.get(person) else 0),
+    )
+  )
+}
+
+// Whether no other lineup moves fewer people off their usual marks, or as few by less in all.
+spec fn starts_on_usual_marks(show: Show, usual: Scene, scene: Scene) -> Bool {
+  Scene { layout, turnout, place_of } = scene
+  every other: List<Size> {
+    if is_lineup(show, layout.places, turnout, other) {
+      count_moved(usual, turnout, place_of) <= count_moved(usual, turnout, other)
+        and if count_moved(usual, turnout, place_of) == count_moved(usual, turnout, other) {
+          distance_moved(usual, turnout, place_of) <= distance_moved(usual, turnout, other)
+        }
+    }
+  }
+}
+
+// Whether it would take more walking to move fewer people off their usual marks.
+spec fn keeps_usual_marks(show: Show, from: Scene, usual: Scene, to: Scene) -> Bool {
+  Scene { layout, turnout, place_of } = to
+  every other: List<Size> {
+    if is_lineup(show, layout.places, turnout, other)
+        and count_moved(usual, turnout, other) < count_moved(usual, turnout, place_of) {
+      walking(from, layout.places, turnout, other) > walking(from, layout.places, turnout, place_of)
+    }
+  }
+}
+
 // All that's promised of the plan for those who are present.
 pub spec fn is_plan_around(plan: Plan, show: Show) -> Bool {
   Plan { stage, usual, scenes } = plan
@@ -108,7 +161,18 @@ pub spec fn is_plan_around(plan: Plan, show: Show) -> Bool {
     and scenes.size == usual.size
     and (every at, scene in scenes { scene.layout == usual[at].layout })
     and (every scene in scenes { is_scene_around(scene, show, stage.away) })
-    and every at in 1..scenes.size { is_least_walking(show, scenes[at - 1], scenes[at]) }
+    and (every at in 1..scenes.size { is_least_walking(show, scenes[at - 1], scenes[at]) })
+    and if stage.away.is_empty() {
+      identical(scenes, usual)
+    } else {
+      every at, scene in scenes {
+        if at == 0 {
+          starts_on_usual_marks(show, usual[0], scene)
+        } else {
+          keeps_usual_marks(show, scenes[at - 1], usual[at], scene)
+        }
+      }
+    }
 }
 
 // Whether these are all of the places to fill for each leader or group that they name.
