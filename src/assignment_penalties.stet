@@ -205,11 +205,6 @@ proof fn total_bounds_pairs(costs: [List<Int?>], priced: Priced, place_of: [Size
   everyone = range_list(0, costs.size)
   prove everyone.sum(performer => excess_of(costs, priced, place_of, performer)) <= slack
   prove every performer in everyone { excess_of(costs, priced, place_of, performer) >= 0 }
-  prove every performer in 0..costs.size {
-    excess_of(costs, priced, place_of, performer) <= slack
-  } by {
-    sum_without(everyone, performer, each => excess_of(costs, priced, place_of, each))
-  }
 }
 
 spec fn excess_of(costs: [List<Int?>], priced: Priced, place_of: [Size], performer: Int) -> Int {

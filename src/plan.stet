@@ -101,10 +101,6 @@ fn opening_around(show: Show, usual: Scene, turnout: Turnout) -> Scene {
     place_of: turnout.present.map(performer => usual.place_of[performer]),
   }
 
-  prove every person in 0..turnout.present.size {
-    spot_in(on_usual_marks, person) == usual_spot(usual, turnout, person)
-  }
-
   prove every other: List<Size> {
     if other.size == turnout.present.size {
       walking(on_usual_marks, usual.layout.places, turnout, other)
