@@ -1,11 +1,10 @@
 # Notes
 
 ## Open questions about the spec
-- Does rule 12 have to cover every way that's within a millimetre of the least walking? It does,
-  unless several swaps that each add a fraction of a millimetre come to more than one together. That
-  takes very long walks, as with hundreds of people on a field. Finding the best few of those swaps
-  could take too long, so there the millimetre is halved until the swaps that are left fit within it
-  together, and only the ways within that smaller allowance count as having the least walking.
+- Does rule 12 have to cover every way that's within a millimetre of the least walking? It always does
+  for up to 13 people, and for more unless long, nearly parallel walks give very many such ways, as
+  with hundreds of people on a field. Choosing among those could take years, so there the millimetre
+  is halved until the choice is quick, and only the ways within that count as having the least walking.
 
 ## Rules that must always hold
 1. I have exactly one place in each formation, and nobody else has it. If I'm away, I have none.

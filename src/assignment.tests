@@ -94,6 +94,24 @@ test "swaps that each add less than a grain can't add one together" {
   expect by_cost_then_penalty(costs, penalties, grain: 11) == [1, 0, 2, 3]
 }
 
+test "with too many near ties to try, the allowance is halved" {
+  // Each of 30 couples can lose their penalties by swapping, which costs 1.
+  costs: Costs = List.filled_by(60, place => List.filled_by(60, performer => {
+    if place / 2 != performer / 2 {
+      none
+    } else {
+      some(if place > performer { 1 } else { 0 })
+    }
+  }))
+
+  penalties: Costs = List.filled_by(
+    60,
+    place => List.filled_by(60, performer => some(if place == performer { 1 } else { 0 })),
+  )
+  expect totals_of(costs, penalties, by_cost_then_penalty(costs, penalties, grain: 16))
+    == Totals { cost: 1, penalty: 58, squares: 1 }
+}
+
 fn all_orders(count: Size) -> List<List<Size>> {
   places: List<Size> = List.filled_by(count, place => place)
   var orders: List<List<Size>> = [[]]
@@ -138,7 +156,7 @@ test "with penalties, matches trying every assignment" (pairs: [[Pair; 5]; 5], g
   near =
     totals_of(costs, penalties, by_cost_then_penalty(costs, penalties, grain)) else panic("barred")
   expect near.cost < exact.cost + grain
-  expect all.all(other => other.cost > near.cost or other.penalty >= near.penalty)
+  expect all.all(other => other.cost >= exact.cost + grain or other.penalty >= near.penalty)
 
   mildest =
     totals_of(costs, penalties, by_penalty_then_cost(costs, penalties, grain)) else panic("barred")

@@ -2,6 +2,12 @@
 // `costs` allows.
 part of assignment
 
+// Each split of the search takes about n³ steps for n performers. If each has one place with no
+// penalty, fewer than 2ⁿ splits are needed, so this is always enough for 13.
+const steps_for_splitting = 20_000_000
+
+data OutOfSplits {}
+
 spec fn has_least_penalty(costs: [List<Int?>], penalties: [List<Int?>], place_of: [Size]) -> Bool {
   is_allowed(costs, place_of) and every other: List<Size> {
     if is_allowed(costs, other) {
@@ -37,8 +43,9 @@ pub fn by_penalty_then_cost(costs: Costs, penalties: Costs, grain: Size = 1) -> 
 // Of the assignments that are less than a grain dearer than the cheapest, returns one with the
 // least total penalty, and then shares the cost evenly.
 //
-// Swaps that each add less than a grain may add more together. No quick way is known to choose the
-// best of them, so then the allowance is halved until those that are left fit within it.
+// Swaps that each add less than a grain may add more together, and choosing the best of them can
+// take exponential time. If it takes too long, the allowance is halved. An allowance of 0 leaves no
+// such choice.
 pub fn by_cost_then_penalty(costs: Costs, penalties: Costs, grain: Size = 1) -> List<Size> {
   require grain > 0
   claim if succeeds { is_allowed(costs, result) }
@@ -61,41 +68,112 @@ pub fn by_cost_then_penalty(costs: Costs, penalties: Costs, grain: Size = 1) -> 
   loop {
     invariant allowance < grain
 
-    if least_penalty_within(costs, penalties, least, allowance, grain) is some(place_of) {
-      return place_of
+    limit = add_up(costs, least.place_of) + allowance
+    var splits_left: Size = steps_for_splitting / max(costs.size, 1).pow(3)
+    found = least_penalty_within(
+      costs,
+      penalties,
+      least,
+      limit,
+      grain,
+      edit splits_left,
+    ) catch OutOfSplits(_) {
+      allowance /= 2
+      continue
     }
 
-    allowance /= 2
+    return found else panic("the cheapest assignment is within the limit")
   }
 }
 
-// Takes the least penalty from the pairs that each add at most `allowance` to the least cost.
-// Returns none if they add more together, which they can't when it's 0.
+// Returns an assignment with the least penalty of those that cost at most `limit`, if any does.
 fn least_penalty_within(
   costs: Costs,
   penalties: Costs,
   least: Priced,
-  allowance: Size,
+  limit: Int,
   grain: Size,
-) -> List<Size>? {
+  edit splits_left: Size,
+) -> List<Size>? fails Shortage | OutOfSplits {
   proved require is_priced_exactly(costs, least)
-  spec limit = total_cost(costs, least.place_of) + allowance
   claim if succeeds and result is some(place_of) {
     is_allowed(costs, place_of) and total_cost(costs, place_of) <= limit
   }
 
-  claim if succeeds and result is some(place_of) {
+  claim if succeeds {
     every other: List<Size> {
       if is_allowed(costs, other) and total_cost(costs, other) <= limit {
-        total_cost(penalties, place_of) <= total_cost(penalties, other)
+        result is some(place_of) and total_cost(penalties, place_of) <= total_cost(penalties, other)
       }
     }
   }
 
-  choices = least_penalised(near_price(costs, costs, least, allowance), penalties)
-  extra = add_up(choices, checked_search(choices).place_of) - add_up(costs, least.place_of)
-  if extra > allowance { return none }
-  cheapest_within(choices, allowance - extra, grain)
+  spare = limit - add_up(costs, least.place_of)
+  if spare < 0 { return none }
+  choices = least_penalised(near_price(costs, costs, least, spare), penalties)
+  wanted = checked_search(choices).place_of
+  left = limit - add_up(choices, wanted)
+  if left >= 0 { return cheapest_within(choices, left, grain) }
+
+  // Its pairs are too dear together, so try with and without one that lowers the penalty.
+  splits_left = Size.of(splits_left - 1) else fail OutOfSplits {}
+  performer = first_to_gain(penalties, least.place_of, wanted)
+  kept = with_pair(costs, wanted[performer], performer, is_used: true)
+  barred = with_pair(costs, wanted[performer], performer, is_used: false)
+  better_of(
+    costs,
+    penalties,
+    grain,
+    least_penalty_within(kept, penalties, checked_search(kept), limit, grain, edit splits_left),
+    least_penalty_within(barred, penalties, checked_search(barred), limit, grain, edit splits_left),
+  )
+}
+
+fn first_to_gain(penalties: Costs, from: [Size], to: [Size]) -> Size {
+  for performer in 0..from.size {
+    if amount(penalties, to[performer], performer) < amount(penalties, from[performer], performer) {
+      return performer
+    }
+  }
+
+  panic("an assignment is only wanted over the cheapest for its smaller penalty")
+}
+
+// Keeps just the assignments that put a performer in a place, or just those that don't.
+fn with_pair(costs: Costs, place: Size, performer: Size, is_used: Bool) -> Costs {
+  require performer < costs.size
+  claim is_narrowed(result, costs)
+  claim every other: List<Size> {
+    if is_allowed(costs, other) and (other[performer] == place) == is_used {
+      is_allowed(result, other)
+    }
+  }
+
+  List.filled_by(costs.size, at => List.filled_by(costs.size, who => {
+    if who == performer and (at == place) != is_used { none } else { costs[at][who] }
+  }))
+}
+
+// The one with the smaller penalty, or else the more even one, or else the cheaper.
+fn better_of(
+  costs: Costs,
+  penalties: Costs,
+  grain: Size,
+  take one: List<Size>?,
+  take other: List<Size>?,
+) -> List<Size>? {
+  (some(first), some(second)) = (one, other) else return one else other
+  if drawbacks(costs, penalties, grain, first) <= drawbacks(costs, penalties, grain, second) {
+    one
+  } else {
+    other
+  }
+}
+
+fn drawbacks(costs: Costs, penalties: Costs, grain: Size, place_of: [Size]) -> (Int, Int, Int) {
+  var squares = 0
+  for performer, place in place_of { squares += (amount(costs, place, performer) / grain).pow(2) }
+  (add_up(penalties, place_of), squares, add_up(costs, place_of))
 }
 
 fn checked_search(costs: Costs) -> Priced {
@@ -131,11 +209,12 @@ fn add_up(costs: Costs, place_of: [Size]) -> Int {
   claim result == total_cost(costs, place_of)
 
   var total = 0
-  for performer, place in place_of {
-    total += costs[place][performer] else panic("the search only takes pairs that are allowed")
-  }
-
+  for performer, place in place_of { total += amount(costs, place, performer) }
   total
+}
+
+fn amount(costs: Costs, place: Size, performer: Size) -> Int {
+  costs[place][performer] else panic("a pair that's allowed has a cost and a penalty")
 }
 
 // Rules out pairs, so that the assignments that are left are just those with the least penalty.
@@ -149,7 +228,7 @@ fn least_penalised(costs: Costs, penalties: Costs) -> Costs {
 
   ranking: Costs = List.filled_by(costs.size, place => List.filled_by(costs.size, performer => {
     if costs[place][performer] is none { return none }
-    some(penalties[place][performer] else panic("a pair that's allowed has a penalty"))
+    some(amount(penalties, place, performer))
   }))
 
   prove every other: List<Size> { is_allowed(ranking, other) == is_allowed(costs, other) }

@@ -198,3 +198,24 @@ test "rounding doesn't take anyone on a diagonal off their usual mark" {
   plan = plan_around(show, show.stages[0], plan_stage(show, show.stages[0]))
   expect plan.scenes[1].place_of == [1, 2, 0]
 }
+
+// The second formation of a row that walks far to one side, and a step back. Changing its order
+// adds very little to the walking.
+fn after_long_walk(gaps: Int, away: Size) -> List<Size> {
+  var show = show_of(["Ana, Hemi, Kiri, Tama, {gaps} gaps", "gap / {gaps} gaps, 4 anyone"])
+  show.stages[0].size = Extent { across: 200_000, deep: 2000 }
+  show.stages[0].away = Set.of([away])
+  plan_around(show, show.stages[0], plan_stage(show, show.stages[0])).scenes[1].place_of
+}
+
+test "usual marks are worth less than a millimetre of walking, in all" {
+  // Keeping Hemi and Kiri on their marks adds 0.95 mm at 16 gaps, and one of them 0.99 mm at 11.
+  gaps = each(4..40)
+  [hemi, kiri, _] = after_long_walk(gaps, away: 0) else panic("three are present")
+  expect [hemi == 1, kiri == 2].count(is_kept => is_kept)
+    == if gaps >= 16 { 2 } else if gaps >= 11 { 1 } else { 0 }
+}
+
+test "near ties move nobody when everyone's usual mark is filled" {
+  expect after_long_walk(each(4..100), away: 3) == [0, 1, 2]
+}
