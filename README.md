@@ -85,6 +85,9 @@ item that doesn't fit, and then the size that would hold the whole show.
   whatever their groups, who's present, has no fixed place in that formation and covers nobody else
   there. Leaders choose in the order of their lines, and each takes the first in their list that
   still lets the later ones be covered. With no `understudy` line, the place stays empty.
+- As many people as possible stay on their usual marks, which are theirs in the whole group's plan for
+  that stage. In the first formation, the others move as short a way from theirs as they can, in total.
+  After that, the least walking comes first, then usual marks, and then sharing the walking evenly.
 
 With those lines in the example, this follows Town Hall's table:
 
@@ -94,11 +97,12 @@ With those lines in the example, this follows Town Hall's table:
     In 2, Wiremu stands in for Tama
     In 2, leave empty: B5, C7
     …
-    Changed marks: Kiri, Ngaire, Marama, …
+    Changed marks: Ngaire, Rīpeka, Te Ao, Wiremu, Hēmi, Nikau, Rāwiri, Manaaki, Tāwhiri, Ihaia, Pita
 
 The last line says whom to re-teach: everyone with a mark that differs from the whole group's plan.
 Their cards say so too, as in "Mark C4, standing in for Tama, usually D3". Plans name who's away and
-outline the empty places. Someone who's away gets no card.
+outline the empty places. Someone who's away gets no card. With only Mere away, six of the 19 have a
+changed mark.
 
 ## How sure it is
 
@@ -114,6 +118,7 @@ runs that finish: it isn't proved that the program never stops on an internal er
 - Every place has its own item's room and the whole swing of the poi to itself, inside the stage's
   margins. Spacing is never less than that, and grows no further than the spread.
 - An absence never moves, adds or removes a place. It's planned for just those who aren't away.
+  With nobody away, the plan is the whole group's.
 - Whoever stands in for a leader is on that leader's list, and the leader is away.
 - A stage's sheets are only drawn from such a plan, made for that stage.
 
@@ -142,6 +147,9 @@ and the program would stop if its answer failed them.
 - At each change, from where everyone was standing, the total of the straight walks is the least
   that's allowed to the filled places, to within a millimetre. Other starting places may give a
   shorter first change.
+- With anyone away, no other way to fill the first formation's places leaves more people on their
+  usual marks, or as many with the others nearer to theirs in total. In each later formation, any way
+  that leaves more on their usual marks takes more walking.
 - The whole group's plan for a stage that's large enough is only refused if there's no way to fill one
   of the show's formations. The places in that refusal do outnumber everyone who may stand in them,
   and all of each named group's places are counted.
@@ -149,8 +157,11 @@ and the program would stop if its answer failed them.
 **Only tested:**
 - The rest of reading the show file, including that a good one is accepted and means what it says,
   and that a group that's listed under different headings is refused.
-- How wide the spacing is between its limits, that an item's formations share it, the choice of
+- How wide the spacing is between its limits, that an item's formations share it, the whole group's
   starting places, and sharing the walking evenly.
+- That a way with more people on their usual marks is taken if it adds less than a millimetre to the
+  least walking. That's compared with trying every way, on small shows. Where there are too many such
+  ways to try, less than the whole millimetre is used, as NOTES.md explains.
 - Which understudy is chosen, and that absences are only refused when everyone's away or the leaders
   can't all be covered. The choice and the cover are compared with trying every way, on small shows.
 - The wording of messages, that each stage that's too small gets one, the exit codes, and saving
