@@ -88,6 +88,7 @@ item that doesn't fit, and then the size that would hold the whole show.
 - As many people as possible stay on their usual marks, which are theirs in the whole group's plan for
   that stage. In the first formation, the others move as short a way from theirs as they can, in total.
   After that, the least walking comes first, then usual marks, and then sharing the walking evenly.
+  With more than 13 people, it can change more marks than it has to: see "How sure it is".
 
 With those lines in the example, this follows Town Hall's table:
 
@@ -106,9 +107,9 @@ changed mark.
 
 ## How sure it is
 
-The claims start from the show as it was read, and end at the plan that's handed over for drawing.
-Their terms are in src/layout_rules.stet, src/plan_rules.stet and src/turnout_rules.stet. They're about
-runs that finish: it isn't proved that the program never stops on an internal error.
+The proofs start from the show as it was read, and end at the plan or refusal that's handed over to be
+printed and drawn. Their terms are in src/layout_rules.stet, src/plan_rules.stet and
+src/turnout_rules.stet. It isn't proved that the program never stops on an internal error.
 
 **Proved,** for every plan that's made:
 - It has each formation of each item once, in the show's order.
@@ -116,9 +117,10 @@ runs that finish: it isn't proved that the program never stops on an internal er
   or group that they named. A row folds only if it may and is too wide, and then as described above.
   Folding never adds a row that has no place in it.
 - Every place has its own item's room and the whole swing of the poi to itself, inside the stage's
-  margins. Spacing is never less than that, and grows no further than the spread.
-- An absence never moves, adds or removes a place. It's planned for just those who aren't away.
-  With nobody away, the plan is the whole group's.
+  margins. Spacing is never less than that, and grows no further than the spread. That's for people
+  standing on their marks: walks between formations may cross.
+- Each run plans for the whole group first. The plan for those who aren't away has the same places,
+  with none moved, added or removed. With nobody away, the two plans are the same.
 - Whoever stands in for a leader is on that leader's list, and the leader is away.
 - A stage's sheets are only drawn from such a plan, made for that stage.
 
@@ -126,12 +128,11 @@ runs that finish: it isn't proved that the program never stops on an internal er
 - A stage is refused as too small just when an item doesn't fit it. Then no other spacing or choice
   of rows to fold would fit either, as long as rows stay centred, start from the front, and are
   spaced by at least the room and twice the poi's reach, both across and back.
-- The refusal names every such item and no other, in the show's order. Each fits the size that's asked
-  for it, and any larger stage with the same margins. If more width is asked for, no less would do. No
-  less depth would do at that width, or at the stage's own.
-- Every item fits the size that's given for the whole show, and neither side is less than the stage's
-  own. If it's wider than the stage, no less width would do at any depth. If it's deeper, no less depth
-  would do at that width.
+- The refusal names every such item and no other, in the show's order, each with a size. The item fits
+  a stage of that size or larger, with the same margins. Any extra width is the least that would do.
+  The item can't fit in less depth, at that width or at the stage's own.
+- Every item fits the size that's given for the whole show, which is never narrower or shallower than
+  the stage. It adds the least width that would do, and then the least depth for that width.
 - A show file is never accepted if a formation has too many or too few places, or a fixed place in a
   row that may fold.
 
@@ -147,21 +148,24 @@ and the program would stop if its answer failed them.
 - At each change, from where everyone was standing, the total of the straight walks is the least
   that's allowed to the filled places, to within a millimetre. Other starting places may give a
   shorter first change.
-- With anyone away, no other way to fill the first formation's places leaves more people on their
-  usual marks, or as many with the others nearer to theirs in total. In each later formation, any way
-  that leaves more on their usual marks takes more walking.
+- With anyone away, the first formation leaves as many people as possible on their usual marks, and
+  then puts the others as near to theirs as possible, in total. In each later formation, leaving more
+  people on their usual marks would take more walking, though perhaps by far less than a millimetre.
 - The whole group's plan for a stage that's large enough is only refused if there's no way to fill one
   of the show's formations. The places in that refusal do outnumber everyone who may stand in them,
   and all of each named group's places are counted.
 
 **Only tested:**
 - The rest of reading the show file, including that a good one is accepted and means what it says,
-  and that a group that's listed under different headings is refused.
+  and that a group that's listed under different headings is refused. Reading `--away` and `--stage`.
+- That the whole group's plan comes out the same whoever's away, so that the tape marks and usual marks
+  match the sheets from a run with nobody away.
 - How wide the spacing is between its limits, that an item's formations share it, the whole group's
   starting places, and sharing the walking evenly.
-- That a way with more people on their usual marks is taken if it adds less than a millimetre to the
-  least walking. That's compared with trying every way, on small shows. Where there are too many such
-  ways to try, less than the whole millimetre is used, as NOTES.md explains.
+- That more people are left on their usual marks whenever that adds less than a millimetre to the least
+  walking. That's compared with trying every way, on small shows. **It doesn't always hold for more than
+  13 people.** REVIEWS.md has a row of 24 that shifts 6 m sideways, and changes 20 people's marks where
+  8 would do.
 - Which understudy is chosen, and that absences are only refused when everyone's away or the leaders
   can't all be covered. The choice and the cover are compared with trying every way, on small shows.
 - The wording of messages, that each stage that's too small gets one, the exit codes, and saving
