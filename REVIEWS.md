@@ -66,3 +66,50 @@ None of these breaks a written rule, but each could hurt a user.
   Saving through a link, onto a file and over an earlier run, and printing to a full device.
 - 1,000 people. Six formations took 4 s, or 9 s with three away. Three formations of a single row of
   1,000 took 9 s, or 30 s with three away.
+
+## 2027-01-08, a second look, at 2e358bf
+
+I found no new bug. The code hasn't changed since the review above, so its bug is still open.
+
+### For the owner to decide
+
+Each of these could fairly be meant, but could hurt a user.
+
+- **A second absence can change someone's marks without naming them.** In the example, run Town Hall
+  with Hinewai away, and teach Pita his new C5, D3 and C4. Then add Aroha to `--away`. Pita is back on
+  his usual B9, C4 and B3, so "Changed marks" leaves him out, though the card that he holds is now
+  wrong. That happens to someone in 22 of the 380 ways to lose one person and then another there.
+- **An understudy line does nothing for a soloist who's written as a group,** as README.md suggests.
+  With `group solo: Hana`, `understudy Hana: Mere`, and `row: solo` in front of `row: 2 anyone`, Hana's
+  absence leaves the solo empty, though Mere is free. The only sign is "leave empty: A1".
+- **Folding can put people in an aisle.** With room and spread at `1 x 1` on a stage 7 m wide,
+  `row may fold: 3 anyone, 2 gaps, 3 anyone` becomes two lopsided rows. A2 and B2 stand 0.50 m either
+  side of the centre line, just where the tutors drew their gaps. Nothing printed says that it folded.
+- **Starting places look only one formation ahead.** Take performers `a` to `h`, 1 m apart, in
+  `8 anyone` twice and then `h, g, f, e, d, c, b, a`. They walk 32 m at the second change, where
+  another start would need no walking at all. The owner has settled that a start may not be the best.
+- **Full names print too small to read on a stage of ordinary size.** On 22 x 12 m at 1 m spacing, a plan
+  has "Te Ao Mārama Ngata" in 1.04 mm type, which is 3 points. README.md only warns about large fields.
+- **A `#` later in a line becomes part of a name.** `performers: Hana, Mere, # Kiri` still gives Kiri
+  a place and a card. NOTES.md says that only a whole line can be a comment, but README.md doesn't.
+- **Formations that can't be filled are reported one at a time.** With one person in `solo`, a formation
+  with `2 solo` hides a later one with `3 solo`. Small stages and uncovered leaders are all told at once.
+- **Spacing can stop short of a spread that fits.** `8 anyone` with a room of 1 m and a spread of 1.25 m
+  needs 10 m at its widest, but on a stage 10.3 m wide it's rounded down to 1.20 m.
+
+### What else was tried, with no bug found
+
+- 1,500 shifting rows of 9 to 13 people with one or two away, against a separate exact solver. The saved
+  cards always had the least walking and the most usual marks, as NOTES.md promises up to 13.
+- 5,000 random shows of 1 to 60 people, with room from 1 cm to 9 m, up to nine groups, long runs of gaps
+  and up to all but one away. I looked only for panics and delays. None panicked, and the slowest took 4.4 s.
+- Every pair of the example away from Town Hall. "Changed marks" always named just those whose cards'
+  marks differ from a separate run with nobody away.
+- The sheets are the same byte for byte for one stage alone or all together, for absences given in the file
+  or the command, after someone's away and back, and after six runs save to one folder at once.
+- Printing print.html to PDF in Chromium, for 6 formations and for 108. The counts of upright and sideways
+  pages were right. Cutting the 108 back to 6 pointed out all 442 old sheets.
+- A show file that's where a sheet would be saved, which is left unharmed. Names that differ only by an
+  apostrophe's shape, a full stop or an invisible space, which each get a card of their own.
+- Blocks of people that regroup between two formations. 2,000 took at most 6.3 s, and 1,000 with a tenth
+  of them away took at most 1.7 s.
