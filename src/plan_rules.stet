@@ -101,6 +101,32 @@ spec fn is_scene_around(scene: Scene, show: Show, away: Set<Size>) -> Bool {
     and honours_leaders(scene, show, away)
 }
 
+// Whether a place for a group of one goes to its member or, when they're away, to one of their
+// understudies, and is empty just when they're away with no understudy line.
+spec fn keeps_solos(scene: Scene, usual: Layout, show: Show, away: Set<Size>) -> Bool {
+  every at, place in usual.places {
+    if place.who is :group(index)
+        and show.groups.get(index) is some(group)
+        and group.members.size == 1 {
+      every soloist in group.members { is_kept_for(soloist, at, scene, show, away) }
+    }
+  }
+}
+
+spec fn is_kept_for(owner: Size, at: Int, scene: Scene, show: Show, away: Set<Size>) -> Bool {
+  scene.turnout.filled.has(at) == (not away.has(owner) or show.understudies.has(owner))
+    and every person, place in scene.place_of {
+      if scene.turnout.filled.get(place) == at {
+        scene.turnout.present.get(person) is some(performer)
+          and if away.has(owner) {
+            show.understudies.get(owner) is some(listed) and listed.has(performer)
+          } else {
+            performer == owner
+          }
+      }
+    }
+}
+
 // A person's mark in the whole group's scene.
 spec fn usual_spot(usual: Scene, turnout: Turnout, person: Int) -> Point {
   spot_in(usual, turnout.present.get(person) else 0)
@@ -161,6 +187,7 @@ pub spec fn is_plan_around(plan: Plan, show: Show) -> Bool {
     and scenes.size == usual.size
     and (every at, scene in scenes { scene.layout == usual[at].layout })
     and (every scene in scenes { is_scene_around(scene, show, stage.away) })
+    and (every at, scene in scenes { keeps_solos(scene, usual[at].layout, show, stage.away) })
     and (every at in 1..scenes.size { is_least_walking(show, scenes[at - 1], scenes[at]) })
     and if stage.away.is_empty() {
       identical(scenes, usual)

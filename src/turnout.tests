@@ -6,6 +6,7 @@ import ./understudy { Uncovered }
 type Performer = Int where 0 <= it < 5
 type Leader = Int where 0 <= it < 3
 
+// Someone's always away here, so a place for a group of one is fixed.
 table Word | allowed: List<Int> | is_fixed: Bool {
   anyone   | [0, 1, 2, 3, 4]    | false
   poi      | [0, 2, 3]          | false
@@ -13,6 +14,8 @@ table Word | allowed: List<Int> | is_fixed: Bool {
   p0       | [0]                | true
   p1       | [1]                | true
   p2       | [2]                | true
+  solo     | [2]                | true
+  caller   | [3]                | true
 }
 
 data Drawn { word: Word, after_gap: Bool, starts_row: Bool }
@@ -45,6 +48,8 @@ fn show_of(formations: [List<Drawn>], lines: [Line], away: [Performer]) -> Show 
     performers: P0, P1, P2, P3, P4
     group poi: P0, P2, P3
     group altos: P1, P3, P4
+    group solo: P2
+    group caller: P3, P3
     stage: Hall
     size: 30 x 30
     away: {away.map(performer => "P{performer}").join(", ")}
