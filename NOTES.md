@@ -8,8 +8,8 @@
 
 ## Rules that must always hold
 1. I have exactly one place in each formation, and nobody else has it. If I'm away, I have none.
-2. A place that the tutors kept for a group goes to nobody else. A fixed place only goes to its owner
-   or, when they're away, to their understudy.
+2. A place that the tutors kept for a group goes to nobody else, except by rule 13. A fixed place only
+   goes to its owner or, when they're away, to their understudy.
 3. At each change, no other way to fill the same places would save even a millimetre of walking in
    total.
 4. I always have the room that the item asks for: nobody stands in it, our poi can't meet, and all
@@ -27,6 +27,8 @@
 12. In each formation, no other way that's allowed leaves more people on their usual marks, which are
     theirs in the whole group's plan for that stage. A way is allowed if it fills the same places with
     the same stand-ins, keeps rules 1 and 2 and, after the first formation, has the least walking.
+13. A solo is a place for a group that's listed with just one member. A soloist who's present always
+    has their solo. When they're away, it's covered just as a fixed place is.
 
 ## Other rules
 - A grouping is a named set of performers, such as wāhine or altos. The tutors mark places for it,
@@ -55,7 +57,7 @@
 - An item's poi reach applies to everyone in it. Rows stay a full swing apart, even if they stand in
   each other's windows, and a stage that's too shallow for that is refused.
 - A stage that's too narrow for a row is refused, unless the tutors have said that the row may fold.
-- A row that may fold can't have a fixed place. It folds once, and the rows behind it move back.
+- A row that may fold can't name a performer. It folds once, and the rows behind it move back.
   Its gaps fold with it. A half that's all gaps takes no row, so the other half stands in the row's
   own position, and nobody moves back. A row of gaps that the tutors wrote never folds, and takes a row.
 - If any chosen stage is too small, nothing is saved. Each such stage is reported with every item
@@ -71,7 +73,9 @@
   there, is reported along with any other refusal. A formation's line names all of its absent leaders
   who have understudy lines, in the order of those lines.
 - An understudy only covers the leader whose line names them, and never for another understudy. A
-  line for someone who has no fixed place does nothing.
+  line for someone who has no fixed place or solo does nothing.
+- Where anyone's away, a solo is drawn as a fixed place on the plans, and its owner's card says "your
+  fixed place". With nobody away, it's drawn and worded as its group's place.
 - These are mistakes in `away`, `--away` or `understudy`: a name that isn't a performer's, an empty
   list, `away` outside a stage, a second line for one leader, and someone understudying themself. They
   count even under a stage that isn't chosen. Naming someone twice is harmless.

@@ -85,6 +85,9 @@ item that doesn't fit, and then the size that would hold the whole show.
   whatever their groups, who's present, has no fixed place in that formation and covers nobody else
   there. Leaders choose in the order of their lines, and each takes the first in their list that
   still lets the later ones be covered. With no `understudy` line, the place stays empty.
+- A solo, which is a place for a group with just one member, counts as that member's fixed place, even
+  in a row that may fold. So it's filled first, its owner covers nobody in that formation, and their
+  understudy takes it when they're away. A larger group doesn't become a solo when the rest are away.
 - As many people as possible stay on their usual marks, which are theirs in the whole group's plan for
   that stage. In the first formation, the others move as short a way from theirs as they can, in total.
   After that, the least walking comes first, then usual marks, and then sharing the walking evenly.
@@ -120,7 +123,8 @@ src/turnout_rules.stet. It isn't proved that the program never stops on an inter
   margins. Spacing is never less than that, and grows no further than the spread. That's for people
   standing on their marks: walks between formations may cross.
 - Each run plans for the whole group first. The plan for those who aren't away has the same places,
-  with none moved, added or removed. With nobody away, the two plans are the same.
+  with none moved, added or removed, and only a solo can become a fixed place. With nobody away, the
+  two plans are the same.
 - Whoever stands in for a leader is on that leader's list, and the leader is away.
 - A stage's sheets are only drawn from such a plan, made for that stage.
 
@@ -133,8 +137,8 @@ src/turnout_rules.stet. It isn't proved that the program never stops on an inter
   The item can't fit in less depth, at that width or at the stage's own.
 - Every item fits the size that's given for the whole show, which is never narrower or shallower than
   the stage. It adds the least width that would do, and then the least depth for that width.
-- A show file is never accepted if a formation has too many or too few places, or a fixed place in a
-  row that may fold.
+- A show file is never accepted if a formation has too many or too few places, or a performer's name in
+  a row that may fold.
 
 **Checked on every run,** by checks that are proved to be enough. The search itself isn't proved,
 and the program would stop if its answer failed them.
@@ -142,7 +146,8 @@ and the program would stop if its answer failed them.
   shared. With nobody away, none is empty.
 - A fixed place is where the tutors wrote the name, a row further back for each row in front that
   folds into two. It only goes to its owner or, when they're away, to their understudy, and it's empty
-  just when they're away with no understudy line. A group's place only goes to one of its members.
+  just when they're away with no understudy line. So it is with a solo. Any other group's place only
+  goes to one of its members.
 - A place that isn't fixed is only empty if filling it would empty a fixed or higher-ranked one, or
   break a grouping.
 - At each change, from where everyone was standing, the total of the straight walks is the least

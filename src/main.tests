@@ -1112,6 +1112,6 @@ test "a solo that's folded into a new row is covered there" with scenarios {
     write_file("show", text)
     expect run_command("show --away Hana --out sheets").exit_code == 0
     expect sheet("sheets/hall/card-mere.svg")
-      .contains(">Mark B1, standing in for Hana, usually A2<")
+      .contains(">Mark B1, standing in for Hana, usually A1<")
   })
 }

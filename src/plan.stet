@@ -69,30 +69,44 @@ pub fn plan_around(show: Show, stage: Stage, take usual: List<Scene>) -> Plan fa
 
   var scenes = List<Scene>()
   for usual_scene in usual {
-    layout = usual_scene.layout
+    layout = with_solos_fixed(show, usual_scene.layout)
     formation = show.items[layout.item].formations[layout.formation]
     stand_ins = choose_stand_ins(show, stage.away, formation)
     turnout = Turnout.around(show, stage.away, stand_ins, layout.places)
     scene = {
       if scenes.last() is some(previous) {
-        change_around(show, previous, usual_scene, turnout)
+        change_around(show, previous, usual_scene, layout, turnout)
       } else {
-        opening_around(show, usual_scene, turnout)
+        opening_around(show, usual_scene, layout, turnout)
       }
     } catch _ {
       panic("the places were chosen so that those present can fill them")
     }
 
+    proof fixing_keeps_solos(scene, usual_scene.layout, show, stage.away)
     scenes.push(scene)
   }
 
   Plan { stage, usual, scenes }
 }
 
+// Turns each solo into its owner's fixed place. The rows have already folded, so nothing moves.
+fn with_solos_fixed(show: Show, usual: Layout) -> Layout {
+  claim only_fixes_solos(result, usual, show) and fixes_every_solo(result, usual, show)
+
+  places = usual.places.map(place => {
+    owner = show.owner(place.who) else return place
+    Place { ..place, who: :fixed(owner) }
+  })
+
+  Layout { ..usual, places }
+}
+
 // Starts as many as possible on their usual marks, and the rest as near to theirs as possible.
-fn opening_around(show: Show, usual: Scene, turnout: Turnout) -> Scene {
-  require usual.layout.places.size == show.performers.size
-  claim if succeeds { is_scene_of(result, show, usual.layout, turnout) }
+fn opening_around(show: Show, usual: Scene, layout: Layout, turnout: Turnout) -> Scene {
+  require layout.places.size == show.performers.size
+  proved require only_fixes_solos(layout, usual.layout, show)
+  claim if succeeds { is_scene_of(result, show, layout, turnout) }
   claim if succeeds { starts_on_usual_marks(show, usual, result) }
 
   on_usual_marks = Scene {
@@ -103,26 +117,26 @@ fn opening_around(show: Show, usual: Scene, turnout: Turnout) -> Scene {
 
   prove every other: List<Size> {
     if other.size == turnout.present.size {
-      walking(on_usual_marks, usual.layout.places, turnout, other)
+      walking(on_usual_marks, layout.places, turnout, other)
         == distance_moved(usual, turnout, other)
     }
   }
 
-  costs = walks(show, on_usual_marks, usual.layout.places, turnout)
+  costs = walks(show, on_usual_marks, layout.places, turnout)
   place_of = by_penalty_then_cost(costs, new_marks(usual, turnout), grain: negligible_walk)
-  Scene { layout: usual.layout, turnout, place_of }
+  Scene { layout, turnout, place_of }
 }
 
 // Takes the least walking, and then leaves as many as possible on their usual marks.
-fn change_around(show: Show, from: Scene, usual: Scene, turnout: Turnout) -> Scene {
-  require usual.layout.places.size == show.performers.size
-  claim if succeeds { is_scene_of(result, show, usual.layout, turnout) }
+fn change_around(show: Show, from: Scene, usual: Scene, layout: Layout, turnout: Turnout) -> Scene {
+  require layout.places.size == show.performers.size
+  claim if succeeds { is_scene_of(result, show, layout, turnout) }
   claim if succeeds { is_least_walking(show, from, result) }
   claim if succeeds { keeps_usual_marks(show, from, usual, result) }
 
-  costs = walks(show, from, usual.layout.places, turnout)
+  costs = walks(show, from, layout.places, turnout)
   place_of = by_cost_then_penalty(costs, new_marks(usual, turnout), grain: negligible_walk)
-  Scene { layout: usual.layout, turnout, place_of }
+  Scene { layout, turnout, place_of }
 }
 
 // For each of those present, 0 for their usual mark and 1 for any other filled place.

@@ -101,14 +101,39 @@ spec fn is_scene_around(scene: Scene, show: Show, away: Set<Size>) -> Bool {
     and honours_leaders(scene, show, away)
 }
 
-// Whether a place for a group of one goes to its member or, when they're away, to one of their
-// understudies, and is empty just when they're away with no understudy line.
+// Whether a place is for a group that has this performer and nobody else.
+spec fn is_solo(place: Place, soloist: Size, show: Show) -> Bool {
+  place.who is :group(index)
+    and show.groups.get(index) is some(group)
+    and group.members.size == 1
+    and group.members.has(soloist)
+}
+
+// Whether a layout is the usual one, except that a solo may be its soloist's fixed place.
+spec fn only_fixes_solos(layout: Layout, usual: Layout, show: Show) -> Bool {
+  Layout { ..layout, places: usual.places } == usual
+    and layout.places.size == usual.places.size
+    and every at, place in layout.places {
+      place.at == usual.places[at].at
+        and (place.who == usual.places[at].who
+          or place.who is :fixed(soloist) and is_solo(usual.places[at], soloist, show))
+    }
+}
+
+spec fn fixes_every_solo(layout: Layout, usual: Layout, show: Show) -> Bool {
+  every at, place in usual.places {
+    every soloist: Size {
+      if is_solo(place, soloist, show) { layout.places.get(at)?.who == :fixed(soloist) }
+    }
+  }
+}
+
+// Whether a solo goes to its soloist or, when they're away, to one of their understudies, and is
+// empty just when they're away with no understudy line.
 spec fn keeps_solos(scene: Scene, usual: Layout, show: Show, away: Set<Size>) -> Bool {
   every at, place in usual.places {
-    if place.who is :group(index)
-        and show.groups.get(index) is some(group)
-        and group.members.size == 1 {
-      every soloist in group.members { is_kept_for(soloist, at, scene, show, away) }
+    every soloist: Size {
+      if is_solo(place, soloist, show) { is_kept_for(soloist, at, scene, show, away) }
     }
   }
 }
@@ -185,7 +210,7 @@ pub spec fn is_plan_around(plan: Plan, show: Show) -> Bool {
   Plan { stage, usual, scenes } = plan
   is_plan(usual, show, stage)
     and scenes.size == usual.size
-    and (every at, scene in scenes { scene.layout == usual[at].layout })
+    and (every at, scene in scenes { only_fixes_solos(scene.layout, usual[at].layout, show) })
     and (every scene in scenes { is_scene_around(scene, show, stage.away) })
     and (every at, scene in scenes { keeps_solos(scene, usual[at].layout, show, stage.away) })
     and (every at in 1..scenes.size { is_least_walking(show, scenes[at - 1], scenes[at]) })
@@ -254,4 +279,9 @@ proof fn lineup_honours_leaders(scene: Scene, show: Show, away: Set<Size>) {
   require is_turnout(scene.turnout, show, away, scene.layout.places)
   require is_lineup(show, scene.layout.places, scene.turnout, scene.place_of)
   claim is_scene_around(scene, show, away)
+}
+
+proof fn fixing_keeps_solos(scene: Scene, usual: Layout, show: Show, away: Set<Size>) {
+  require is_scene_around(scene, show, away), fixes_every_solo(scene.layout, usual, show)
+  claim keeps_solos(scene, usual, show, away)
 }

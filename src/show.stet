@@ -40,6 +40,19 @@ pub data Row {
 // Who may stand in a place.
 pub type Who = anyone | group(Size) | fixed(Size)
 
+// Whose fixed place this counts as when anyone's away. A solo, which is a place for a group of one,
+// is its member's.
+pub fn Show.owner(self, who: Who) -> Size? {
+  match who {
+    :anyone => none
+    :group(index) => {
+      members = @groups[index].members
+      if members.size == 1 { members.keys()[0] } else { none }
+    }
+    :fixed(performer) => performer
+  }
+}
+
 // The word that the tutors wrote for a place.
 pub fn Show.name_of(self, who: Who) -> Str {
   match who {

@@ -1,4 +1,5 @@
 // Compares plans around absences with a slow model, which tries every way to place five people.
+import ./layout { Layout }
 import ./plan { Scene, plan_around, plan_stage }
 import ./show_file { read_show }
 import ./understudy { Uncovered }
@@ -99,6 +100,14 @@ fn allowed_today(show: Show, places: [Drawn]) -> List<List<Int>>? {
   })
 }
 
+fn model_layout(drawn: [Drawn], take layout: Layout) -> Layout {
+  for at, place in drawn {
+    if place.word.is_fixed { layout.places[at].who = :fixed(place.word.allowed[0]) }
+  }
+
+  layout
+}
+
 fn model_filled(drawn: [Drawn], places: [Place], allowed: [List<Int>]) -> List<Size> {
   all: List<Size> = [0, 1, 2, 3, 4]
   var filled = all.filter(at => drawn[at].word.is_fixed and not allowed[at].is_empty())
@@ -149,7 +158,8 @@ test "matches trying every way" (
   }
 
   scenes = plan_around(show, show.stages[0], usual).scenes
-  expect scenes.map(scene => scene.layout) == usual.map(scene => scene.layout)
+  expect scenes.map(scene => scene.layout)
+    == List.filled_by(usual.size, at => model_layout(formations[at], usual[at].layout))
   for at, scene in scenes {
     filled = model_filled(formations[at], scene.layout.places, allowed[at])
     places = filled.map(place => scene.layout.places[place])

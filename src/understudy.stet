@@ -19,7 +19,7 @@ pub fn choose_stand_ins(show: Show, away: Set<Size>, formation: Formation) -> St
     fails Uncovered {
   claim if succeeds { are_understudies(result, show, away) }
 
-  fixed = leaders_of(formation)
+  fixed = leaders_of(show, formation)
   leaders = show.understudies.keys().filter(leader => away.has(leader) and fixed.has(leader))
   takers = leaders.map(
     leader => show.understudies[leader].filter(each => not away.has(each) and not fixed.has(each))
@@ -31,12 +31,12 @@ pub fn choose_stand_ins(show: Show, away: Set<Size>, formation: Formation) -> St
   stand_ins
 }
 
-// Everyone who has a fixed place.
-fn leaders_of(formation: Formation) -> Set<Size> {
+// Everyone who has a fixed place or a solo.
+fn leaders_of(show: Show, formation: Formation) -> Set<Size> {
   var leaders = Set<Size>()
   for row in formation.rows {
     for cell in row.cells {
-      if cell is some(:fixed(leader)) { _ = leaders.add(leader) }
+      if cell is some(who) and show.owner(who) is some(leader) { _ = leaders.add(leader) }
     }
   }
 
