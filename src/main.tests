@@ -1115,3 +1115,53 @@ test "a solo that's folded into a new row is covered there" with scenarios {
       .contains(">Mark B1, standing in for Hana, usually A1<")
   })
 }
+
+const three_stages = """
+  performers: Hana, Mere, Kiri
+  stage: Hall
+    size: 8 x 6
+  stage: Porch
+    size: 1 x 1
+  stage: Marae
+    size: 6 x 4
+  item: Waiata
+    room: 1 x 1
+    spread: 1 x 1
+    formation: Hana sings
+      row: Hana
+      row: 2 anyone
+  """
+
+test "every stage that's named is planned once, in the show's order" with scenarios {
+  summary = """
+       Formation           Spacing        Total walk  Longest
+    1  Waiata: Hana sings  1.00 x 1.00 m
+    Away: Mere
+    In 1, leave empty: B2
+    Changed marks: Kiri
+
+    """
+  with_tool(() => {
+    write_file("show", three_stages)
+    expect run_command("show --stage Marae --stage hall --stage Marae --away Mere --out sheets")
+      == CommandResult { stdout: "Hall, 8.00 x 6.00 m\n{summary}\nMarae, 6.00 x 4.00 m\n{summary}" }
+  })
+}
+
+test "an unknown stage is refused, even beside a known one" with scenarios {
+  with_tool(() => {
+    write_file("show", three_stages)
+    expect run_command(each("show --stage Wharenui --stage Hall", "show -s Hall -s Wharenui"))
+      == refusal(2, ["no stage is called Wharenui. They are: Hall, Porch, Marae"])
+  })
+}
+
+test "a second --out is refused, and nothing is saved" with scenarios {
+  with_tool(() => {
+    write_file("show", three_stages)
+    expect run_command("show --stage Hall --out one {each("--out two", "--out=one")}")
+      == refusal(2, ["--out was given twice (see --help)"])
+    expect read_file("one/hall/tape-marks.txt") is none
+    expect read_file("two/hall/tape-marks.txt") is none
+  })
+}
