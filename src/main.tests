@@ -1165,3 +1165,25 @@ test "a second --out is refused, and nothing is saved" with scenarios {
     expect read_file("two/hall/tape-marks.txt") is none
   })
 }
+
+type StageNumber = Int where 0 <= it < 3
+
+test "just the stages that are named get new sheets" (drawn: [StageNumber?; 4]) with scenarios {
+  all: List<Text> = ["hall", "porch", "marae"]
+  named = drawn.filter_map(number => number).map(number => all[number])
+  chosen = all.filter(stage => named.is_empty() or named.has(stage))
+  with_tool(() => {
+    write_file("show", three_stages.replace("size: 1 x 1", "size: 2 x 2"))
+    expect run_command("show --out sheets").exit_code == 0
+
+    options = named.map(stage => " --stage {stage}").join("")
+    alone = chosen.map(stage => run_command("show --away Mere --stage {stage}").stdout)
+    warnings = chosen.map(
+      stage => "floor-sheets: sheets/{stage}/card-mere.svg is from an earlier run, so don't hand it out\n"
+    )
+    expect run_command("show --away Mere --out sheets{options}")
+      == CommandResult { stdout: alone.join("\n"), stderr: warnings.join("") }
+    expect all.filter(stage => sheet("sheets/{stage}/plan-01.svg").contains(">Away: Mere<"))
+      == chosen
+  })
+}
