@@ -29,6 +29,7 @@
     the same stand-ins, keeps rules 1 and 2 and, after the first formation, has the least walking.
 13. A solo is a place for a group that's listed with just one member. A soloist who's present always
     has their solo. When they're away, it's covered just as a fixed place is.
+14. After a save that succeeds, every stage that the tutors named has new sheets.
 
 ## Other rules
 - A grouping is a named set of performers, such as wāhine or altos. The tutors mark places for it,
@@ -60,6 +61,8 @@
 - A row that may fold can't name a performer. It folds once, and the rows behind it move back.
   Its gaps fold with it. A half that's all gaps takes no row, so the other half stands in the row's
   own position, and nobody moves back. A row of gaps that the tutors wrote never folds, and takes a row.
+- If several names given to `--stage` are unknown, the first is reported. A second `--out` is refused
+  even if it names the same folder.
 - If any chosen stage is too small, nothing is saved. Each such stage is reported with every item
   that doesn't fit, and a size that would hold that item. If the stage is too narrow, that's the
   least width, and otherwise the width that the rows take on it. The depth is the least at that width.

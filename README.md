@@ -9,7 +9,8 @@ walking at each change, and saves floor plans, tape mark measurements and a card
     tmp/main examples/bracket.txt --out tmp/sheets --stage "Town Hall"
     tmp/main examples/bracket.txt --away "Mere, Tama" # plans around those two
 
-Each stage gets a folder:
+`--stage` may be repeated, and each stage that's named is planned once, in the show file's order.
+A second `--out` is refused. Each stage gets a folder:
 
 | File | What it is |
 |-|-|

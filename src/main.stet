@@ -14,13 +14,13 @@ import ./show_file { read_show }
 // Fits a performing group's formations to each stage, and gives everyone their places.
 data Options {
   show: cli.File,
-  stage: Text?,      // plan only this stage
-  away: List<Text>,  // plan without these performers, as in "Mere, Tama"
-  out: cli.File?,    // save the sheets here, in a folder for each stage
+  stages: List<Text>,  // plan only this stage
+  away: List<Text>,    // plan without these performers, as in "Mere, Tama"
+  out: cli.File?,      // save the sheets here, in a folder for each stage
 }
 
 Options is cli.Cli {
-  show as "SHOW", stage as "-s --stage NAME", away as "--away NAMES", out as "-o --out FOLDER"
+  show as "SHOW", stages as "-s --stage NAME", away as "--away NAMES", out as "-o --out FOLDER"
 }
 
 table Trouble  | exit_code: u8 {
@@ -51,15 +51,19 @@ fn read_away(show: Show, list: Str) -> List<Size> {
   })
 }
 
-fn chosen_stages(show: Show, wanted: Str?) -> List<Stage> {
-  name = wanted else return show.stages
-  stages = show.stages.filter(stage => unicode.name_key(stage.name) == unicode.name_key(name))
-  if stages.is_empty() {
+// The stages that are named, or all of them if none is, in the show's order.
+fn chosen_stages(show: Show, names: [Text]) -> List<Stage> {
+  for name in names {
+    if show.stages.any(stage => is_called(stage, name)) { continue }
     known = show.stages.map(stage => stage.name).join(", ")
     fail failure(:bad_input, "no stage is called {name}. They are: {known}")
   }
 
-  stages
+  show.stages.filter(stage => names.is_empty() or names.any(name => is_called(stage, name)))
+}
+
+fn is_called(stage: Stage, name: Str) -> Bool {
+  unicode.name_key(stage.name) == unicode.name_key(name)
 }
 
 // Plans every stage, or fails with all of those that are too small or short-handed, and any
@@ -118,7 +122,7 @@ fn run(options: Options) {
   away = options.away.flat_map(list => read_away(show, list))
   for edit stage in show.stages { stage.away.extend(away) }
 
-  plans = plan_all(show, chosen_stages(show, options.stage))
+  plans = plan_all(show, chosen_stages(show, options.stages))
   if options.out is some(out) {
     for plan in plans {
       folder: Path = "{out.path()}/{sheets.folder_name(show, plan.stage)}"
@@ -133,7 +137,7 @@ fn run(options: Options) {
 }
 
 fn main() -> u8 {
-  options = cli.read<Options>("floor-sheets") catch e { return cli.report(e) }
+  options = cli.read<Options>("floor-sheets", reject_repeats: true) catch e { return cli.report(e) }
   run(options) catch e {
     for message in e.messages { io.print_error("floor-sheets: {message}") }
     return e.trouble.exit_code
