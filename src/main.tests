@@ -1187,3 +1187,16 @@ test "just the stages that are named get new sheets" (drawn: [StageNumber?; 4]) 
       == chosen
   })
 }
+
+test "a card says who's away, even if it has only usual marks" with scenarios {
+  with_tool(() => {
+    write_file("show", example)
+    expect run_command("show -s 'Town Hall' --away Hinewai --out sheets").exit_code == 0
+    first = sheet("sheets/town-hall/card-pita.svg")
+    expect first.contains(">Mark C5, usually B9<") and first.contains(">Away: Hinewai<")
+
+    expect run_command("show -s 'Town Hall' --away Aroha,Hinewai --out sheets").exit_code == 0
+    second = sheet("sheets/town-hall/card-pita.svg")
+    expect not second.contains("usually") and second.contains(">Away: Hinewai, Aroha<")
+  })
+}
