@@ -1200,3 +1200,32 @@ test "a card says who's away, even if it has only usual marks" with scenarios {
     expect not second.contains("usually") and second.contains(">Away: Hinewai, Aroha<")
   })
 }
+
+type FormationCount = Int where 1 <= it <= 13
+
+test "every page of a stage's cards and plans names just those who are away" (
+  is_away: [Bool; 3],
+  formations: FormationCount,
+) {
+  var show = read_show("""
+    performers: Tama, Hana, Mere, Kiri
+    stage: Hall
+    size: 8 x 6
+    item: Waiata
+    room: 1 x 1
+    {"formation: Line\nrow: 4 anyone\n".repeat(formations)}
+    """)
+  away = List.filled_by(3, at => Size(at)).filter(performer => is_away[performer])
+  show.stages[0].away.extend(away.reversed())
+  line = ">Away: {away.map(performer => show.performers[performer]).join(", ")}<"
+  expected = if away.is_empty() { 0 } else { 1 }
+
+  var pages = 0
+  sheets.each_sheet(show, plan_all(show, show.stages)[0], (name, contents) => {
+    if not name.ends_with(".svg") { return }
+    expect (name, contents.count("Away"), contents.count(line)) == (name, expected, expected)
+    pages += 1
+  })
+
+  expect pages == formations + (4 - away.size) * formations.ceil_div(6)
+}

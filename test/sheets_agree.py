@@ -207,6 +207,13 @@ def check_walk(text, pattern, walks):
     assert abs(printed - sum(math.dist(*walk) for walk in walks)) <= 5 + len(walks) / 2, text
 
 
+def read_away_line(page, away):
+    """Returns the one line that says who's away, or None if nobody is."""
+    lines = [text for text in shapes(page, "text") if text.text.startswith("Away")]
+    assert [line.text for line in lines] == (["Away: " + ", ".join(away)] if away else [])
+    return lines[0] if away else None
+
+
 def read_plans(folder, stage, rooms, marks, away):
     plans, before = [], {}
     for number, path in enumerate(sorted(folder.glob("plan-*.svg")), 1):
@@ -219,8 +226,7 @@ def read_plans(folder, stage, rooms, marks, away):
         empty = read_empty_places(page, picture, points)
         assert sorted([*placed.values(), *empty]) == sorted(points)
         assert len(empty) == len(away) and not set(away) & set(placed)
-        notes = [text.text for text in shapes(page, "text") if text.text.startswith("Away")]
-        assert notes == (["Away: " + ", ".join(away)] if away else [])
+        read_away_line(page, away)
 
         room = rooms[number - 1]
         now = {name: points[mark] for name, mark in placed.items()}
@@ -277,7 +283,29 @@ def mark_line(name, plan, usual):
     return ", ".join(parts)
 
 
-def check_card(pages, stage, plans, usual_plans):
+def top_and_bottom(text):
+    baseline, size = numbers(text, "y", "font-size")
+    return (baseline - size, baseline + size / 4)
+
+
+def check_card_page(page, away):
+    """Checks that the lines above the panels are clear of them and each other, and inside the margins."""
+    borders = shapes(page, "rect", rx="2")
+    heading = shapes(page[: list(page).index(borders[0])], "text")
+    rows = {(y, y + height) for _, y, _, height in rects(borders)}
+    bands = sorted([(0, 9), *map(top_and_bottom, heading), *rows, (288, 297)])
+    assert all(above[1] <= below[0] for above, below in zip(bands, bands[1:])), bands
+
+    line = read_away_line(page, away)
+    if away:
+        x, size = numbers(line, "x", "font-size")
+        assert line in heading and 9 <= x < x + 0.58 * size * len(line.text) <= 201
+
+
+def check_card(pages, stage, plans, usual_plans, away):
+    for page in pages:
+        check_card_page(page, away)
+
     name = pages[0].find(SVG + "title").text
     panels = read_panels(pages)
     assert len(panels) == len(plans)
@@ -318,8 +346,8 @@ def check_stage(folder, stage, performer_count, rooms, away=(), usual_plans=None
     assert len(cards) == performer_count
     owners = set()
     for card in cards:
-        pages = [card, *sorted(folder.glob(card.stem + ".*.svg"))]
-        owners.add(check_card([xml.parse(page).getroot() for page in pages], stage, plans, usual_plans or plans))
+        pages = [xml.parse(path).getroot() for path in [card, *sorted(folder.glob(card.stem + ".*.svg"))]]
+        owners.add(check_card(pages, stage, plans, usual_plans or plans, away))
     assert all(set(plan.marks) == owners for plan in plans)
     return plans
 
