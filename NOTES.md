@@ -29,7 +29,8 @@
     the same stand-ins, keeps rules 1 and 2 and, after the first formation, has the least walking.
 13. A solo is a place for a group that's listed with just one member. A soloist who's present always
     has their solo. When they're away, it's covered just as a fixed place is.
-14. After a save that succeeds, every stage that the tutors named has new sheets.
+14. After a save that succeeds, every stage that the tutors named has new sheets, and its new cards
+    and plans name the same people as away.
 
 ## Other rules
 - A grouping is a named set of performers, such as wāhine or altos. The tutors mark places for it,
@@ -96,6 +97,7 @@
   places and its entry in the legend have its number too.
 - An arrow stops at the edge of the place that it leads to. A walk that's too short on paper for an
   arrow's head has only a dot at its start, and the card's words.
+- The "Away" line on a plan or a card is never wrapped, so a long one is in smaller type.
 - A card has six formations to a page, and goes on in `card-NAME.2.svg`.
 - Names match whatever their case, but macrons count. A performer or a group can't be called
   `anyone`, `gap` or `gaps`, have a comma, or begin with a number and a space.

@@ -105,9 +105,13 @@ With those lines in the example, this follows Town Hall's table:
     Changed marks: Ngaire, Rīpeka, Te Ao, Wiremu, Hēmi, Nikau, Rāwiri, Manaaki, Tāwhiri, Ihaia, Pita
 
 The last line says whom to re-teach: everyone with a mark that differs from the whole group's plan.
-Their cards say so too, as in "Mark C4, standing in for Tama, usually D3". Plans name who's away and
-outline the empty places. Someone who's away gets no card. With only Mere away, six of the 19 have a
-changed mark.
+Their cards say so too, as in "Mark C4, standing in for Tama, usually D3". Plans outline the empty
+places, and they and every page of every card name who's away. Someone who's away gets no card. With
+only Mere away, six of the 19 have a changed mark.
+
+**Replace all of a stage's cards whenever its absences change.** "Changed marks" doesn't compare with
+your last run, so it leaves out someone who was re-taught and is now back on their usual marks. A card
+is out of date if its "Away" line differs from the new plans'.
 
 ## How sure it is
 
@@ -179,5 +183,5 @@ and the program would stop if its answer failed them.
 - All that's printed and drawn. test/sheets_agree.py reads back the sheets of three shows, and checks
   the plans and cards against the tape marks: where everyone is drawn, where each arrow starts and
   ends, the size of the room and the poi circles, and each card's directions. It does two of them
-  again with people away, and checks the empty places, the changed marks and that the tape sheet is
-  the same.
+  again with people away, and checks the empty places, the changed marks, that the tape sheet is the
+  same, and that each page of each card says who's away, clear of the rest.

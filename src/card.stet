@@ -31,10 +31,19 @@ pub fn Card.draw(self, page: Size) -> Text {
     label(help, Spot { x: 12.0, y: 30.5 }, 186.0, small),
   ]
 
+  // The rows of panels close up to make room for who's away, so that the last stays on the paper.
+  var top = 34.0, row_gap = gutter
+  if not @plan.stage.away.is_empty() {
+    away = @show.away_line(@plan.stage)
+    parts.push(label(away, Spot { x: 12.0, y: 35.5 }, 186.0, Lettering { size: 3.5 }))
+    top += gutter
+    row_gap = gutter / 2.0
+  }
+
   first = page * panels_per_page
   for panel in 0..min(panels_per_page, @plan.scenes.size - first) {
     x = 12.0 + F64(panel % 2) * (panel_width + gutter)
-    y = 34.0 + F64(panel / 2) * (panel_height + gutter)
+    y = top + F64(panel / 2) * (panel_height + row_gap)
     parts.push(@panel(first + panel, Spot { x, y }))
   }
 
