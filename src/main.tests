@@ -1229,3 +1229,45 @@ test "every page of a stage's cards and plans names just those who are away" (
 
   expect pages == formations + (4 - away.size) * formations.ceil_div(6)
 }
+
+fn shifting_row(count: Size) -> Text {
+  """
+    performers: {List.filled_by(count, at => "p{at + 1}").join(", ")}
+    stage: Arena
+      size: {count + 6} x 20
+    item: One
+      room: 1 x 1
+      formation: Left
+        row: {count} anyone, 6 gaps
+    item: Two
+      room: 1 x 1.05
+      formation: Right
+        row: 6 gaps, {count} anyone
+    """
+}
+
+test "a row of 25 that shifts sideways changes eight marks" with scenarios {
+  stdout = """
+    Arena, 31.00 x 20.00 m
+       Formation   Spacing        Total walk  Longest
+    1  One: Left   1.00 x 2.00 m
+    2  Two: Right  1.00 x 2.10 m    120.01 m   6.00 m
+    Away: p1
+    In 1, leave empty: A1
+    In 2, leave empty: A25
+    Changed marks: p4, p7, p10, p13, p16, p19, p22, p25
+
+    """
+  with_tool(() => {
+    write_file("show", shifting_row(25))
+    expect run_command("show --away p1") == CommandResult { stdout }
+  })
+}
+
+test "a row of 24 that shifts sideways changes seven marks" with scenarios {
+  with_tool(() => {
+    write_file("show", shifting_row(24))
+    (_, names) = run_command("show --away p1").stdout.cut_text("Changed marks: ")
+    expect names?.count("p") == 7
+  })
+}
