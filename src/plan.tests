@@ -219,3 +219,98 @@ test "usual marks are worth less than a millimetre of walking, in all" {
 test "near ties move nobody when everyone's usual mark is filled" {
   expect after_long_walk(each(4..100), away: 3) == [0, 1, 2]
 }
+
+// A row that shifts sideways by `gaps` metres, and back by `back` millimetres.
+fn shifting_row(count: Size, gaps: Size, back: Size, away: [Size]) -> Plan {
+  var show = read_show("""
+    performers: {List.filled_by(count, at => "p{at}").join(", ")}
+    stage: Arena
+    size: {count + gaps} x 20
+    item: One
+    room: 1 x 1
+    formation: Left
+    row: {count} anyone, {gaps} gaps
+    item: Two
+    room: 1 x 1
+    formation: Right
+    row: {gaps} gaps, {count} anyone
+    """)
+  show.items[1].spread = Extent { across: 1000, deep: 2000 + 2 * back }
+  show.stages[0].away = Set.of(away)
+  plan_around(show, show.stages[0], plan_stage(show, show.stages[0]))
+}
+
+fn changed_marks(plan: Plan) -> Int {
+  plan.scenes[1].turnout.present.count(performer => plan.moved_from(1, performer) is not none)
+}
+
+// The walking that's left once the first few people have the places in `taken`, if the rest keep
+// their order. Between parallel rows, no other order is shorter.
+fn walking_in_order(walks: [List<F64>], first: Size, taken: Int) -> F64 {
+  var total = 0.0, person = first
+  for place in 0..walks.size {
+    if ((taken >> place) & 1) == 1 { continue }
+    total += walks[person][place]
+    person += 1
+  }
+
+  total
+}
+
+// The fewest marks that a shifting row can change for `spare` millimetres more than the least
+// walking. It tries each person in every place, and keeps the least walking for each set of taken
+// places and count of changed marks.
+fn fewest_changed_marks(plan: Plan, spare: F64) -> Int {
+  starts = plan.scenes[0].lineup().sorted_by(((_, place)) => place.at.left)
+  ends = plan.scenes[1].filled_spots()
+  walks = starts.map(
+    ((_, start)) => ends.map(
+      end => F64(end.left - start.at.left).hypot(F64(end.back - start.at.back))
+    )
+  )
+  limit = walking_in_order(walks, 0, 0) + spare
+
+  var ways = Map.of_pairs([(0, Map.of_pairs([(0, 0.0)]))])
+  for person, (performer, _) in starts {
+    var next = Map<Int, Map<Int, F64>>()
+    for taken, by_changed in ways {
+      for place, end in ends {
+        now_taken = taken | (1 << place)
+        if now_taken == taken { continue }
+        rest = walking_in_order(walks, person + 1, now_taken)
+        added = if end == plan.usual[1].spot(performer) { 0 } else { 1 }
+        for changed, walked in by_changed {
+          total = walked + walks[person][place]
+          if total + rest > limit { continue }
+          edit known = next.get_or_insert(now_taken, Map()).get_or_insert(changed + added, total)
+          known = min(known, total)
+        }
+      }
+    }
+
+    ways = next
+  }
+
+  ways.values()[0].keys().min() else panic("keeping their order is within the limit")
+}
+
+type RowLength = Int where 14 <= it <= 36
+type Shift = Int where 3 <= it <= 7
+type StepsBack = Int where 1 <= it <= 3
+type NearEnd = Int where 0 <= it < 8
+
+test "a long row that shifts sideways changes the fewest marks" (
+  count: RowLength,
+  gaps: Shift,
+  back: StepsBack,
+  away: NearEnd,
+  also_away: [NearEnd?; 2],
+) {
+  set_time_limit(120s)
+  all_away: List<Size> = [away, also_away[0] else away, also_away[1] else away]
+  plan = shifting_row(count, gaps, 50 * back, all_away)
+
+  // The plan's walks are rounded to nanometres.
+  expect fewest_changed_marks(plan, 1.0001) <= changed_marks(plan)
+  expect changed_marks(plan) <= fewest_changed_marks(plan, 0.9999)
+}
