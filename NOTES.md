@@ -1,10 +1,8 @@
 # Notes
 
 ## Open questions about the spec
-- Does rule 12 have to cover every way that's within a millimetre of the least walking? It always does
-  for up to 13 people, and for more unless long, nearly parallel walks give very many such ways, as
-  with hundreds of people on a field. Choosing among those could take years, so there the millimetre
-  is halved until the choice is quick, and only the ways within that count as having the least walking.
+- Should a save remove the old card of someone who's now away? No sheet is ever deleted, so that card
+  stays in the folder with its old "Away" line, or none. It's pointed out, and isn't in print.html.
 
 ## Rules that must always hold
 1. I have exactly one place in each formation, and nobody else has it. If I'm away, I have none.
@@ -27,6 +25,8 @@
 12. In each formation, no other way that's allowed leaves more people on their usual marks, which are
     theirs in the whole group's plan for that stage. A way is allowed if it fills the same places with
     the same stand-ins, keeps rules 1 and 2 and, after the first formation, has the least walking.
+    With more than 13 present, where being sure would take too long, the best way that's found within
+    the millimetre will do. It never changes more marks than a way with exactly the least walking.
 13. A solo is a place for a group that's listed with just one member. A soloist who's present always
     has their solo. When they're away, it's covered just as a fixed place is.
 14. After a save that succeeds, every stage that the tutors named has new sheets, and its new cards

@@ -92,7 +92,7 @@ item that doesn't fit, and then the size that would hold the whole show.
 - As many people as possible stay on their usual marks, which are theirs in the whole group's plan for
   that stage. In the first formation, the others move as short a way from theirs as they can, in total.
   After that, the least walking comes first, then usual marks, and then sharing the walking evenly.
-  With more than 13 people, it can change more marks than it has to: see "How sure it is".
+  With more than 13 present, the search for the fewest changed marks has a limit: see "How sure it is".
 
 With those lines in the example, this follows Town Hall's table:
 
@@ -159,8 +159,9 @@ and the program would stop if its answer failed them.
   that's allowed to the filled places, to within a millimetre. Other starting places may give a
   shorter first change.
 - With anyone away, the first formation leaves as many people as possible on their usual marks, and
-  then puts the others as near to theirs as possible, in total. In each later formation, leaving more
-  people on their usual marks would take more walking, though perhaps by far less than a millimetre.
+  then puts the others as near to theirs as possible, in total. In each later formation, no way with
+  exactly the least walking changes fewer marks. With up to 13 present, nor does any way that's within a
+  millimetre of the least.
 - The whole group's plan for a stage that's large enough is only refused if there's no way to fill one
   of the show's formations. The places in that refusal do outnumber everyone who may stand in them,
   and all of each named group's places are counted.
@@ -172,10 +173,11 @@ and the program would stop if its answer failed them.
   match the sheets from a run with nobody away.
 - How wide the spacing is between its limits, that an item's formations share it, the whole group's
   starting places, and sharing the walking evenly.
-- That more people are left on their usual marks whenever that adds less than a millimetre to the least
-  walking. That's compared with trying every way, on small shows. **It doesn't always hold for more than
-  13 people.** REVIEWS.md has a row of 24 that shifts 6 m sideways, and changes 20 people's marks where
-  8 would do.
+- That the fewest marks are changed within that millimetre when more than 13 are present. That's compared
+  with an exact model, on rows of 14 to 36 that shift sideways. **It can miss the fewest,** since the
+  search stops after a fixed amount of work at each change, and takes the best way that it has found.
+  That needs very many ways within the millimetre, as long, nearly parallel walks give. The larger the
+  group, the fewer alternatives it follows up: 320 for 25 people, 20 for 100, and none from 448 on.
 - Which understudy is chosen, and that absences are only refused when everyone's away or the leaders
   can't all be covered. The choice and the cover are compared with trying every way, on small shows.
 - The wording of messages, that each stage that's too small gets one, the exit codes, and saving

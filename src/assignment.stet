@@ -2,7 +2,7 @@
 //
 // The search is the Hungarian method, which isn't proved. Each answer comes with evidence that's
 // quick to check, and it's proved that an answer whose evidence passes is the right one.
-part assignment_search, assignment_penalties
+part assignment_search, assignment_penalties, assignment_trading
 
 // `costs[place][performer]` is none if that performer may not stand there.
 pub type Costs = List<List<Int?>> where every row in it { row.size == it.size }

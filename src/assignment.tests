@@ -94,7 +94,7 @@ test "swaps that each add less than a grain can't add one together" {
   expect by_cost_then_penalty(costs, penalties, grain: 11) == [1, 0, 2, 3]
 }
 
-test "with too many near ties to try, the allowance is halved" {
+test "with too many near ties to try, the whole allowance is still used" {
   // Each of 30 couples can lose their penalties by swapping, which costs 1.
   costs: Costs = List.filled_by(60, place => List.filled_by(60, performer => {
     if place / 2 != performer / 2 {
@@ -109,7 +109,7 @@ test "with too many near ties to try, the allowance is halved" {
     place => List.filled_by(60, performer => some(if place == performer { 1 } else { 0 })),
   )
   expect totals_of(costs, penalties, by_cost_then_penalty(costs, penalties, grain: 16))
-    == Totals { cost: 1, penalty: 58, squares: 1 }
+    == Totals { cost: 15, penalty: 30, squares: 15 }
 }
 
 fn all_orders(count: Size) -> List<List<Size>> {
@@ -161,4 +161,40 @@ test "with penalties, matches trying every assignment" (pairs: [[Pair; 5]; 5], g
   mildest =
     totals_of(costs, penalties, by_penalty_then_cost(costs, penalties, grain)) else panic("barred")
   expect all.map(each => (each.penalty, each.cost)).min() == (mildest.penalty, mildest.cost)
+}
+
+test "trading matches trying every assignment" (pairs: [[Pair; 5]; 5], grain: Grain) {
+  costs: Costs = pairs.map(row => row.map(pair => some(Int(pair.cost else 0))))
+  penalties: Costs = pairs.map(row => row.map(pair => some(if pair.is_penalised { 1 } else { 0 })))
+  all = all_orders(5).filter_map(order => totals_of(costs, penalties, order))
+  (cost, penalty) = all.map(each => (each.cost, each.penalty)).min() else panic("none is barred")
+  limit = cost + grain - 1
+
+  least = checked_search(costs)
+  traded = Deal(costs, penalties, trade(costs, penalties, least, grain - 1, grain))
+  expect all.filter(each => each.cost <= limit).map(each => (each.penalty, each.cost)).min()
+    == (traded.penalty, traded.cost)
+
+  settled = Deal(costs, penalties, small_penalty_within(costs, penalties, least, limit, grain))
+  expect settled.cost <= limit and settled.penalty == traded.penalty
+
+  // A very large group has no splits to spend.
+  best = Deal(costs, penalties, least.place_of)
+  var hurried = Trader { penalties, limit, grain, best, splits_left: 0 }
+  hurried.explore(costs)
+  expect hurried.best.cost <= limit and hurried.best.penalty <= penalty
+}
+
+test "trading finds a poor bargain when the good one is too dear" {
+  // Moving all three saves 3 for 12, and swapping the first two saves 1 for 9.
+  costs: Costs = [[0, 5, 4], [4, 0, none], [none, 4, 0]]
+  penalties: Costs = [[1, 1, 0], [0, 1, 1], [1, 0, 1]]
+  expect trade(costs, penalties, search(costs), 9, 10) == [1, 0, 2]
+}
+
+test "the cost is still shared evenly after trading" {
+  (costs, expected): (Costs, List<Size>) =
+    each(([[1, 0], [2, 1]], [0, 1]), ([[0, 1], [1, 2]], [1, 0]))
+  penalties: Costs = each([[1, 1], [1, 1]], [[0, 0], [1, 1]])
+  expect small_penalty_within(costs, penalties, checked_search(costs), 2, 1) == expected
 }

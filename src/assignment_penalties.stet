@@ -2,9 +2,12 @@
 // `costs` allows.
 part of assignment
 
-// Each split of the search takes about n³ steps for n performers. If each has one place with no
-// penalty, fewer than 2ⁿ splits are needed, so this is always enough for 13.
+// Each split of the search takes about n³ steps for n performers.
 const steps_for_splitting = 20_000_000
+
+// The search isn't cut short for this many performers. If each has one place with no penalty, fewer
+// than 2ⁿ splits are needed, which is within those steps.
+const most_searched_in_full = 13
 
 data OutOfSplits {}
 
@@ -12,6 +15,15 @@ spec fn has_least_penalty(costs: [List<Int?>], penalties: [List<Int?>], place_of
   is_allowed(costs, place_of) and every other: List<Size> {
     if is_allowed(costs, other) {
       total_cost(penalties, place_of) <= total_cost(penalties, other)
+    }
+  }
+}
+
+// Whether an assignment is less than `grain` dearer than the cheapest.
+pub spec fn is_near_cheapest(costs: [List<Int?>], place_of: [Size], grain: Int) -> Bool {
+  is_allowed(costs, place_of) and every other: List<Size> {
+    if is_allowed(costs, other) {
+      total_cost(costs, place_of) < total_cost(costs, other) + grain
     }
   }
 }
@@ -44,8 +56,8 @@ pub fn by_penalty_then_cost(costs: Costs, penalties: Costs, grain: Size = 1) -> 
 // least total penalty, and then shares the cost evenly.
 //
 // Swaps that each add less than a grain may add more together, and choosing the best of them can
-// take exponential time. If it takes too long, the allowance is halved. An allowance of 0 leaves no
-// such choice.
+// take exponential time. If it takes too long, this settles for the best that it can find, which
+// has no more penalty than any of the very cheapest.
 pub fn by_cost_then_penalty(costs: Costs, penalties: Costs, grain: Size = 1) -> List<Size> {
   require grain > 0
   claim if succeeds { is_allowed(costs, result) }
@@ -57,33 +69,79 @@ pub fn by_cost_then_penalty(costs: Costs, penalties: Costs, grain: Size = 1) -> 
 
   claim if succeeds {
     every other: List<Size> {
-      if is_allowed(costs, other) and total_cost(costs, other) <= total_cost(costs, result) {
+      if is_near_cheapest(
+        costs,
+        other,
+        if costs.size <= most_searched_in_full { grain } else { 1 },
+      ) {
         total_cost(penalties, result) <= total_cost(penalties, other)
       }
     }
   }
 
   least = checked_search(costs)
-  var allowance: Size = grain - 1
-  loop {
-    invariant allowance < grain
-
-    limit = add_up(costs, least.place_of) + allowance
-    var splits_left: Size = steps_for_splitting / max(costs.size, 1).pow(3)
-    found = least_penalty_within(
-      costs,
-      penalties,
-      least,
-      limit,
-      grain,
-      edit splits_left,
-    ) catch OutOfSplits(_) {
-      allowance /= 2
-      continue
-    }
-
-    return found else panic("the cheapest assignment is within the limit")
+  limit = add_up(costs, least.place_of) + grain - 1
+  var splits_left: Size = steps_for_splitting / max(costs.size, 1).pow(3)
+  found = least_penalty_within(
+    costs,
+    penalties,
+    least,
+    limit,
+    grain,
+    edit splits_left,
+  ) catch OutOfSplits(_) {
+    return small_penalty_within(costs, penalties, least, limit, grain)
   }
+
+  found else panic("the cheapest assignment is within the limit")
+}
+
+// Returns the best assignment that's found in a short search of those that cost at most `limit`.
+fn small_penalty_within(
+  costs: Costs,
+  penalties: Costs,
+  least: Priced,
+  limit: Int,
+  grain: Size,
+) -> List<Size> {
+  proved require is_priced_exactly(costs, least)
+  claim if succeeds {
+    is_allowed(costs, result) and total_cost(costs, result) <= limit
+  }
+
+  claim if succeeds {
+    every other: List<Size> {
+      if is_allowed(costs, other)
+          and total_cost(costs, other) <= total_cost(costs, least.place_of) {
+        total_cost(penalties, result) <= total_cost(penalties, other)
+      }
+    }
+  }
+
+  spare = limit - add_up(costs, least.place_of)
+  plain = by_penalty_then_cost(near_price(costs, costs, least, 0), penalties, grain)
+  traded = trade(costs, penalties, least, spare, grain)
+
+  // Trading takes no care to share the cost, so undo the swaps that gained nothing, and then even
+  // out the rest.
+  wanted = with_swaps_from(costs, penalties, limit, grain, traded, plain)
+  choices = no_more_penalised(near_price(costs, costs, least, spare), penalties, wanted)
+  left = limit - add_up(choices, checked_search(choices).place_of)
+  if left < 0 { panic("trading went over the limit") }
+  evenest = cheapest_within(choices, left, grain)
+  if add_up(penalties, evenest) > add_up(penalties, plain) { panic("trading raised the penalty") }
+  evenest
+}
+
+// Rules out the pairs that would give a performer a larger penalty than `place_of` does.
+fn no_more_penalised(costs: Costs, penalties: Costs, place_of: [Size]) -> Costs {
+  claim is_narrowed(result, costs)
+
+  List.filled_by(costs.size, place => List.filled_by(costs.size, performer => {
+    cost = try costs[place][performer]
+    most = amount(penalties, place_of[performer], performer)
+    if amount(penalties, place, performer) > most { none } else { some(cost) }
+  }))
 }
 
 // Returns an assignment with the least penalty of those that cost at most `limit`, if any does.
@@ -96,6 +154,7 @@ fn least_penalty_within(
   edit splits_left: Size,
 ) -> List<Size>? fails Shortage | OutOfSplits {
   proved require is_priced_exactly(costs, least)
+  claim if fails OutOfSplits(_) { costs.size > most_searched_in_full }
   claim if succeeds and result is some(place_of) {
     is_allowed(costs, place_of) and total_cost(costs, place_of) <= limit
   }
@@ -116,7 +175,10 @@ fn least_penalty_within(
   if left >= 0 { return cheapest_within(choices, left, grain) }
 
   // Its pairs are too dear together, so try with and without one that lowers the penalty.
-  splits_left = Size.of(splits_left - 1) else fail OutOfSplits {}
+  if costs.size > most_searched_in_full {
+    splits_left = Size.of(splits_left - 1) else fail OutOfSplits {}
+  }
+
   performer = first_to_gain(penalties, least.place_of, wanted)
   kept = with_pair(costs, wanted[performer], performer, is_used: true)
   barred = with_pair(costs, wanted[performer], performer, is_used: false)

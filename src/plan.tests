@@ -314,3 +314,11 @@ test "a long row that shifts sideways changes the fewest marks" (
   expect fewest_changed_marks(plan, 1.0001) <= changed_marks(plan)
   expect changed_marks(plan) <= fewest_changed_marks(plan, 0.9999)
 }
+
+test "a row that's too long for any splits still spends its millimetre" {
+  set_time_limit(120s)
+
+  // Keeping one person on their mark takes their neighbour past them, which adds this much.
+  added = 4000.0.hypot(50.0) + 6000.0.hypot(50.0) - 2.0 * 5000.0.hypot(50.0)
+  expect F64(changed_marks(shifting_row(450, 6, 50, [0]))) == 449.0 - (1.0 / added).floor()
+}

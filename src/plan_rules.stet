@@ -194,13 +194,19 @@ spec fn starts_on_usual_marks(show: Show, usual: Scene, scene: Scene) -> Bool {
   }
 }
 
-// Whether it would take more walking to move fewer people off their usual marks.
+// Whether any lineup that moves fewer people off their usual marks takes more than the least
+// walking, and for up to 13 people, at least a millimetre more.
 spec fn keeps_usual_marks(show: Show, from: Scene, usual: Scene, to: Scene) -> Bool {
   Scene { layout, turnout, place_of } = to
+  extra = if turnout.present.size <= 13 { nanometres_per_mm } else { 1 }
   every other: List<Size> {
     if is_lineup(show, layout.places, turnout, other)
         and count_moved(usual, turnout, other) < count_moved(usual, turnout, place_of) {
-      walking(from, layout.places, turnout, other) > walking(from, layout.places, turnout, place_of)
+      any shorter: List<Size> {
+        is_lineup(show, layout.places, turnout, shorter)
+          and walking(from, layout.places, turnout, shorter) + extra
+            <= walking(from, layout.places, turnout, other)
+      }
     }
   }
 }
