@@ -24,6 +24,8 @@ the understudies can't cover a formation. It exits with 2 for a mistake in the s
 command, and with 3 if the output couldn't be written. For a stage that's too small, it lists each
 item that doesn't fit, and then the size that would hold the whole show.
 
+**If a save fails, run it again before you use any sheet.** It can leave old and new sheets together.
+
 ## The show file
 
     # Lengths are metres, across x deep.
@@ -48,12 +50,14 @@ item that doesn't fit, and then the size that would hold the whole show.
         row: long poi, gap, long poi
         row: 2 anyone, Tama, 2 anyone
 
+- Only a whole line is a comment. A `#` later in a line is read with the rest, as part of a name, say.
 - `performers` lists people, and puts them in a group if one is named. `group` makes another group
   of people who are listed. Both may be repeated.
 - A group serves the whole show, wherever it's listed. It may take several lines, but a `stage`, `item`
   or `formation` line between them is a mistake, so give each item's soloist a different group name.
 - Drawings show the whole stage, so on a large field, give just the area that you'll use as its `size`.
   At 60 x 40 m, names print about 1.5 mm high, and a card has no arrow for a walk under about 3 m.
+  Long names print very small even at 22 x 12 m: at 1 m spacing, "Te Ao Mārama Ngata" is 3 points.
 - `margin` is kept clear along all four edges of the stage.
 - `room` is the floor that each performer has to themself. `poi` is how far a swung poi reaches from
   the performer's mark, counting the arm, and everyone is kept at least twice that apart.
@@ -65,6 +69,7 @@ item that doesn't fit, and then the size that would hold the whole show.
   shifts a row by half a step.
 - On a stage that's too narrow for a `row may fold`, every second place steps back into a new row.
   If either half is all gaps, the other stays in the row's own position, and no row is added.
+  Folding doesn't keep an aisle: the gaps fold too, so people may stand where you drew them.
 
 `title`, `group`, `margin`, `poi` and `spread` are optional, and so is the indenting.
 
