@@ -156,8 +156,8 @@ and the program would stop if its answer failed them.
   shared. With nobody away, none is empty.
 - A fixed place is where the tutors wrote the name, a row further back for each row in front that
   folds into two. It only goes to its owner or, when they're away, to their understudy, and it's empty
-  just when they're away with no understudy line. So it is with a solo. Any other group's place only
-  goes to one of its members.
+  just when they're away with no understudy line. The same goes for a solo. Any other group's place
+  only goes to one of its members.
 - A place that isn't fixed is only empty if filling it would empty a fixed or higher-ranked one, or
   break a grouping.
 - At each change, from where everyone was standing, the total of the straight walks is the least

@@ -204,6 +204,7 @@ proof fn stuck_rules_out(
         and takers[place].has(other[place])
     }
 
+    // Whoever replaces someone who's stuck is stuck too.
     prove every performer in stuck {
       stuck_from.get(replacement(place_of, other, performer)) is some(first) and first <= empty
     }
