@@ -1,9 +1,5 @@
 # Notes
 
-## Open questions about the spec
-- Should a save remove the old card of someone who's now away? No sheet is ever deleted, so that card
-  stays in the folder with its old "Away" line, or none. It's pointed out, and isn't in print.html.
-
 ## Rules that must always hold
 1. I have exactly one place in each formation, and nobody else has it. If I'm away, I have none.
 2. A place that the tutors kept for a group goes to nobody else, except by rule 13. A fixed place only
@@ -88,7 +84,8 @@
 - A card's neighbour is the nearest person in the row, even across an empty place. A card's file has
   the same name whoever's away.
 - Sheets are replaced one at a time, and none is ever deleted. A plan or a card that's left in a
-  stage's folder from an earlier run is pointed out, and isn't in print.html. No others are: the
+  stage's folder from an earlier run, such as the card of someone who's now away, is pointed out, and
+  isn't in print.html. No others are: the
   folder of a stage that's been renamed, removed or left out by `--stage` keeps its old sheets, with
   no warning. A save that fails partway leaves old and new sheets together, and its message only
   names the file that failed.
