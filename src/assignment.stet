@@ -97,10 +97,17 @@ fn cheapest_within(costs: Costs, allowance: Size, grain: Size) -> List<Size> {
 // the pairs that are within `slack` of that, and squares their costs in whole grains, so that large
 // ones count for more.
 fn squares_near_price(costs: Costs, priced: Priced, slack: Size, grain: Size) -> Costs {
-  List.filled_by(costs.size, place => List.filled_by(costs.size, performer => {
-    cost = try costs[place][performer]
+  map_pairs(costs, (place, performer, cost) => {
     if cost > priced.price(place, performer) + slack { return none }
     some((cost / grain).pow(2))
+  })
+}
+
+// Calls `new_cost` with the place, performer and cost of each pair that's allowed. It returns none
+// to rule the pair out.
+inline fn map_pairs(costs: Costs, new_cost: fn(Size, Size, Int) -> Int?) -> Costs {
+  List.filled_by(costs.size, place => List.filled_by(costs.size, performer => {
+    new_cost(place, performer, try costs[place][performer])
   }))
 }
 

@@ -137,11 +137,10 @@ fn small_penalty_within(
 fn no_more_penalised(costs: Costs, penalties: Costs, place_of: [Size]) -> Costs {
   claim is_narrowed(result, costs)
 
-  List.filled_by(costs.size, place => List.filled_by(costs.size, performer => {
-    cost = try costs[place][performer]
+  map_pairs(costs, (place, performer, cost) => {
     most = amount(penalties, place_of[performer], performer)
     if amount(penalties, place, performer) > most { none } else { some(cost) }
-  }))
+  })
 }
 
 // Returns an assignment with the least penalty of those that cost at most `limit`, if any does.
@@ -211,9 +210,9 @@ fn with_pair(costs: Costs, place: Size, performer: Size, is_used: Bool) -> Costs
     }
   }
 
-  List.filled_by(costs.size, at => List.filled_by(costs.size, who => {
-    if who == performer and (at == place) != is_used { none } else { costs[at][who] }
-  }))
+  map_pairs(costs, (at, who, cost) => {
+    if who == performer and (at == place) != is_used { none } else { some(cost) }
+  })
 }
 
 // The one with the smaller penalty, or else the more even one, or else the cheaper.
@@ -288,11 +287,7 @@ fn least_penalised(costs: Costs, penalties: Costs) -> Costs {
     }
   }
 
-  ranking: Costs = List.filled_by(costs.size, place => List.filled_by(costs.size, performer => {
-    if costs[place][performer] is none { return none }
-    some(amount(penalties, place, performer))
-  }))
-
+  ranking = map_pairs(costs, (place, performer, _) => some(amount(penalties, place, performer)))
   prove every other: List<Size> { is_allowed(ranking, other) == is_allowed(costs, other) }
   prove every other: List<Size> {
     if is_allowed(costs, other) { total_cost(ranking, other) == total_cost(penalties, other) }
@@ -329,11 +324,10 @@ fn near_price(costs: Costs, ranking: Costs, priced: Priced, slack: Size) -> Cost
     total_bounds_pairs(ranking, priced, other, slack)
   }
 
-  List.filled_by(costs.size, place => List.filled_by(costs.size, performer => {
+  map_pairs(costs, (place, performer, cost) => {
     rank = try ranking[place][performer]
-    if rank > priced.price(place, performer) + slack { return none }
-    costs[place][performer]
-  }))
+    if rank > priced.price(place, performer) + slack { none } else { some(cost) }
+  })
 }
 
 // No pair costs less than its prices, so none is further above them than the whole total is.

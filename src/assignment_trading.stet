@@ -21,9 +21,9 @@ data Weights { cost: Int, penalty: Int }
 fn Weights.score(self, cost: Int, penalty: Int) -> Int { @cost * cost + @penalty * penalty }
 
 fn Weights.scores(self, costs: Costs, penalties: Costs) -> Costs {
-  List.filled_by(costs.size, place => List.filled_by(costs.size, performer => {
-    some(@score(try costs[place][performer], amount(penalties, place, performer)))
-  }))
+  map_pairs(costs, (place, performer, cost) => {
+    some(@score(cost, amount(penalties, place, performer)))
+  })
 }
 
 fn Weights.best_deal(self, costs: Costs, penalties: Costs) -> Deal {
@@ -42,10 +42,10 @@ fn trade(
   grain: Size,
 ) -> List<Size> {
   // Counting just what each pair costs above its prices keeps the scores from overflowing.
-  extras: Costs = List.filled_by(costs.size, place => List.filled_by(costs.size, performer => {
-    extra = (try costs[place][performer]) - least.price(place, performer)
+  extras = map_pairs(costs, (place, performer, cost) => {
+    extra = cost - least.price(place, performer)
     if extra > allowance { none } else { some(extra) }
-  }))
+  })
 
   var trader = Trader {
     penalties,
