@@ -38,16 +38,16 @@ pub spec fn total_cost(costs: [List<Int?>], place_of: [Size]) -> Int {
 
 // Returns each performer's place. Of the assignments with the least total, it takes one that shares
 // the cost most evenly, so that five people each take a step and not one person five. Totals
-// less than `grain` apart may count as the same, so that rounding in the costs doesn't break a tie.
-pub fn cheapest(costs: Costs, grain: Size = 1) -> List<Size> {
-  require grain > 0
+// less than `tolerance` apart may count as the same, so that rounding doesn't break a tie.
+pub fn cheapest(costs: Costs, tolerance: Size = 1, evenness_unit: Size = 1) -> List<Size> {
+  require tolerance > 0
 
-  cheapest_within(costs, grain - 1, grain)
+  cheapest_within(costs, tolerance - 1, evenness_unit)
 }
 
-// Spends at most `allowance` above the least total to share the cost, as measured in whole grains.
-fn cheapest_within(costs: Costs, allowance: Size, grain: Size) -> List<Size> {
-  require grain > 0
+// Spends at most `allowance` above the least total to share the cost more evenly.
+fn cheapest_within(costs: Costs, allowance: Size, evenness_unit: Size) -> List<Size> {
+  require evenness_unit > 0
   claim if succeeds { is_allowed(costs, result) }
   claim if succeeds {
     every other: List<Size> {
@@ -74,32 +74,40 @@ fn cheapest_within(costs: Costs, allowance: Size, grain: Size) -> List<Size> {
     fail shortage
   }
 
-  slack = allowance / max(costs.size, 1)
-  evenest = search(squares_near_price(costs, least, slack, grain)) catch _ {
+  max_excess = allowance / max(costs.size, 1)
+  evenest = search(squares_near_price(costs, least, max_excess, evenness_unit)) catch _ {
     panic("the first answer is an assignment of the pairs that are left")
   }
 
   answer = Priced { ..least, place_of: evenest.place_of }
-  if not shows_least(costs, answer, slack) { panic("the search's prices don't support its answer") }
+  if not shows_least(costs, answer, max_excess) {
+    panic("the search's prices don't support its answer")
+  }
+
   prove every other: List<Size> {
     if is_allowed(costs, other) {
       total_cost(costs, answer.place_of) <= total_cost(costs, other) + allowance
     }
   } by {
-    prices_bound_total(costs, answer, answer.place_of, slack)
-    prices_bound_total(costs, answer, other, slack)
+    prices_bound_total(costs, answer, answer.place_of, max_excess)
+    prices_bound_total(costs, answer, other, max_excess)
   }
 
   answer.place_of
 }
 
 // The cheapest assignments are just those whose pairs all cost exactly their prices. This keeps
-// the pairs that are within `slack` of that, and squares their costs in whole grains, so that large
-// ones count for more.
-fn squares_near_price(costs: Costs, priced: Priced, slack: Size, grain: Size) -> Costs {
+// the pairs that are within `max_excess` of that, and squares their costs in whole units, so that
+// large ones count for more.
+fn squares_near_price(
+  costs: Costs,
+  priced: Priced,
+  max_excess: Size,
+  evenness_unit: Size,
+) -> Costs {
   map_pairs(costs, (place, performer, cost) => {
-    if cost > priced.price(place, performer) + slack { return none }
-    some((cost / grain).pow(2))
+    if cost > priced.price(place, performer) + max_excess { return none }
+    some((cost / evenness_unit).pow(2))
   })
 }
 
@@ -129,17 +137,22 @@ spec fn is_underpriced(costs: [List<Int?>], priced: Priced) -> Bool {
   }
 }
 
-spec fn is_near_price(costs: [List<Int?>], priced: Priced, place_of: [Size], slack: Int) -> Bool {
+spec fn is_near_price(
+  costs: [List<Int?>],
+  priced: Priced,
+  place_of: [Size],
+  max_excess: Int,
+) -> Bool {
   every performer, place in place_of {
     cost_of(costs, place, performer) is some(cost)
-      and cost <= priced.exact_price(place, performer) + slack
+      and cost <= priced.exact_price(place, performer) + max_excess
   }
 }
 
-fn shows_least(costs: Costs, priced: Priced, slack: Size = 0) -> Bool {
+fn shows_least(costs: Costs, priced: Priced, max_excess: Size = 0) -> Bool {
   claim if result { is_allowed(costs, priced.place_of) }
   claim if result {
-    is_underpriced(costs, priced) and is_near_price(costs, priced, priced.place_of, slack)
+    is_underpriced(costs, priced) and is_near_price(costs, priced, priced.place_of, max_excess)
   }
 
   if priced.place_of.size != costs.size or not are_distinct_places(costs.size, priced.place_of) {
@@ -148,7 +161,7 @@ fn shows_least(costs: Costs, priced: Priced, slack: Size = 0) -> Bool {
 
   for performer, place in priced.place_of {
     cost = costs[place][performer] else return false
-    if cost > priced.price(place, performer) + slack { return false }
+    if cost > priced.price(place, performer) + max_excess { return false }
   }
 
   for place, row in costs {
@@ -225,19 +238,24 @@ fn are_distinct_places(count: Size, places: [Size]) -> Bool {
 }
 
 // Every assignment pays each price once, so none costs less than their sum.
-proof fn prices_bound_total(costs: [List<Int?>], priced: Priced, place_of: [Size], slack: Int) {
+proof fn prices_bound_total(
+  costs: [List<Int?>],
+  priced: Priced,
+  place_of: [Size],
+  max_excess: Int,
+) {
   require is_underpriced(costs, priced), is_allowed(costs, place_of)
   claim total_cost(costs, place_of) >= all_prices(priced, costs.size)
-  claim if is_near_price(costs, priced, place_of, slack) {
-    total_cost(costs, place_of) <= all_prices(priced, costs.size) + costs.size * slack
+  claim if is_near_price(costs, priced, place_of, max_excess) {
+    total_cost(costs, place_of) <= all_prices(priced, costs.size) + costs.size * max_excess
   }
 
   pays_each_price(priced, place_of)
-  if is_near_price(costs, priced, place_of, slack) {
+  if is_near_price(costs, priced, place_of, max_excess) {
     sum_le(
       range_list(0, costs.size),
       performer => cost_of(costs, place_of.get(performer) else 0, performer) else 0,
-      performer => priced.exact_price(place_of.get(performer) else 0, performer) + slack,
+      performer => priced.exact_price(place_of.get(performer) else 0, performer) + max_excess,
     )
   }
 }

@@ -44,9 +44,9 @@ test "a tie goes to the assignment that shares the cost" {
   expect cheapest([[0, 1], [1, 2]]) == [1, 0]
 }
 
-test "a total that's less than a grain dearer may be taken if it's more even" {
-  expect cheapest([[1001, 0], [2000, 1001]], grain: 10) == [0, 1]
-  expect cheapest([[1005, 0], [2000, 1005]], grain: 10) == [1, 0]
+test "a total that's less than the tolerance dearer may be taken if it's more even" {
+  expect cheapest([[1001, 0], [2000, 1001]], tolerance: 10, evenness_unit: 10) == [0, 1]
+  expect cheapest([[1005, 0], [2000, 1005]], tolerance: 10, evenness_unit: 10) == [1, 0]
 }
 
 test "a shortage names the places and who could take them" {
@@ -73,7 +73,8 @@ test "a smaller penalty outweighs any cost, and the cost settles a tie" {
 }
 
 test "after the penalty, nothing is spent on sharing the cost" {
-  expect by_penalty_then_cost([[1001, 0], [2000, 1001]], [[1, 1], [1, 1]], grain: 10) == [1, 0]
+  expect by_penalty_then_cost([[1001, 0], [2000, 1001]], [[1, 1], [1, 1]], evenness_unit: 10)
+    == [1, 0]
 }
 
 test "among the cheapest, a smaller penalty outweighs sharing the cost" {
@@ -81,17 +82,19 @@ test "among the cheapest, a smaller penalty outweighs sharing the cost" {
   expect by_cost_then_penalty([[1, 0], [2, 1]], [[1, 1], [1, 1]]) == [0, 1]
 }
 
-test "a smaller penalty is worth less than a grain" {
+test "a smaller penalty is worth less than the tolerance" {
   penalties: Costs = [[0, 1], [1, 0]]
-  expect by_cost_then_penalty([[9, 0], [0, 0]], penalties, grain: 10) == [0, 1]
-  expect by_cost_then_penalty([[5, 0], [0, 5]], penalties, grain: 10) == [1, 0]
+  expect by_cost_then_penalty([[9, 0], [0, 0]], penalties, tolerance: 10, evenness_unit: 10)
+    == [0, 1]
+  expect by_cost_then_penalty([[5, 0], [0, 5]], penalties, tolerance: 10, evenness_unit: 10)
+    == [1, 0]
 }
 
-test "swaps that each add less than a grain can't add one together" {
+test "swaps that each add less than the tolerance can't reach it together" {
   costs: Costs = [[7, 0, none, none], [0, 0, none, none], [none, none, 4, 0], [none, none, 0, 0]]
   penalties: Costs = [[0, 1, 1, 1], [1, 0, 1, 1], [1, 1, 0, 1], [1, 1, 1, 0]]
-  expect by_cost_then_penalty(costs, penalties, grain: 12) == [0, 1, 2, 3]
-  expect by_cost_then_penalty(costs, penalties, grain: 11) == [1, 0, 2, 3]
+  expect by_cost_then_penalty(costs, penalties, tolerance: 12, evenness_unit: 12) == [0, 1, 2, 3]
+  expect by_cost_then_penalty(costs, penalties, tolerance: 11, evenness_unit: 11) == [1, 0, 2, 3]
 }
 
 test "with too many near ties to try, the whole allowance is still used" {
@@ -108,8 +111,11 @@ test "with too many near ties to try, the whole allowance is still used" {
     60,
     place => List.filled_by(60, performer => some(if place == performer { 1 } else { 0 })),
   )
-  expect totals_of(costs, penalties, by_cost_then_penalty(costs, penalties, grain: 16))
-    == Totals { cost: 15, penalty: 30, squares: 15 }
+  expect totals_of(
+    costs,
+    penalties,
+    by_cost_then_penalty(costs, penalties, tolerance: 16, evenness_unit: 16),
+  ) == Totals { cost: 15, penalty: 30, squares: 15 }
 }
 
 fn all_orders(count: Size) -> List<List<Size>> {
@@ -138,9 +144,13 @@ fn totals_of(costs: Costs, penalties: Costs, place_of: [Size]) -> Totals? {
 }
 
 data Pair { cost: SmallCost?, is_penalised: Bool }
-type Grain = Int where 1 <= it <= 12
+type Tolerance = Int where 1 <= it <= 12
 
-test "with penalties, matches trying every assignment" (pairs: [[Pair; 5]; 5], grain: Grain) {
+test "with penalties, matches trying every assignment" (
+  pairs: [[Pair; 5]; 5],
+  tolerance: Tolerance,
+) {
+  evenness_unit = tolerance
   costs: Costs = pairs.map(row => row.map(pair => pair.cost.map(cost => Int(cost))))
   penalties: Costs = pairs.map(row => row.map(pair => some(if pair.is_penalised { 1 } else { 0 })))
   all = all_orders(5).filter_map(order => totals_of(costs, penalties, order))
@@ -153,36 +163,43 @@ test "with penalties, matches trying every assignment" (pairs: [[Pair; 5]; 5], g
   exact = totals_of(costs, penalties, by_cost_then_penalty(costs, penalties)) else panic("barred")
   expect (exact.cost, exact.penalty, exact.squares) == best
 
-  near =
-    totals_of(costs, penalties, by_cost_then_penalty(costs, penalties, grain)) else panic("barred")
-  expect near.cost < exact.cost + grain
-  expect all.all(other => other.cost >= exact.cost + grain or other.penalty >= near.penalty)
+  near = totals_of(
+    costs,
+    penalties,
+    by_cost_then_penalty(costs, penalties, tolerance, evenness_unit),
+  ) else panic("barred")
+  expect near.cost < exact.cost + tolerance
+  expect all.all(other => other.cost >= exact.cost + tolerance or other.penalty >= near.penalty)
 
-  mildest =
-    totals_of(costs, penalties, by_penalty_then_cost(costs, penalties, grain)) else panic("barred")
+  mildest = totals_of(costs, penalties, by_penalty_then_cost(costs, penalties, evenness_unit))
+    else panic("barred")
   expect all.map(each => (each.penalty, each.cost)).min() == (mildest.penalty, mildest.cost)
 }
 
-test "trading matches trying every assignment" (pairs: [[Pair; 5]; 5], grain: Grain) {
+test "trading matches trying every assignment" (pairs: [[Pair; 5]; 5], tolerance: Tolerance) {
+  evenness_unit = tolerance
   costs: Costs = pairs.map(row => row.map(pair => some(Int(pair.cost else 0))))
   penalties: Costs = pairs.map(row => row.map(pair => some(if pair.is_penalised { 1 } else { 0 })))
   all = all_orders(5).filter_map(order => totals_of(costs, penalties, order))
   (cost, penalty) = all.map(each => (each.cost, each.penalty)).min() else panic("none is barred")
-  limit = cost + grain - 1
+  max_total = cost + tolerance - 1
 
   least = checked_search(costs)
-  traded = Deal(costs, penalties, trade(costs, penalties, least, grain - 1, grain))
-  expect all.filter(each => each.cost <= limit).map(each => (each.penalty, each.cost)).min()
+  traded = Deal(costs, penalties, trade(costs, penalties, least, tolerance - 1, evenness_unit))
+  expect all.filter(each => each.cost <= max_total).map(each => (each.penalty, each.cost)).min()
     == (traded.penalty, traded.cost)
 
-  settled = Deal(costs, penalties, small_penalty_within(costs, penalties, least, limit, grain))
-  expect settled.cost <= limit and settled.penalty == traded.penalty
+  settled =
+    Deal(costs, penalties, small_penalty_within(costs, penalties, least, max_total, evenness_unit))
+  expect settled.cost <= max_total and settled.penalty == traded.penalty
 
   // A very large group has no splits to spend.
-  best = Deal(costs, penalties, least.place_of)
-  var hurried = Trader { penalties, limit, grain, best, splits_left: 0 }
-  hurried.explore(costs)
-  expect hurried.best.cost <= limit and hurried.best.penalty <= penalty
+  excesses =
+    map_pairs(costs, (place, performer, each) => some(each - least.price(place, performer)))
+  best = Deal(excesses, penalties, least.place_of)
+  var hurried = Trader { penalties, allowance: tolerance - 1, evenness_unit, best, splits_left: 0 }
+  hurried.explore(excesses)
+  expect add_up(costs, hurried.best.place_of) <= max_total and hurried.best.penalty <= penalty
 }
 
 test "trading finds a poor bargain when the good one is too dear" {

@@ -19,11 +19,11 @@ spec fn has_least_penalty(costs: [List<Int?>], penalties: [List<Int?>], place_of
   }
 }
 
-// Whether an assignment is less than `grain` dearer than the cheapest.
-pub spec fn is_near_cheapest(costs: [List<Int?>], place_of: [Size], grain: Int) -> Bool {
+// Whether an assignment is less than `tolerance` dearer than the cheapest.
+pub spec fn is_near_cheapest(costs: [List<Int?>], place_of: [Size], tolerance: Int) -> Bool {
   is_allowed(costs, place_of) and every other: List<Size> {
     if is_allowed(costs, other) {
-      total_cost(costs, place_of) < total_cost(costs, other) + grain
+      total_cost(costs, place_of) < total_cost(costs, other) + tolerance
     }
   }
 }
@@ -38,7 +38,7 @@ spec fn is_narrowed(fewer: [List<Int?>], costs: [List<Int?>]) -> Bool {
 }
 
 // Of the assignments with the least total penalty, returns one with the least total cost.
-pub fn by_penalty_then_cost(costs: Costs, penalties: Costs, grain: Size = 1) -> List<Size> {
+pub fn by_penalty_then_cost(costs: Costs, penalties: Costs, evenness_unit: Size = 1) -> List<Size> {
   claim if succeeds { has_least_penalty(costs, penalties, result) }
   claim if succeeds {
     every other: List<Size> {
@@ -49,21 +49,28 @@ pub fn by_penalty_then_cost(costs: Costs, penalties: Costs, grain: Size = 1) -> 
     }
   }
 
-  cheapest_within(least_penalised(costs, penalties), 0, grain)
+  cheapest_within(least_penalised(costs, penalties), 0, evenness_unit)
 }
 
-// Of the assignments that are less than a grain dearer than the cheapest, returns one with the
+// Of the assignments that are less than `tolerance` dearer than the cheapest, returns one with the
 // least total penalty, and then shares the cost evenly.
 //
-// Swaps that each add less than a grain may add more together, and choosing the best of them can
+// Swaps that each add less than that may add more together, and choosing the best of them can
 // take exponential time. If it takes too long, this settles for the best that it can find, which
 // has no more penalty than any of the very cheapest.
-pub fn by_cost_then_penalty(costs: Costs, penalties: Costs, grain: Size = 1) -> List<Size> {
-  require grain > 0
+pub fn by_cost_then_penalty(
+  costs: Costs,
+  penalties: Costs,
+  tolerance: Size = 1,
+  evenness_unit: Size = 1,
+) -> List<Size> {
+  require tolerance > 0
   claim if succeeds { is_allowed(costs, result) }
   claim if succeeds {
     every other: List<Size> {
-      if is_allowed(costs, other) { total_cost(costs, result) < total_cost(costs, other) + grain }
+      if is_allowed(costs, other) {
+        total_cost(costs, result) < total_cost(costs, other) + tolerance
+      }
     }
   }
 
@@ -72,7 +79,7 @@ pub fn by_cost_then_penalty(costs: Costs, penalties: Costs, grain: Size = 1) -> 
       if is_near_cheapest(
         costs,
         other,
-        if costs.size <= most_searched_in_full { grain } else { 1 },
+        if costs.size <= most_searched_in_full { tolerance } else { 1 },
       ) {
         total_cost(penalties, result) <= total_cost(penalties, other)
       }
@@ -80,33 +87,34 @@ pub fn by_cost_then_penalty(costs: Costs, penalties: Costs, grain: Size = 1) -> 
   }
 
   least = checked_search(costs)
-  limit = add_up(costs, least.place_of) + grain - 1
+  max_total = add_up(costs, least.place_of) + tolerance - 1
   var splits_left: Size = steps_for_splitting / max(costs.size, 1).pow(3)
   found = least_penalty_within(
     costs,
     penalties,
     least,
-    limit,
-    grain,
+    max_total,
+    evenness_unit,
     edit splits_left,
   ) catch OutOfSplits(_) {
-    return small_penalty_within(costs, penalties, least, limit, grain)
+    return small_penalty_within(costs, penalties, least, max_total, evenness_unit)
   }
 
   found else panic("the cheapest assignment is within the limit")
 }
 
-// Returns the best assignment that's found in a short search of those that cost at most `limit`.
+// Returns the best assignment that's found in a short search of those that cost at most
+// `max_total`.
 fn small_penalty_within(
   costs: Costs,
   penalties: Costs,
   least: Priced,
-  limit: Int,
-  grain: Size,
+  max_total: Int,
+  evenness_unit: Size,
 ) -> List<Size> {
   proved require is_priced_exactly(costs, least)
   claim if succeeds {
-    is_allowed(costs, result) and total_cost(costs, result) <= limit
+    is_allowed(costs, result) and total_cost(costs, result) <= max_total
   }
 
   claim if succeeds {
@@ -118,17 +126,17 @@ fn small_penalty_within(
     }
   }
 
-  spare = limit - add_up(costs, least.place_of)
-  plain = by_penalty_then_cost(near_price(costs, costs, least, 0), penalties, grain)
-  traded = trade(costs, penalties, least, spare, grain)
+  allowance = max_total - add_up(costs, least.place_of)
+  plain = by_penalty_then_cost(near_price(costs, costs, least, 0), penalties, evenness_unit)
+  traded = trade(costs, penalties, least, allowance, evenness_unit)
 
   // Trading takes no care to share the cost, so undo the swaps that gained nothing, and then even
   // out the rest.
-  wanted = with_swaps_from(costs, penalties, limit, grain, traded, plain)
-  choices = no_more_penalised(near_price(costs, costs, least, spare), penalties, wanted)
-  left = limit - add_up(choices, checked_search(choices).place_of)
-  if left < 0 { panic("trading went over the limit") }
-  evenest = cheapest_within(choices, left, grain)
+  wanted = with_swaps_from(costs, penalties, max_total, evenness_unit, traded, plain)
+  choices = no_more_penalised(near_price(costs, costs, least, allowance), penalties, wanted)
+  wanted_total = add_up(choices, checked_search(choices).place_of)
+  if wanted_total > max_total { panic("trading went over the limit") }
+  evenest = cheapest_within(choices, max_total - wanted_total, evenness_unit)
   if add_up(penalties, evenest) > add_up(penalties, plain) { panic("trading raised the penalty") }
   evenest
 }
@@ -143,35 +151,37 @@ fn no_more_penalised(costs: Costs, penalties: Costs, place_of: [Size]) -> Costs 
   })
 }
 
-// Returns an assignment with the least penalty of those that cost at most `limit`, if any does.
+// Returns an assignment with the least penalty of those that cost at most `max_total`, if any does.
 fn least_penalty_within(
   costs: Costs,
   penalties: Costs,
   least: Priced,
-  limit: Int,
-  grain: Size,
+  max_total: Int,
+  evenness_unit: Size,
   edit splits_left: Size,
 ) -> List<Size>? fails Shortage | OutOfSplits {
   proved require is_priced_exactly(costs, least)
   claim if fails OutOfSplits(_) { costs.size > most_searched_in_full }
   claim if succeeds and result is some(place_of) {
-    is_allowed(costs, place_of) and total_cost(costs, place_of) <= limit
+    is_allowed(costs, place_of) and total_cost(costs, place_of) <= max_total
   }
 
   claim if succeeds {
     every other: List<Size> {
-      if is_allowed(costs, other) and total_cost(costs, other) <= limit {
+      if is_allowed(costs, other) and total_cost(costs, other) <= max_total {
         result is some(place_of) and total_cost(penalties, place_of) <= total_cost(penalties, other)
       }
     }
   }
 
-  spare = limit - add_up(costs, least.place_of)
-  if spare < 0 { return none }
-  choices = least_penalised(near_price(costs, costs, least, spare), penalties)
+  allowance = max_total - add_up(costs, least.place_of)
+  if allowance < 0 { return none }
+  choices = least_penalised(near_price(costs, costs, least, allowance), penalties)
   wanted = checked_search(choices).place_of
-  left = limit - add_up(choices, wanted)
-  if left >= 0 { return cheapest_within(choices, left, grain) }
+  wanted_total = add_up(choices, wanted)
+  if wanted_total <= max_total {
+    return cheapest_within(choices, max_total - wanted_total, evenness_unit)
+  }
 
   // Its pairs are too dear together, so try with and without one that lowers the penalty.
   if costs.size > most_searched_in_full {
@@ -184,9 +194,23 @@ fn least_penalty_within(
   better_of(
     costs,
     penalties,
-    grain,
-    least_penalty_within(kept, penalties, checked_search(kept), limit, grain, edit splits_left),
-    least_penalty_within(barred, penalties, checked_search(barred), limit, grain, edit splits_left),
+    evenness_unit,
+    least_penalty_within(
+      kept,
+      penalties,
+      checked_search(kept),
+      max_total,
+      evenness_unit,
+      edit splits_left,
+    ),
+    least_penalty_within(
+      barred,
+      penalties,
+      checked_search(barred),
+      max_total,
+      evenness_unit,
+      edit splits_left,
+    ),
   )
 }
 
@@ -219,21 +243,30 @@ fn with_pair(costs: Costs, place: Size, performer: Size, is_used: Bool) -> Costs
 fn better_of(
   costs: Costs,
   penalties: Costs,
-  grain: Size,
+  evenness_unit: Size,
   take one: List<Size>?,
   take other: List<Size>?,
 ) -> List<Size>? {
   (some(first), some(second)) = (one, other) else return one else other
-  if drawbacks(costs, penalties, grain, first) <= drawbacks(costs, penalties, grain, second) {
+  if drawbacks(costs, penalties, evenness_unit, first)
+      <= drawbacks(costs, penalties, evenness_unit, second) {
     one
   } else {
     other
   }
 }
 
-fn drawbacks(costs: Costs, penalties: Costs, grain: Size, place_of: [Size]) -> (Int, Int, Int) {
+fn drawbacks(
+  costs: Costs,
+  penalties: Costs,
+  evenness_unit: Size,
+  place_of: [Size],
+) -> (Int, Int, Int) {
   var squares = 0
-  for performer, place in place_of { squares += (amount(costs, place, performer) / grain).pow(2) }
+  for performer, place in place_of {
+    squares += (amount(costs, place, performer) / evenness_unit).pow(2)
+  }
+
   (add_up(penalties, place_of), squares, add_up(costs, place_of))
 }
 
@@ -305,40 +338,40 @@ fn least_penalised(costs: Costs, penalties: Costs) -> Costs {
   near_price(costs, ranking, least, 0)
 }
 
-// Keeps the costs of the pairs that `ranking` puts within `slack` of their prices.
-fn near_price(costs: Costs, ranking: Costs, priced: Priced, slack: Size) -> Costs {
+// Keeps the costs of the pairs that `ranking` puts within `allowance` of their prices.
+fn near_price(costs: Costs, ranking: Costs, priced: Priced, allowance: Size) -> Costs {
   require ranking.size == costs.size
   proved require is_priced_exactly(ranking, priced)
   claim is_narrowed(result, costs)
   claim every other: List<Size> {
     is_allowed(result, other)
-      == (is_allowed(costs, other) and is_near_price(ranking, priced, other, slack))
+      == (is_allowed(costs, other) and is_near_price(ranking, priced, other, allowance))
   }
 
   claim every other: List<Size> {
     if is_allowed(ranking, other)
-        and total_cost(ranking, other) <= total_cost(ranking, priced.place_of) + slack {
+        and total_cost(ranking, other) <= total_cost(ranking, priced.place_of) + allowance {
       is_allowed(result, other) == is_allowed(costs, other)
     }
   } by {
-    total_bounds_pairs(ranking, priced, other, slack)
+    total_bounds_pairs(ranking, priced, other, allowance)
   }
 
   map_pairs(costs, (place, performer, cost) => {
     rank = try ranking[place][performer]
-    if rank > priced.price(place, performer) + slack { none } else { some(cost) }
+    if rank > priced.price(place, performer) + allowance { none } else { some(cost) }
   })
 }
 
 // No pair costs less than its prices, so none is further above them than the whole total is.
-proof fn total_bounds_pairs(costs: [List<Int?>], priced: Priced, place_of: [Size], slack: Int) {
+proof fn total_bounds_pairs(costs: [List<Int?>], priced: Priced, place_of: [Size], allowance: Int) {
   require is_underpriced(costs, priced), is_allowed(costs, place_of)
-  require total_cost(costs, place_of) <= all_prices(priced, costs.size) + slack
-  claim is_near_price(costs, priced, place_of, slack)
+  require total_cost(costs, place_of) <= all_prices(priced, costs.size) + allowance
+  claim is_near_price(costs, priced, place_of, allowance)
 
   pays_each_price(priced, place_of)
   everyone = range_list(0, costs.size)
-  prove everyone.sum(performer => excess_of(costs, priced, place_of, performer)) <= slack
+  prove everyone.sum(performer => excess_of(costs, priced, place_of, performer)) <= allowance
   prove every performer in everyone { excess_of(costs, priced, place_of, performer) >= 0 }
 }
 

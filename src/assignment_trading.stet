@@ -30,8 +30,15 @@ fn Weights.best_deal(self, costs: Costs, penalties: Costs) -> Deal {
   Deal(costs, penalties, search(@scores(costs, penalties)).place_of)
 }
 
-// `best` has the least penalty, and then the least cost, of the deals found within `limit`.
-type Trader { penalties: read Costs, limit: Size, grain: Size, best: Deal, splits_left: Size }
+// It works on each pair's excess, so a deal's cost is how much dearer it is than the cheapest.
+// `best` has the least penalty, and then the least cost, of the deals found within `allowance`.
+type Trader {
+  penalties: read Costs,
+  allowance: Size,
+  evenness_unit: Size,
+  best: Deal,
+  splits_left: Size,
+}
 
 // Returns the assignment with the least penalty that it finds within `allowance` of the cheapest.
 fn trade(
@@ -39,64 +46,65 @@ fn trade(
   penalties: Costs,
   least: Priced,
   allowance: Size,
-  grain: Size,
+  evenness_unit: Size,
 ) -> List<Size> {
   // Counting just what each pair costs above its prices keeps the scores from overflowing.
-  extras = map_pairs(costs, (place, performer, cost) => {
-    extra = cost - least.price(place, performer)
-    if extra > allowance { none } else { some(extra) }
+  excesses = map_pairs(costs, (place, performer, cost) => {
+    excess = cost - least.price(place, performer)
+    if excess > allowance { none } else { some(excess) }
   })
 
   var trader = Trader {
     penalties,
-    limit: allowance,
-    grain,
-    best: Deal(extras, penalties, least.place_of),
+    allowance,
+    evenness_unit,
+    best: Deal(excesses, penalties, least.place_of),
     splits_left: steps_for_trading / max(costs.size, 1).pow(2),
   }
 
-  trader.explore(extras)
+  trader.explore(excesses)
   trader.best.place_of
 }
 
-fn Trader.explore(edit self, costs: Costs) fails Shortage {
-  var cheap = Deal(costs, @penalties, search(costs).place_of)
-  if cheap.cost > @limit { return }
+fn Trader.explore(edit self, excesses: Costs) fails Shortage {
+  var cheap = Deal(excesses, @penalties, search(excesses).place_of)
+  if cheap.cost > @allowance { return }
 
-  penalty_first = Weights { cost: 1, penalty: @limit + 1 }
-  var dear = penalty_first.best_deal(costs, @penalties)
-  if dear.cost <= @limit { return @consider(dear) }
+  penalty_first = Weights { cost: 1, penalty: @allowance + 1 }
+  var dear = penalty_first.best_deal(excesses, @penalties)
+  if dear.cost <= @allowance { return @consider(dear) }
 
-  weights = @close_in(costs, edit cheap, edit dear)
-  between = with_swaps_from(costs, @penalties, @limit, @grain, cheap.place_of, dear.place_of)
-  @consider(Deal(costs, @penalties, between))
+  weights = @close_in(excesses, edit cheap, edit dear)
+  between =
+    with_swaps_from(excesses, @penalties, @allowance, @evenness_unit, cheap.place_of, dear.place_of)
+  @consider(Deal(excesses, @penalties, between))
 
   // A better deal has a smaller penalty, or the same one for less, so it can't score above this.
-  most_score =
-    max(weights.score(@limit, @best.penalty - 1), weights.score(@best.cost - 1, @best.penalty))
-  slack = most_score - weights.score(cheap.cost, cheap.penalty)
-  if slack < 0 or @splits_left == 0 { return }
+  max_score =
+    max(weights.score(@allowance, @best.penalty - 1), weights.score(@best.cost - 1, @best.penalty))
+  score_allowance = max_score - weights.score(cheap.cost, cheap.penalty)
+  if score_allowance < 0 or @splits_left == 0 { return }
 
   @splits_left -= 1
-  scores = weights.scores(costs, @penalties)
-  hopeful = near_price(costs, scores, checked_search(scores), slack)
+  scores = weights.scores(excesses, @penalties)
+  hopeful = near_price(excesses, scores, checked_search(scores), score_allowance)
   performer = first_to_gain(@penalties, cheap.place_of, dear.place_of)
   for is_used in [true, false] {
     @explore(with_pair(hopeful, dear.place_of[performer], performer, is_used))
   }
 }
 
-// Moves two deals toward the limit from either side, until there are weights by which they both
+// Moves two deals toward the allowance from either side, until there are weights by which they both
 // have the least score. Returns those weights.
-fn Trader.close_in(self, costs: Costs, edit cheap: Deal, edit dear: Deal) -> Weights {
+fn Trader.close_in(self, excesses: Costs, edit cheap: Deal, edit dear: Deal) -> Weights {
   loop {
     weights = Weights { cost: cheap.penalty - dear.penalty, penalty: dear.cost - cheap.cost }
-    found = weights.best_deal(costs, @penalties)
+    found = weights.best_deal(excesses, @penalties)
     if weights.score(found.cost, found.penalty) == weights.score(cheap.cost, cheap.penalty) {
       return weights
     }
 
-    if found.cost <= @limit { cheap = found } else { dear = found }
+    if found.cost <= @allowance { cheap = found } else { dear = found }
   }
 }
 
@@ -105,12 +113,12 @@ fn Trader.consider(edit self, take deal: Deal) {
 }
 
 // Two assignments differ by rings of performers who swap places. This takes each ring from `other`
-// that leaves `place_of` within `limit`, and no worse.
+// that leaves `place_of` within `max_total`, and no worse.
 fn with_swaps_from(
   costs: Costs,
   penalties: Costs,
-  limit: Int,
-  grain: Size,
+  max_total: Int,
+  evenness_unit: Size,
   take place_of: List<Size>,
   other: [Size],
 ) -> List<Size> {
@@ -125,9 +133,9 @@ fn with_swaps_from(
       performer = place_of.find(other[performer]) else panic("every place has a performer")
     }
 
-    if add_up(costs, swapped) <= limit
-        and drawbacks(costs, penalties, grain, swapped)
-          <= drawbacks(costs, penalties, grain, place_of) {
+    if add_up(costs, swapped) <= max_total
+        and drawbacks(costs, penalties, evenness_unit, swapped)
+          <= drawbacks(costs, penalties, evenness_unit, place_of) {
       place_of = swapped
     }
   }

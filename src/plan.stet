@@ -18,6 +18,9 @@ part plan_rules
 // Totals of walking that differ by less than this count as the same.
 const negligible_walk = nanometres_per_mm
 
+// Evenness is judged by the squares of the walks, which wouldn't fit in an Int as nanometres.
+const evenness_unit = nanometres_per_mm
+
 // A formation with its performers in it. For each of the turnout's `present` in turn, `place_of`
 // has a position in its `filled`.
 pub data Scene { layout: Layout, turnout: Turnout, place_of: List<Size> }
@@ -123,7 +126,7 @@ fn opening_around(show: Show, usual: Scene, layout: Layout, turnout: Turnout) ->
   }
 
   costs = walks(show, on_usual_marks, layout.places, turnout)
-  place_of = by_penalty_then_cost(costs, new_marks(usual, turnout), grain: negligible_walk)
+  place_of = by_penalty_then_cost(costs, new_marks(usual, turnout), evenness_unit)
   Scene { layout, turnout, place_of }
 }
 
@@ -135,7 +138,7 @@ fn change_around(show: Show, from: Scene, usual: Scene, layout: Layout, turnout:
   claim if succeeds { keeps_usual_marks(show, from, usual, result) }
 
   costs = walks(show, from, layout.places, turnout)
-  place_of = by_cost_then_penalty(costs, new_marks(usual, turnout), grain: negligible_walk)
+  place_of = by_cost_then_penalty(costs, new_marks(usual, turnout), negligible_walk, evenness_unit)
   Scene { layout, turnout, place_of }
 }
 
@@ -217,7 +220,7 @@ fn change_to(show: Show, from: Scene, layout: Layout, turnout: Turnout) -> Scene
   }
 
   costs = walks(show, from, layout.places, turnout)
-  place_of = cheapest(costs, grain: negligible_walk) catch shortage {
+  place_of = cheapest(costs, negligible_walk, evenness_unit) catch shortage {
     fail Unfillable { layout, turnout, shortage }
   }
 
