@@ -1,12 +1,60 @@
-// Trades cost for a smaller penalty, where there are too many near ties to try them all.
+// Trades cost for a smaller penalty, where there are too many near ties for the exact search.
 //
 // This is branch and bound with Lagrangian relaxation. Cost and penalty are weighed into one score,
-// and the deal with the least score limits how good any other can be. None of it is proved, so the
-// caller checks the answer.
+// and the deal with the least score limits how good any other can be. That isn't proved, so
+// `small_penalty_within` checks the answer.
 part of assignment
 
 // Each split of this search is counted as n² steps for n performers.
 const steps_for_trading = 200_000
+
+// Returns the best assignment that's found in a short search of those that cost at most
+// `max_total`.
+fn small_penalty_within(
+  costs: Costs,
+  penalties: Costs,
+  least: Priced,
+  max_total: Int,
+  evenness_unit: Size,
+) -> List<Size> {
+  proved require is_priced_exactly(costs, least)
+  claim if succeeds {
+    is_allowed(costs, result) and total_cost(costs, result) <= max_total
+  }
+
+  claim if succeeds {
+    every other: List<Size> {
+      if is_allowed(costs, other)
+          and total_cost(costs, other) <= total_cost(costs, least.place_of) {
+        total_cost(penalties, result) <= total_cost(penalties, other)
+      }
+    }
+  }
+
+  allowance = max_total - add_up(costs, least.place_of)
+  plain = by_penalty_then_cost(near_price(costs, costs, least, 0), penalties, evenness_unit)
+  traded = trade(costs, penalties, least, allowance, evenness_unit)
+
+  // Trading takes no care to share the cost, so undo the swaps that gained nothing, and then even
+  // out the rest.
+  wanted = with_swaps_from(costs, penalties, max_total, evenness_unit, traded, plain)
+  choices = no_more_penalised(near_price(costs, costs, least, allowance), penalties, wanted)
+  wanted_total = add_up(choices, checked_search(choices).place_of)
+  if wanted_total > max_total { panic("trading went over the limit") }
+  evenest = cheapest_within(choices, max_total - wanted_total, evenness_unit)
+  if add_up(penalties, evenest) > add_up(penalties, plain) { panic("trading raised the penalty") }
+  evenest
+}
+
+// Rules out the pairs that would give a performer a larger penalty than `place_of` does.
+fn no_more_penalised(costs: Costs, penalties: Costs, place_of: [Size]) -> Costs {
+  claim is_narrowed(result, costs)
+
+  map_pairs(costs, (place, performer, cost) => {
+    most = amount(penalties, place_of[performer], performer)
+    if amount(penalties, place, performer) > most { none } else { some(cost) }
+  })
+}
 
 // An assignment with its totals.
 data Deal { place_of: List<Size>, cost: Int, penalty: Int }
