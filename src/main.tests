@@ -18,9 +18,12 @@ const trio = """
   row: 2 anyone
   """
 
-fn with_tool(scene: fn()) {
-  scenarios.run(main, autostart: false, files: [("show", trio)], scene)
+// Runs `steps` on a machine that has this text in a file called "show".
+fn with_show(text: Str, steps: fn()) {
+  scenarios.run(main, autostart: false, files: [("show", text)], steps)
 }
+
+fn sheet(path: Str) -> Text { read_file(path) else panic("{path} wasn't saved") }
 
 fn refusal(exit_code: u8, messages: [Str]) -> CommandResult {
   CommandResult { exit_code, stderr: messages.map(message => "floor-sheets: {message}\n").join("") }
@@ -41,14 +44,14 @@ test "prints a summary of each stage, or of the one that's named" with scenarios
     2  Haka: Wedge  1.00 x 1.00 m      2.24 m   1.12 m
 
     """
-  with_tool(() => {
+  with_show(trio, () => {
     expect run_command("show") == CommandResult { stdout: "{hall}\n{porch}" }
     expect run_command("show --stage porch") == CommandResult { stdout: porch }
   })
 }
 
 test "input that can't be used exits with 2" with scenarios {
-  with_tool(() => {
+  with_show(trio, () => {
     expect run_command("missing") == refusal(2, [`"missing": no such file or folder`])
     expect run_command("show --stage Marae")
       == refusal(2, ["no stage is called Marae. They are: Hall, Porch"])
@@ -58,8 +61,7 @@ test "input that can't be used exits with 2" with scenarios {
 }
 
 test "each stage that's too small is reported" with scenarios {
-  with_tool(() => {
-    write_file("show", trio.replace("room: 1 x 1", "room: 1 x 1\npoi: 0.7"))
+  with_show(trio.replace("room: 1 x 1", "room: 1 x 1\npoi: 0.7"), () => {
     expect run_command("show") == refusal(1, [
       "Hall is 4.00 x 4.00 m, but Haka needs 4.20 x 2.80 m, counting the margins",
       "Hall would hold the whole show at 4.20 x 4.00 m, counting the margins",
@@ -70,8 +72,7 @@ test "each stage that's too small is reported" with scenarios {
 }
 
 test "groupings that can't be kept are explained" with scenarios {
-  with_tool(() => {
-    write_file("show", trio.replace("wāhine, Tama, wāhine", "wāhine, Mere, wāhine"))
+  with_show(trio.replace("wāhine, Tama, wāhine", "wāhine, Mere, wāhine"), () => {
     expect run_command("show") == refusal(1, [
       "Haka: Line has 3 places (2 for wāhine, 1 for Mere) that only 2 can fill (Hana, Mere)",
     ])
@@ -79,7 +80,7 @@ test "groupings that can't be kept are explained" with scenarios {
 }
 
 test "saves each stage's tape marks" with scenarios {
-  with_tool(() => {
+  with_show(trio, () => {
     expect run_command("show --out sheets").exit_code == 0
     expect read_file("sheets/hall/tape-marks.txt") is not none
     expect read_file("sheets/porch/tape-marks.txt") == """
@@ -103,8 +104,7 @@ test "saves each stage's tape marks" with scenarios {
 }
 
 test "nothing is saved unless every chosen stage fits" with scenarios {
-  with_tool(() => {
-    write_file("show", trio.replace("3 x 2", "2 x 2"))
+  with_show(trio.replace("3 x 2", "2 x 2"), () => {
     expect run_command("show --out sheets").exit_code == 1
     expect read_file("sheets/hall/tape-marks.txt") is none
     expect run_command("show --out sheets --stage Hall").exit_code == 0
@@ -113,7 +113,7 @@ test "nothing is saved unless every chosen stage fits" with scenarios {
 }
 
 test "output that can't be saved exits with 3, and never replaces the show" with scenarios {
-  with_tool(() => {
+  with_show(trio, () => {
     expect run_command("show --out show").exit_code == 3
     write_file("sheets/hall/tape-marks.txt", trio)
     expect run_command("sheets/hall/tape-marks.txt --out sheets").exit_code == 3
@@ -122,9 +122,9 @@ test "output that can't be saved exits with 3, and never replaces the show" with
 }
 
 test "saves a floor plan of each formation" with scenarios {
-  with_tool(() => {
+  with_show(trio, () => {
     expect run_command("show --out sheets").exit_code == 0
-    wedge = read_file("sheets/porch/plan-02.svg") else panic("there's no second plan")
+    wedge = sheet("sheets/porch/plan-02.svg")
     words =
       each("2. Haka: Wedge", "Hana", "Mere", "Tama", "A2", "B1", "B2", "1.50 m", "fixed place")
     expect wedge.contains(">{words}</text>")
@@ -134,21 +134,20 @@ test "saves a floor plan of each formation" with scenarios {
 }
 
 test "saves a card for everyone, with more pages for a long bracket" with scenarios {
-  with_tool(() => {
-    write_file("show", trio + "\nformation: Again\nrow: 3 anyone".repeat(5))
+  with_show(trio + "\nformation: Again\nrow: 3 anyone".repeat(5), () => {
     expect run_command("show --out sheets").exit_code == 0
     name = each("hana", "mere", "tama")
-    first = read_file("sheets/hall/card-{name}.svg") else panic("there's no card")
-    second = read_file("sheets/hall/card-{name}.2.svg") else panic("there's no second page")
+    first = sheet("sheets/hall/card-{name}.svg")
+    second = sheet("sheets/hall/card-{name}.2.svg")
     expect first.count(">Mark ") == 6 and first.contains("Page 1 of 2")
     expect second.count(">Mark ") == 1 and second.contains(">7. Haka: Again<")
   })
 }
 
 test "one page holds every sheet, for printing" with scenarios {
-  with_tool(() => {
+  with_show(trio, () => {
     expect run_command("show --out sheets").exit_code == 0
-    page = read_file("sheets/hall/print.html") else panic("there's no page")
+    page = sheet("sheets/hall/print.html")
     expect page.contains("Haka: 5 marks") and page.count("<img ") == 5
     expect page.contains(
       "./{each("plan-01", "plan-02", "card-hana", "card-mere", "card-tama")}.svg"
@@ -157,7 +156,7 @@ test "one page holds every sheet, for printing" with scenarios {
 }
 
 test "a sheet that's left from an earlier run is pointed out, and kept" with scenarios {
-  with_tool(() => {
+  with_show(trio, () => {
     expect run_command("show --out sheets --stage Hall").stderr == ""
     write_file("sheets/hall/notes.txt", "Bring tape")
     write_file("show", trio.replace("Mere", "Kiri"))
@@ -170,8 +169,7 @@ test "a sheet that's left from an earlier run is pointed out, and kept" with sce
 }
 
 test "a stage that's too small is reported even if the groupings can't be kept" with scenarios {
-  with_tool(() => {
-    write_file("show", trio.replace("4 x 4", "2 x 4").replace("wāhine, Tama", "wāhine, Mere"))
+  with_show(trio.replace("4 x 4", "2 x 4").replace("wāhine, Tama", "wāhine, Mere"), () => {
     expect run_command("show") == refusal(1, [
       "Hall is 2.00 x 4.00 m, but Haka needs 3.00 x 2.00 m, counting the margins",
       "Hall would hold the whole show at 3.00 x 4.00 m, counting the margins",
@@ -214,14 +212,11 @@ test "each reason for a refusal is given once, whatever the other stages need" (
 }
 
 test "a group with too many places is told how many it has" with scenarios {
-  with_tool(() => {
-    write_file(
-      "show",
-      trio
-        .replace(": Tama\nstage", ": Tama, Pita\nstage")
-        .replace("wāhine, Tama, wāhine", "2 wāhine\nrow: 2 wāhine")
-        .replace("2 anyone", "3 anyone"),
-    )
+  text = trio
+    .replace(": Tama\nstage", ": Tama, Pita\nstage")
+    .replace("wāhine, Tama, wāhine", "2 wāhine\nrow: 2 wāhine")
+    .replace("2 anyone", "3 anyone")
+  with_show(text, () => {
     expect run_command("show")
       == refusal(1, ["Haka: Line has 4 places (4 for wāhine) that only 2 can fill (Hana, Mere)"])
   })
@@ -246,8 +241,7 @@ const two_solos = """
   """
 
 test "a group that's listed under two items is refused" with scenarios {
-  with_tool(() => {
-    write_file("show", two_solos)
+  with_show(two_solos, () => {
     expect run_command("show --out sheets") == refusal(2, [
       "line 12: the group solo was already listed on line 6, so list it in one place or give this one another name",
     ])
@@ -272,8 +266,7 @@ test "a group that's listed with the performers can't be added to under a format
         row: solo
         row: anyone
     """
-  with_tool(() => {
-    write_file("show", two_verses)
+  with_show(two_verses, () => {
     expect run_command("show") == refusal(2, [
       "line 11: the group Solo was already listed on line 1, so list it in one place or give this one another name",
     ])
@@ -295,17 +288,13 @@ test "a group that's listed in one place serves the whole show" with scenarios {
     2  Mōteatea: Mere sings  2.00 x 2.00 m      4.00 m   2.00 m
 
     """
-  with_tool(() => {
-    write_file("show", text)
-    expect run_command("show") == CommandResult { stdout }
-  })
+  with_show(text, () => { expect run_command("show") == CommandResult { stdout } })
 }
 
 const example: Str = embed "../examples/bracket.txt"
 
 test "one refusal gives every item that doesn't fit, and a size for them all" with scenarios {
-  with_tool(() => {
-    write_file("show", example.replace("size: 10 x 7", "size: 7 x 5"))
+  with_show(example.replace("size: 10 x 7", "size: 7 x 5"), () => {
     expect run_command("show --out sheets") == refusal(1, [
       "Marae ātea is 7.00 x 5.00 m, but Whakaeke needs 8.10 x 5.00 m, counting the margins",
       "Marae ātea is 7.00 x 5.00 m, but Waiata-ā-ringa needs 9.00 x 3.30 m, counting the margins",
@@ -335,8 +324,7 @@ test "the whole show's depth has no fold that another item's width would undo" w
       formation: One line
         row: 5 anyone
     """
-  with_tool(() => {
-    write_file("show", text)
+  with_show(text, () => {
     expect run_command("show") == refusal(1, [
       "Hall is 5.00 x 3.50 m, but Waiata needs 4.00 x 5.00 m, counting the margins",
       "Hall is 5.00 x 3.50 m, but Haka needs 6.00 x 2.00 m, counting the margins",
@@ -434,10 +422,9 @@ test "a folded row's empty half takes no row" with scenarios {
     1  Waiata: Open row  1.30 x 1.00 m
 
     """
-  with_tool(() => {
-    write_file("show", open_row("4 x 2", "row may fold: anyone, gap, anyone, gap, anyone"))
+  with_show(open_row("4 x 2", "row may fold: anyone, gap, anyone, gap, anyone"), () => {
     expect run_command("show --out sheets") == CommandResult { stdout }
-    marks = read_file("sheets/hall/tape-marks.txt") else panic("there are no tape marks")
+    marks = sheet("sheets/hall/tape-marks.txt")
     expect marks.contains("B1            1.50 m  on the centre line")
   })
 }
@@ -453,8 +440,7 @@ test "if the front half is all gaps, the back half stands in its place" with sce
     2  Waiata: Closed row  1.30 x 2.00 m      0.00 m   0.00 m
 
     """
-  with_tool(() => {
-    write_file("show", open_row("4 x 6", rows) + closed_row)
+  with_show(open_row("4 x 6", rows) + closed_row, () => {
     expect run_command("show") == CommandResult { stdout }
 
     write_file("show", open_row("2 x 1", rows))
@@ -475,8 +461,7 @@ test "a row of gaps that the tutors wrote still takes a row" with scenarios {
     2  Waiata: Closed row  1.30 x 1.00 m      1.00 m   1.00 m
 
     """
-  with_tool(() => {
-    write_file("show", open_row("4 x 3", rows) + closed_row)
+  with_show(open_row("4 x 3", rows) + closed_row, () => {
     expect run_command("show") == CommandResult { stdout }
   })
 }
@@ -515,8 +500,7 @@ test "a stage is planned around whoever's away from it" with scenarios {
     2  Waiata: Two rows  1.00 x 1.00 m      2.00 m   1.00 m
 
     """
-  with_tool(() => {
-    write_file("show", kiri_away)
+  with_show(kiri_away, () => {
     expect run_command("show --out sheets") == CommandResult { stdout }
   })
 }
@@ -547,15 +531,11 @@ test "places are ranked after folding" with scenarios {
     Changed marks: Moana, Aroha
 
     """
-  with_tool(() => {
-    write_file("show", text)
-    expect run_command("show") == CommandResult { stdout }
-  })
+  with_show(text, () => { expect run_command("show") == CommandResult { stdout } })
 }
 
 test "an absence may change nobody's marks" with scenarios {
-  with_tool(() => {
-    write_file("show", kiri_away.cut_text("formation: Two rows").0)
+  with_show(kiri_away.cut_text("formation: Two rows").0, () => {
     expect run_command("show --stage Hall").stdout
       .ends_with("Away: Kiri\nIn 1, leave empty: A3\nChanged marks: nobody\n")
   })
@@ -564,8 +544,7 @@ test "an absence may change nobody's marks" with scenarios {
 test "an absence keeps the tape sheet, and the old card is pointed out" with scenarios {
   // These two names have the same slug, and the second mustn't take over the first one's file.
   text = kiri_away.replace("Moana", "Kiri?")
-  with_tool(() => {
-    write_file("show", text.replace("away: Kiri", ""))
+  with_show(text.replace("away: Kiri", ""), () => {
     expect run_command("show --out sheets").exit_code == 0
     (tape, card) = (read_file("sheets/hall/tape-marks.txt"), read_file("sheets/hall/card-kiri.svg"))
 
@@ -574,17 +553,14 @@ test "an absence keeps the tape sheet, and the old card is pointed out" with sce
       == "floor-sheets: sheets/hall/card-kiri.svg is from an earlier run, so don't hand it out\n"
     expect read_file("sheets/hall/tape-marks.txt") == tape
     expect read_file("sheets/hall/card-kiri.svg") == card
-    page = read_file("sheets/hall/print.html") else panic("there's no page")
+    page = sheet("sheets/hall/print.html")
     expect page.count("./card-") == 4 and not page.contains("card-kiri.svg")
   })
 }
 
 test "each chosen stage that everyone's away from is refused" with scenarios {
-  with_tool(() => {
-    write_file(
-      "show",
-      trio.replace("size:", "away: Hana, Mere, Tama\nsize:") + "\nstage: Marae\nsize: 4 x 4",
-    )
+  text = trio.replace("size:", "away: Hana, Mere, Tama\nsize:") + "\nstage: Marae\nsize: 4 x 4"
+  with_show(text, () => {
     expect run_command("show --out sheets")
       == refusal(1, ["everyone is away from Hall", "everyone is away from Porch"])
     expect read_file("sheets/marae/tape-marks.txt") is none
@@ -605,8 +581,7 @@ test "--away adds to a stage's own list" with scenarios {
     Changed marks: Hana, Aroha
 
     """
-  with_tool(() => {
-    write_file("show", kiri_away)
+  with_show(kiri_away, () => {
     expect run_command("show --stage Hall {away}") == CommandResult { stdout }
     expect run_command("show {away}").stdout.count("Away: Kiri, Moana\n") == 2
   })
@@ -642,15 +617,13 @@ test "a hole goes as far back as the groupings allow" with scenarios {
     Changed marks: Kiri, Hēmi
 
     """
-  with_tool(() => {
-    write_file("show", windows)
+  with_show(windows, () => {
     expect run_command("show --away Hana") == CommandResult { stdout }
   })
 }
 
 test "only performers can be away" with scenarios {
-  with_tool(() => {
-    write_file("show", windows)
+  with_show(windows, () => {
     name = each("tāne", "Hemi")
     expect run_command("show --away {name}")
       == refusal(2, ["--away: no performer is called {name}"])
@@ -698,10 +671,7 @@ test "an understudy with a fixed place of their own is passed over" with scenari
     Changed marks: Wiremu, Hēmi, Pita
 
     """
-  with_tool(() => {
-    write_file("show", tama_away)
-    expect run_command("show") == CommandResult { stdout }
-  })
+  with_show(tama_away, () => { expect run_command("show") == CommandResult { stdout } })
 }
 
 const two_leaders = """
@@ -731,15 +701,13 @@ test "a leader leaves their first choice to a later leader who has no other" wit
     Changed marks: Mere, Wiremu
 
     """
-  with_tool(() => {
-    write_file("show", two_leaders)
+  with_show(two_leaders, () => {
     expect run_command(`show --away "Tama, Hinewai"`) == CommandResult { stdout }
   })
 }
 
 test "leaders who can't all be covered are refused, and nothing is saved" with scenarios {
-  with_tool(() => {
-    write_file("show", tama_away)
+  with_show(tama_away, () => {
     expect run_command("show --away Hēmi --out sheets")
       == refusal(1, ["at Hall, Haka: Call from behind has too few understudies free to cover Tama"])
     expect read_file("sheets/hall/tape-marks.txt") is none
@@ -752,8 +720,7 @@ test "leaders who can't all be covered are refused, and nothing is saved" with s
 }
 
 test "one run reports every uncovered formation, even on a stage that's too small" with scenarios {
-  with_tool(() => {
-    write_file("show", tama_away + "\nstage: Porch\nsize: 2 x 2\naway: Tama, Wiremu")
+  with_show(tama_away + "\nstage: Porch\nsize: 2 x 2\naway: Tama, Wiremu", () => {
     expect run_command("show --away Hēmi") == refusal(1, [
       "at Hall, Haka: Call from behind has too few understudies free to cover Tama",
       "at Porch, Haka: Wedge has too few understudies free to cover Tama",
@@ -765,15 +732,14 @@ test "one run reports every uncovered formation, even on a stage that's too smal
 }
 
 test "a plan names who's away, and shows each empty place" with scenarios {
-  with_tool(() => {
-    write_file("show", kiri_away)
+  with_show(kiri_away, () => {
     expect run_command("show --out sheets").exit_code == 0
     file = each("plan-01.svg", "plan-02.svg")
-    hall = read_file("sheets/hall/{file}") else panic("there's no plan")
+    hall = sheet("sheets/hall/{file}")
     expect hall.contains(">Away: Kiri<")
       and not hall.contains(">Kiri<")
       and hall.count(">empty<") == 1
-    marae = read_file("sheets/marae/{file}") else panic("there's no plan")
+    marae = sheet("sheets/marae/{file}")
     expect not marae.contains("Away") and not marae.contains("empty")
   })
 }
@@ -800,13 +766,12 @@ test "one person steps into the hole, and only their card has a new mark" with s
     Changed marks: Marama
 
     """
-  with_tool(() => {
-    write_file("show", seven.replace("item:", "  away: Hana\nitem:"))
+  with_show(seven.replace("item:", "  away: Hana\nitem:"), () => {
     expect run_command("show --out sheets") == CommandResult { stdout }
-    card = read_file("sheets/hall/card-marama.svg") else panic("there's no card")
+    card = sheet("sheets/hall/card-marama.svg")
     expect card.contains(">Mark A1, usually B3<")
     for name in ["mere", "kiri", "moana", "aroha", "ngaire"] {
-      other = read_file("sheets/hall/card-{name}.svg") else panic("there's no card")
+      other = sheet("sheets/hall/card-{name}.svg")
       expect not other.contains("usually")
     }
   })
@@ -835,8 +800,7 @@ test "a second person moves if the hole is kept for a group" with scenarios {
     Changed marks: Moana, Pita
 
     """
-  with_tool(() => {
-    write_file("show", text)
+  with_show(text, () => {
     expect run_command("show --away Hana") == CommandResult { stdout }
   })
 }
@@ -866,10 +830,7 @@ test "one person steps into the place that an understudy leaves" with scenarios 
     Changed marks: Wiremu, Pita
 
     """
-  with_tool(() => {
-    write_file("show", text)
-    expect run_command("show") == CommandResult { stdout }
-  })
+  with_show(text, () => { expect run_command("show") == CommandResult { stdout } })
 }
 
 test "those who start on new marks take the nearest to their usual ones" with scenarios {
@@ -884,11 +845,8 @@ test "those who start on new marks take the nearest to their usual ones" with sc
     Changed marks: Aroha, Marama
 
     """
-  with_tool(() => {
-    write_file(
-      "show",
-      seven + "\nformation: Line\nrow: Aroha, Hana, Mere, Ngaire, Kiri, Moana, Marama",
-    )
+  text = seven + "\nformation: Line\nrow: Aroha, Hana, Mere, Ngaire, Kiri, Moana, Marama"
+  with_show(text, () => {
     expect run_command("show --away 'Hana, Moana'") == CommandResult { stdout }
   })
 }
@@ -926,10 +884,7 @@ test "usual marks are those of the same stage, after folding" with scenarios {
     Changed marks: Aroha
 
     """
-  with_tool(() => {
-    write_file("show", text)
-    expect run_command("show") == CommandResult { stdout }
-  })
+  with_show(text, () => { expect run_command("show") == CommandResult { stdout } })
 }
 
 test "nobody moves if the empty places are the absent person's own" with scenarios {
@@ -944,11 +899,8 @@ test "nobody moves if the empty places are the absent person's own" with scenari
     Changed marks: nobody
 
     """
-  with_tool(() => {
-    write_file(
-      "show",
-      seven + "\nformation: Open back row\nrow: 4 anyone\nrow: anyone, gap, anyone, gap, anyone",
-    )
+  text = seven + "\nformation: Open back row\nrow: 4 anyone\nrow: anyone, gap, anyone, gap, anyone"
+  with_show(text, () => {
     expect run_command("show --away Marama") == CommandResult { stdout }
   })
 }
@@ -978,10 +930,7 @@ test "one person learns a new mark, though three could share the walk" with scen
     Changed marks: Moana
 
     """
-  with_tool(() => {
-    write_file("show", text)
-    expect run_command("show") == CommandResult { stdout }
-  })
+  with_show(text, () => { expect run_command("show") == CommandResult { stdout } })
 }
 
 const hana_sings = """
@@ -998,8 +947,6 @@ const hana_sings = """
       row: 2 anyone
   """
 
-fn sheet(path: Str) -> Text { read_file(path) else panic("{path} wasn't saved") }
-
 test "a soloist's understudy takes the solo" with scenarios {
   stdout = """
     Hall, 8.00 x 6.00 m
@@ -1011,8 +958,7 @@ test "a soloist's understudy takes the solo" with scenarios {
     Changed marks: Mere
 
     """
-  with_tool(() => {
-    write_file("show", hana_sings)
+  with_show(hana_sings, () => {
     expect run_command("show --away Hana --out sheets") == CommandResult { stdout }
     expect sheet("sheets/hall/card-mere.svg")
       .contains(">Mark A1, standing in for Hana, usually B2<")
@@ -1020,16 +966,14 @@ test "a soloist's understudy takes the solo" with scenarios {
 }
 
 test "a solo that can't be covered is refused" with scenarios {
-  with_tool(() => {
-    write_file("show", hana_sings)
+  with_show(hana_sings, () => {
     expect run_command("show --away 'Hana, Mere'")
       == refusal(1, ["at Hall, Waiata: Hana sings has too few understudies free to cover Hana"])
   })
 }
 
 test "a solo is only shown as a fixed place where someone's away" with scenarios {
-  with_tool(() => {
-    write_file("show", hana_sings + "\nstage: Porch\nsize: 8 x 6\naway: Kiri")
+  with_show(hana_sings + "\nstage: Porch\nsize: 8 x 6\naway: Kiri", () => {
     expect run_command("show --out sheets").exit_code == 0
     expect sheet("sheets/hall/card-hana.svg").contains(">Mark A1<")
     expect sheet("sheets/hall/plan-01.svg").contains(">solo<")
@@ -1068,8 +1012,7 @@ test "a soloist only covers a leader in formations where she has no solo" with s
     Changed marks: Hana, Pita
 
     """
-  with_tool(() => {
-    write_file("show", text)
+  with_show(text, () => {
     expect run_command("show --away Tama") == CommandResult { stdout }
   })
 }
@@ -1098,8 +1041,7 @@ test "a solo is filled first, but a duet with one member left isn't a solo" with
     Changed marks: Kiri
 
     """
-  with_tool(() => {
-    write_file("show", text)
+  with_show(text, () => {
     expect run_command("show --away 'Mere, Aroha'") == CommandResult { stdout }
   })
 }
@@ -1108,8 +1050,7 @@ test "a solo that's folded into a new row is covered there" with scenarios {
   text = hana_sings
     .replace("8 x 6", "2 x 2")
     .replace("row: solo\n    row: 2 anyone", "row may fold: anyone, solo, anyone")
-  with_tool(() => {
-    write_file("show", text)
+  with_show(text, () => {
     expect run_command("show --away Hana --out sheets").exit_code == 0
     expect sheet("sheets/hall/card-mere.svg")
       .contains(">Mark B1, standing in for Hana, usually A1<")
@@ -1141,24 +1082,21 @@ test "every stage that's named is planned once, in the show's order" with scenar
     Changed marks: Kiri
 
     """
-  with_tool(() => {
-    write_file("show", three_stages)
+  with_show(three_stages, () => {
     expect run_command("show --stage Marae --stage hall --stage Marae --away Mere --out sheets")
       == CommandResult { stdout: "Hall, 8.00 x 6.00 m\n{summary}\nMarae, 6.00 x 4.00 m\n{summary}" }
   })
 }
 
 test "an unknown stage is refused, even beside a known one" with scenarios {
-  with_tool(() => {
-    write_file("show", three_stages)
+  with_show(three_stages, () => {
     expect run_command(each("show --stage Wharenui --stage Hall", "show -s Hall -s Wharenui"))
       == refusal(2, ["no stage is called Wharenui. They are: Hall, Porch, Marae"])
   })
 }
 
 test "a second --out is refused, and nothing is saved" with scenarios {
-  with_tool(() => {
-    write_file("show", three_stages)
+  with_show(three_stages, () => {
     expect run_command("show --stage Hall --out one {each("--out two", "--out=one")}")
       == refusal(2, ["--out was given twice (see --help)"])
     expect read_file("one/hall/tape-marks.txt") is none
@@ -1172,8 +1110,7 @@ test "just the stages that are named get new sheets" (drawn: [StageNumber?; 4]) 
   all: List<Text> = ["hall", "porch", "marae"]
   named = drawn.filter_map(number => number).map(number => all[number])
   chosen = all.filter(stage => named.is_empty() or named.has(stage))
-  with_tool(() => {
-    write_file("show", three_stages.replace("size: 1 x 1", "size: 2 x 2"))
+  with_show(three_stages.replace("size: 1 x 1", "size: 2 x 2"), () => {
     expect run_command("show --out sheets").exit_code == 0
 
     options = named.map(stage => " --stage {stage}").join("")
@@ -1189,8 +1126,7 @@ test "just the stages that are named get new sheets" (drawn: [StageNumber?; 4]) 
 }
 
 test "a card says who's away, even if it has only usual marks" with scenarios {
-  with_tool(() => {
-    write_file("show", example)
+  with_show(example, () => {
     expect run_command("show -s 'Town Hall' --away Hinewai --out sheets").exit_code == 0
     first = sheet("sheets/town-hall/card-pita.svg")
     expect first.contains(">Mark C5, usually B9<") and first.contains(">Away: Hinewai<")
@@ -1258,15 +1194,13 @@ test "a row of 25 that shifts sideways changes eight marks" with scenarios {
     Changed marks: p4, p7, p10, p13, p16, p19, p22, p25
 
     """
-  with_tool(() => {
-    write_file("show", shifting_row(25))
+  with_show(shifting_row(25), () => {
     expect run_command("show --away p1") == CommandResult { stdout }
   })
 }
 
 test "a row of 24 that shifts sideways changes seven marks" with scenarios {
-  with_tool(() => {
-    write_file("show", shifting_row(24))
+  with_show(shifting_row(24), () => {
     (_, names) = run_command("show --away p1").stdout.cut_text("Changed marks: ")
     expect names?.count("p") == 7
   })
