@@ -1,0 +1,101 @@
+// Show files that the tests in several files use.
+
+pub const example: Str = embed "../examples/bracket.txt"
+
+pub const trio = """
+  performers wāhine: Hana, Mere
+  performers: Tama
+  stage: Hall
+  size: 4 x 4
+  stage: Porch
+  size: 3 x 2
+  item: Haka
+  room: 1 x 1
+  formation: Line
+  row: wāhine, Tama, wāhine
+  formation: Wedge
+  row: Tama
+  row: 2 anyone
+  """
+
+pub const kiri_away = """
+  performers: Hana, Mere, Kiri, Moana, Aroha
+  stage: Hall
+    size: 8 x 6
+    away: Kiri
+  stage: Marae
+    size: 6 x 4
+  item: Waiata
+    room: 1 x 1
+    spread: 1 x 1
+    formation: Line
+      row: Hana, Mere, Kiri, Moana, Aroha
+    formation: Two rows
+      row: 3 anyone
+      row: anyone, 3 gap, anyone
+  """
+
+pub const tama_away = """
+  performers: Tama, Wiremu, Hēmi, Pita
+  understudy Tama: Wiremu, Hēmi
+  stage: Hall
+    size: 8 x 6
+    away: Tama
+  item: Haka
+    room: 1 x 1
+    spread: 1 x 1
+    formation: Wedge
+      row: Tama
+      row: Hēmi, anyone, Pita
+    formation: Call from behind
+      row: anyone, Wiremu, anyone
+      row: Tama, gap
+    formation: Block
+      row: 3 anyone
+      row: anyone
+  """
+
+pub const two_leaders = """
+  performers wāhine: Hinewai, Mere
+  performers tāne: Tama, Wiremu
+  understudy Tama: Mere, Wiremu
+  understudy Hinewai: Mere
+  stage: Hall
+    size: 8 x 6
+  item: Waiata
+    room: 1 x 1
+    spread: 1 x 1
+    formation: Leaders forward
+      row: Hinewai, Tama
+      row: wāhine, tāne
+  """
+
+pub const hana_sings = """
+  performers: Hana, Kiri, Mere
+  group solo: Hana
+  understudy Hana: Mere
+  stage: Hall
+    size: 8 x 6
+  item: Waiata
+    room: 1 x 1
+    spread: 1 x 1
+    formation: Hana sings
+      row: solo
+      row: 2 anyone
+  """
+
+pub fn shifting_row(count: Size) -> Text {
+  """
+    performers: {List.filled_by(count, at => "p{at + 1}").join(", ")}
+    stage: Arena
+      size: {count + 6} x 20
+    item: One
+      room: 1 x 1
+      formation: Left
+        row: {count} anyone, 6 gaps
+    item: Two
+      room: 1 x 1.05
+      formation: Right
+        row: 6 gaps, {count} anyone
+    """
+}
