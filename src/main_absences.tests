@@ -1,7 +1,7 @@
 // Naming who's away, where the empty places go, and whose marks change.
 import server/scenarios { CommandResult, read_file, run_command, write_file }
 import ./main { refusal, sheet, with_show }
-import ./samples { kiri_away, shifting_row }
+import ./samples { kiri_away, one_line, shifting_row }
 
 const windows = """
   performers wāhine: Hana, Mere, Kiri
@@ -72,6 +72,12 @@ test "only performers can be away" with scenarios {
 
     write_file("show", windows.replace("item:", "  away: {name}\nitem:"))
     expect run_command("show") == refusal(2, ["line 5: no performer is called {name}"])
+  })
+}
+
+test "a name that's given to --away needs its macron" with scenarios {
+  with_show(one_line, () => {
+    expect run_command("show --away Hemi") == refusal(2, ["--away: no performer is called Hemi"])
   })
 }
 

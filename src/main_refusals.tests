@@ -2,7 +2,7 @@
 import server/scenarios { CommandResult, read_file, run_command, write_file }
 import ./length { Extent, in_metres }
 import ./main { reasons_to_refuse, refusal, with_show }
-import ./samples { example, hana_sings, tama_away, trio, two_leaders }
+import ./samples { example, hana_sings, one_line, tama_away, trio, two_leaders }
 import ./show { Show, Stage }
 import ./show_file { read_show }
 
@@ -134,6 +134,15 @@ test "groupings that can't be kept are explained" with scenarios {
   })
 }
 
+test "nothing is saved if the groupings can't be kept" with scenarios {
+  with_show(one_line.replace("wāhine, Hēmi", "wāhine, Mere"), () => {
+    expect run_command("show --out sheets") == refusal(1, [
+      "Haka: Line has 3 places (2 for wāhine, 1 for Mere) that only 2 can fill (Hana, Mere)",
+    ])
+    expect read_file("sheets/hall/tape-marks.txt") is none
+  })
+}
+
 test "a group with too many places is told how many it has" with scenarios {
   text = trio
     .replace(": Tama\nstage", ": Tama, Pita\nstage")
@@ -152,6 +161,14 @@ test "each chosen stage that everyone's away from is refused" with scenarios {
       == refusal(1, ["everyone is away from Hall", "everyone is away from Porch"])
     expect read_file("sheets/marae/tape-marks.txt") is none
     expect run_command("show --stage Marae").exit_code == 0
+  })
+}
+
+test "--away can leave nobody, and then nothing is saved" with scenarios {
+  with_show(one_line, () => {
+    expect run_command("show --away Hana --away 'Mere, Hēmi' --out sheets")
+      == refusal(1, ["everyone is away from Hall"])
+    expect read_file("sheets/hall/tape-marks.txt") is none
   })
 }
 
@@ -194,6 +211,29 @@ test "one run reports every uncovered formation, even on a stage that's too smal
       "Porch is 2.00 x 2.00 m, but Haka needs 3.00 x 2.00 m, counting the margins",
       "Porch would hold the whole show at 3.00 x 2.00 m, counting the margins",
     ])
+  })
+}
+
+test "nothing is saved for a stage that's both short-handed and too small" with scenarios {
+  text = """
+    performers: Tama, Wiremu, Hēmi, Pita
+    understudy Tama: Wiremu
+    stage: Porch
+      size: 2 x 2
+      away: Tama, Wiremu
+    item: Haka
+      room: 1 x 1
+      formation: Wedge
+        row: Tama
+        row: 3 anyone
+    """
+  with_show(text, () => {
+    expect run_command("show --out sheets") == refusal(1, [
+      "at Porch, Haka: Wedge has too few understudies free to cover Tama",
+      "Porch is 2.00 x 2.00 m, but Haka needs 3.00 x 2.00 m, counting the margins",
+      "Porch would hold the whole show at 3.00 x 2.00 m, counting the margins",
+    ])
+    expect read_file("sheets/porch/tape-marks.txt") is none
   })
 }
 

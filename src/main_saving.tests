@@ -1,7 +1,7 @@
 // The sheets that are saved, and what becomes of those from an earlier run.
 import server/scenarios { CommandResult, read_file, run_command, write_file }
 import ./main { plans_for, sheet, with_show }
-import ./samples { example, kiri_away, trio }
+import ./samples { example, hana_sings, kiri_away, one_line, trio }
 import ./sheets
 import ./show_file { read_show }
 
@@ -147,6 +147,25 @@ test "an absence keeps the tape sheet, and the old card is pointed out" with sce
   })
 }
 
+test "an absent soloist's old card is left as it was, and isn't printed" with scenarios {
+  stdout = """
+    Hall, 8.00 x 6.00 m
+       Formation           Spacing        Total walk  Longest
+    1  Waiata: Hana sings  1.00 x 1.00 m
+    Away: Hana
+    In 1, leave empty: A1
+    Changed marks: nobody
+
+    """
+  stderr = "floor-sheets: sheets/hall/card-hana.svg is from an earlier run, so don't hand it out\n"
+  with_show(hana_sings.replace("understudy Hana: Mere\n", ""), () => {
+    write_file("sheets/hall/card-hana.svg", "<svg/>\n")
+    expect run_command("show --away Hana --out sheets") == CommandResult { stdout, stderr }
+    expect sheet("sheets/hall/card-hana.svg") == "<svg/>\n"
+    expect not sheet("sheets/hall/print.html").contains("card-hana")
+  })
+}
+
 test "nothing is saved unless every chosen stage fits" with scenarios {
   with_show(trio.replace("3 x 2", "2 x 2"), () => {
     expect run_command("show --out sheets").exit_code == 1
@@ -162,5 +181,13 @@ test "output that can't be saved exits with 3, and never replaces the show" with
     write_file("sheets/hall/tape-marks.txt", trio)
     expect run_command("sheets/hall/tape-marks.txt --out sheets").exit_code == 3
     expect read_file("sheets/hall/tape-marks.txt") == trio
+  })
+}
+
+test "giving the show file to --out leaves it unchanged" with scenarios {
+  with_show(one_line, () => {
+    outcome = run_command("show --out show")
+    expect (outcome.exit_code, outcome.stdout) == (3, "") and outcome.stderr.contains("show")
+    expect read_file("show") == one_line
   })
 }

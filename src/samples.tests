@@ -18,6 +18,17 @@ pub const trio = """
   row: 2 anyone
   """
 
+pub const one_line = """
+  performers wāhine: Hana, Mere
+  performers: Hēmi
+  stage: Hall
+    size: 8 x 6
+  item: Haka
+    room: 1 x 1
+    formation: Line
+      row: wāhine, Hēmi, wāhine
+  """
+
 pub const kiri_away = """
   performers: Hana, Mere, Kiri, Moana, Aroha
   stage: Hall

@@ -1,6 +1,57 @@
-// What the command makes of groups, and of rows that fold.
+// What the command makes of a change of formation, of groups, and of rows that fold.
 import server/scenarios { CommandResult, read_file, run_command, write_file }
 import ./main { refusal, sheet, with_show }
+
+test "the step from one item to the next is a change like any other" with scenarios {
+  text = """
+    performers: Hana, Mere, Tama
+    stage: Hall
+      size: 6 x 5
+      margin: 0.5
+    item: Waiata
+      room: 1 x 1
+      spread: 1 x 1
+      formation: Line
+        row: Hana, Tama, Mere
+    item: Poi
+      room: 1 x 1
+      poi: 0.75
+      formation: Wedge
+        row: Tama
+        row: 2 anyone
+    """
+  stdout = """
+    Hall, 6.00 x 5.00 m
+       Formation     Spacing        Total walk  Longest
+    1  Waiata: Line  1.00 x 1.00 m
+    2  Poi: Wedge    2.50 x 2.00 m      5.52 m   2.51 m
+
+    """
+  with_show(text, () => { expect run_command("show") == CommandResult { stdout } })
+}
+
+test "four people each take a step, and not one person four" with scenarios {
+  text = """
+    performers: Hana, Mere, Kiri, Moana
+    stage: Hall
+      size: 8 x 6
+    item: Waiata
+      room: 1 x 1
+      spread: 1 x 1
+      formation: Side
+        row: Hana, Mere, Kiri, Moana, 2 gaps
+      formation: Centre
+        row: 4 anyone
+    """
+  stdout = """
+    Hall, 8.00 x 6.00 m
+       Formation       Spacing        Total walk  Longest
+    1  Waiata: Side    1.00 x 1.00 m
+    2  Waiata: Centre  1.00 x 1.00 m      4.00 m   1.00 m
+
+    """
+  with_show(text, () => { expect run_command("show") == CommandResult { stdout } })
+}
 
 const two_solos = """
   performers: Hana, Mere
