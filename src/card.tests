@@ -1,4 +1,4 @@
-import ./plan { plan_around, plan_stage }
+import ./plan { first_plan }
 import ./show_file { read_show }
 
 // The audience sees Ana on their left in the first formation, so she's on the performers' right.
@@ -20,7 +20,7 @@ const sample = """
 
 fn all_directions(performer: Size, text: Str = sample) -> List<List<Text>> {
   show = read_show(text)
-  plan = plan_around(show, show.stages[0], plan_stage(show, show.stages[0]))
+  plan = first_plan(show)
   marks = [Marks(plan.usual, 0)]
   card = Card { show, plan, marks, performer }
   List.filled_by(3, at => card.directions(at))

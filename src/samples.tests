@@ -1,4 +1,6 @@
-// Show files that the tests in several files use.
+// Shows that the tests in several files use.
+import ./show { Show }
+import ./show_file { read_show }
 
 pub const example: Str = embed "../examples/bracket.txt"
 
@@ -95,18 +97,38 @@ pub const hana_sings = """
       row: 2 anyone
   """
 
-pub fn shifting_row(count: Size) -> Text {
+// Four performers, on a grid of one metre. Each string is a formation, with `/` between its rows.
+pub fn quartet(formations: [Text]) -> Show {
+  var text = """
+    performers: Ana, Hemi, Kiri, Tama
+    group poi: Ana, Kiri
+    group altos: Kiri, Tama
+    stage: Hall
+    size: 30 x 30
+    item: Waiata
+    room: 1 x 1
+    spread: 1 x 1
+    """
+  for rows in formations {
+    text.add("\nformation: Next\nrow: {rows.replace("/", "\nrow:")}")
+  }
+
+  read_show(text)
+}
+
+// A row that shifts sideways by `gaps` metres, and back by 5 cm.
+pub fn shifting_row(count: Size, gaps: Size = 6) -> Text {
   """
     performers: {List.filled_by(count, at => "p{at + 1}").join(", ")}
     stage: Arena
-      size: {count + 6} x 20
+      size: {count + gaps} x 20
     item: One
       room: 1 x 1
       formation: Left
-        row: {count} anyone, 6 gaps
+        row: {count} anyone, {gaps} gaps
     item: Two
       room: 1 x 1.05
       formation: Right
-        row: 6 gaps, {count} anyone
+        row: {gaps} gaps, {count} anyone
     """
 }
