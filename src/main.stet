@@ -10,6 +10,7 @@ import ./report
 import ./sheets
 import ./show { Show, Stage }
 import ./show_file { read_show }
+import ./understudy { Cover, choose_cover }
 
 // Fits a performing group's formations to each stage, and gives everyone their places.
 data Options {
@@ -76,9 +77,16 @@ fn plan_all(show: Show, stages: [Stage]) -> List<Plan> {
 
   var plans = List<Plan>(), messages = List<Text>()
   var unfillable: Unfillable? = none
-  for stage in stages {
-    shortfalls = report.why_short_handed(show, stage)
-    messages.extend(shortfalls)
+  for at, stage in stages {
+    invariant plans.size <= at
+    invariant plans.size < at or every done, plan in plans { identical(plan.stage, stages[done]) }
+
+    // A stage that's short-handed may be too small as well, and the tutors are told both.
+    cover: Cover? = some(choose_cover(show, stage.away)) catch problem {
+      messages.append(report.why_short_handed(show, stage, problem))
+      none
+    }
+
     usual = plan_stage(show, stage) catch e {
       match e {
         Unfillable(problem) => unfillable = problem
@@ -88,12 +96,11 @@ fn plan_all(show: Show, stages: [Stage]) -> List<Plan> {
       continue
     }
 
-    if not shortfalls.is_empty() { continue }
-    plans.push(plan_around(show, stage, usual) catch _ { panic("the stage isn't short-handed") })
+    if cover is some(chosen) { plans.push(plan_around(show, stage, usual, chosen)) }
   }
 
   if unfillable is some(problem) { messages.push(report.why_unfillable(show, problem)) }
-  if not messages.is_empty() { fail Failure { trouble: :cannot_stage, messages } }
+  if plans.size < stages.size { fail Failure { trouble: :cannot_stage, messages } }
   plans
 }
 

@@ -11,7 +11,7 @@ import ./show { Show, Stage }
 import ./turnout {
   Turnout, admits, filled_place, is_turnout, is_whole_group, may_stand, whole_group_is_turnout,
 }
-import ./understudy { Uncovered, choose_stand_ins }
+import ./understudy { Cover, has_only_understudies }
 
 part plan_rules
 
@@ -55,11 +55,10 @@ pub fn plan_stage(show: Show, stage: Stage) -> List<Scene> fails TooSmall | Unfi
 }
 
 // Plans for those who are present at a stage, on the whole group's marks.
-pub fn plan_around(show: Show, stage: Stage, take usual: List<Scene>) -> Plan fails Uncovered {
+pub fn plan_around(show: Show, stage: Stage, take usual: List<Scene>, cover: Cover) -> Plan {
   proved require is_plan(usual, show, stage)
-  claim if succeeds {
-    identical(result.stage, stage) and is_plan_around(result, show)
-  }
+  proved require has_only_understudies(cover, show, stage.away)
+  claim identical(result.stage, stage) and is_plan_around(result, show)
 
   if stage.away.is_empty() {
     prove every scene in usual { is_scene_around(scene, show, stage.away) } by {
@@ -73,8 +72,7 @@ pub fn plan_around(show: Show, stage: Stage, take usual: List<Scene>) -> Plan fa
   var scenes = List<Scene>()
   for usual_scene in usual {
     layout = with_solos_fixed(show, usual_scene.layout)
-    formation = show.items[layout.item].formations[layout.formation]
-    stand_ins = choose_stand_ins(show, stage.away, formation)
+    stand_ins = cover[layout.item][layout.formation]
     turnout = Turnout.around(show, stage.away, stand_ins, layout.places)
     scene = {
       if scenes.last() is some(previous) {

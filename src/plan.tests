@@ -4,11 +4,12 @@ import ./length { Extent }
 import ./lineup_model { Drawn, all_ways, true_walking, unevenness, written }
 import ./samples { quartet }
 import ./show { Item }
+import ./understudy { choose_cover }
 
 // The plan for a show's first stage, around whoever's away from it.
 pub fn first_plan(show: Show) -> Plan {
   stage = show.stages[0]
-  plan_around(show, stage, plan_stage(show, stage))
+  plan_around(show, stage, plan_stage(show, stage), choose_cover(show, stage.away))
 }
 
 fn planned(formations: [Text]) -> List<Scene> {

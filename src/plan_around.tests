@@ -3,11 +3,11 @@
 import ./layout { Layout, Place }
 import ./length { Extent }
 import ./lineup_model { Drawn, all_ways, true_walking, unevenness, written }
-import ./plan { Plan, Scene, first_plan, plan_around, plan_stage }
+import ./plan { Plan, Scene, first_plan, plan_stage }
 import ./samples { quartet, shifting_row }
 import ./show { Show }
 import ./show_file { read_show }
-import ./understudy { Uncovered }
+import ./understudy { ShortHanded }
 
 type Performer = Int where 0 <= it < 5
 type Leader = Int where 0 <= it < 3
@@ -121,11 +121,11 @@ test "matches trying every way" (
   usual = plan_stage(show, show.stages[0])
   allowed = formations.filter_map(places => allowed_today(show, places))
   if allowed.size < formations.size {
-    expect plan_around(show, show.stages[0], usual) fails Uncovered { .. }
+    expect first_plan(show) fails ShortHanded { is_everyone_away: false, .. }
     return
   }
 
-  scenes = plan_around(show, show.stages[0], usual).scenes
+  scenes = first_plan(show).scenes
   expect scenes.map(scene => scene.layout)
     == List.filled_by(usual.size, at => model_layout(formations[at], usual[at].layout))
   for at, scene in scenes {

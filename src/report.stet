@@ -5,7 +5,7 @@ import ./length { walk_in_metres }
 import ./marks { Marks }
 import ./plan { Plan, Unfillable, each_walk }
 import ./show { Show, Stage }
-import ./understudy { choose_stand_ins }
+import ./understudy { ShortHanded }
 
 pub fn summary(show: Show, plan: Plan) -> Text {
   Plan { stage, scenes, .. } = plan
@@ -52,19 +52,13 @@ fn absences(show: Show, plan: Plan) -> Text {
   "{text}Changed marks: {names}\n"
 }
 
-// The reasons that a stage can't do without those who are away, if there are any.
-pub fn why_short_handed(show: Show, stage: Stage) -> List<Text> {
+pub fn why_short_handed(show: Show, stage: Stage, problem: ShortHanded) -> List<Text> {
   var lines = List<Text>()
-  if stage.away.size == show.performers.size { lines.push("everyone is away from {stage.name}") }
-  for index, item in show.items {
-    for at, formation in item.formations {
-      _ = choose_stand_ins(show, stage.away, formation) catch uncovered {
-        leaders = show.names(uncovered.leaders)
-        lines.push(
-          "at {stage.name}, {show.heading(index, at)} has too few understudies free to cover {leaders}"
-        )
-      }
-    }
+  if problem.is_everyone_away { lines.push("everyone is away from {stage.name}") }
+  for uncovered in problem.uncovered {
+    heading = show.heading(uncovered.item, uncovered.formation)
+    leaders = show.names(uncovered.leaders)
+    lines.push("at {stage.name}, {heading} has too few understudies free to cover {leaders}")
   }
 
   lines
