@@ -38,13 +38,10 @@ pub fn plan_stage(show: Show, stage: Stage) -> List<Scene> fails TooSmall | Unfi
   claim if not all_fit(show.items, stage) { fails TooSmall(_) }
   claim if fails TooSmall(problem) { is_too_small(problem, show.items, stage) }
   claim if fails Unfillable(problem) {
-    follows_rows(problem.layout, show.items, stage)
-      and is_whole_group(problem.turnout, show.performers.size)
-      and is_unfillable(problem, show)
+    follows_rows(problem.layout, show.items, stage) and is_unfillable(problem, show)
   }
 
-  layouts = lay_out(show.items, stage)
-  scenes = line_up(show, layouts, Turnout.whole_group(show.performers.size))
+  scenes = whole_group_scenes(show, lay_out(show.items, stage))
   prove every scene in scenes {
     is_filled(show, scene) and leaders_are_unmoved(show, stage, scene)
   } by {
@@ -52,6 +49,72 @@ pub fn plan_stage(show: Show, stage: Stage) -> List<Scene> fails TooSmall | Unfi
   }
 
   scenes
+}
+
+// Puts everyone in each layout's places.
+fn whole_group_scenes(show: Show, layouts: [Layout]) -> List<Scene> {
+  claim if succeeds {
+    result.size == layouts.size
+      and every at, scene in result { is_whole_group_scene(scene, show, layouts[at]) }
+  }
+
+  claim if succeeds {
+    every at in 1..result.size { is_least_walking(show, result[at - 1], result[at]) }
+  }
+
+  claim if fails Unfillable(problem) {
+    layouts.has(problem.layout) and is_unfillable(problem, show)
+  }
+
+  var scenes = List<Scene>()
+  for at, layout in layouts {
+    scene = if scenes.last() is some(previous) {
+      whole_group_change(show, previous, layout)
+    } else {
+      whole_group_opening(show, layouts)
+    }
+
+    scenes.push(scene)
+  }
+
+  scenes
+}
+
+// Nobody walks to the first formation, so its places are free to suit the second. This starts with
+// the performers in their listed order, and works back from the second while that saves walking.
+fn whole_group_opening(show: Show, layouts: [Layout]) -> Scene {
+  require layouts.size > 0
+  claim if succeeds { is_whole_group_scene(result, show, layouts[0]) }
+  claim if fails Unfillable(problem) {
+    layouts.has(problem.layout) and is_unfillable(problem, show)
+  }
+
+  layout = layouts[0]
+  turnout = Turnout.whole_group(show.performers.size)
+  listed = Scene { layout, turnout, place_of: List.filled_by(turnout.filled.size, place => place) }
+  var best = whole_group_change(show, listed, layout)
+  next_layout = layouts.get(1) else return best
+  loop {
+    next = whole_group_change(show, best, next_layout)
+    worked_back = whole_group_change(show, next, layout)
+    if total_walk(best, next) - total_walk(worked_back, next) < negligible_walk { return best }
+    best = worked_back
+  }
+}
+
+fn whole_group_change(show: Show, from: Scene, layout: Layout) -> Scene fails Unfillable {
+  require layout.places.size == show.performers.size
+  claim if succeeds { is_whole_group_scene(result, show, layout) }
+  claim if succeeds { is_least_walking(show, from, result) }
+  claim if fails Unfillable(problem) { problem.layout == layout and is_unfillable(problem, show) }
+
+  turnout = Turnout.whole_group(show.performers.size)
+  costs = walks(show, from.spots(), layout.places, turnout)
+  place_of = cheapest(costs, negligible_walk, evenness_unit) catch shortage {
+    fail Unfillable { layout, turnout, shortage }
+  }
+
+  Scene { layout, turnout, place_of }
 }
 
 // Plans for those who are present at a stage, on the whole group's marks.
@@ -104,26 +167,26 @@ fn with_solos_fixed(show: Show, usual: Layout) -> Layout {
 }
 
 // Starts as many as possible on their usual marks, and the rest as near to theirs as possible.
+//
+// Here and in `change_around`, `usual` is the whole group's scene, which says whose usual mark is
+// where. `layout` says who may stand in each place now. It has the same places in the same order as
+// `usual.layout`, and differs only in that each solo is its owner's fixed place.
 fn opening_around(show: Show, usual: Scene, layout: Layout, turnout: Turnout) -> Scene {
   require layout.places.size == show.performers.size
   proved require only_fixes_solos(layout, usual.layout, show)
   claim if succeeds { is_scene_of(result, show, layout, turnout) }
   claim if succeeds { starts_on_usual_marks(show, usual, result) }
 
-  on_usual_marks = Scene {
-    layout: usual.layout,
-    turnout: Turnout { ..usual.turnout, present: turnout.present },
-    place_of: turnout.present.map(performer => usual.place_of[performer]),
-  }
-
+  // Nobody walks to the first formation, so the cost is how far each is from their usual mark.
+  usual_marks = turnout.present.map(performer => usual.nth_place(performer).at)
   prove every other: List<Size> {
     if other.size == turnout.present.size {
-      walking(on_usual_marks, layout.places, turnout, other)
+      walking_from(usual_marks, layout.places, turnout, other)
         == distance_moved(usual, turnout, other)
     }
   }
 
-  costs = walks(show, on_usual_marks, layout.places, turnout)
+  costs = walks(show, usual_marks, layout.places, turnout)
   place_of = by_penalty_then_cost(costs, new_marks(usual, turnout), evenness_unit)
   Scene { layout, turnout, place_of }
 }
@@ -135,7 +198,7 @@ fn change_around(show: Show, from: Scene, usual: Scene, layout: Layout, turnout:
   claim if succeeds { is_least_walking(show, from, result) }
   claim if succeeds { keeps_usual_marks(show, from, usual, result) }
 
-  costs = walks(show, from, layout.places, turnout)
+  costs = walks(show, from.spots(), layout.places, turnout)
   place_of = by_cost_then_penalty(costs, new_marks(usual, turnout), negligible_walk, evenness_unit)
   Scene { layout, turnout, place_of }
 }
@@ -154,87 +217,17 @@ fn new_marks(usual: Scene, turnout: Turnout) -> Costs {
   }))
 }
 
-// Puts the same performers in each layout's places.
-fn line_up(show: Show, layouts: [Layout], turnout: Turnout) -> List<Scene> {
-  claim if succeeds {
-    result.size == layouts.size
-      and every at, scene in result { is_scene_of(scene, show, layouts[at], turnout) }
-  }
-
-  claim if succeeds {
-    every at in 1..result.size { is_least_walking(show, result[at - 1], result[at]) }
-  }
-
-  claim if fails Unfillable(problem) {
-    layouts.has(problem.layout) and problem.turnout == turnout and is_unfillable(problem, show)
-  }
-
-  var scenes = List<Scene>()
-  for at, layout in layouts {
-    scene = if scenes.last() is some(previous) {
-      change_to(show, previous, layout, turnout)
-    } else {
-      opening(show, layouts, turnout)
-    }
-
-    scenes.push(scene)
-  }
-
-  scenes
-}
-
-// Nobody walks to the first formation, so its places are free to suit the second. This starts with
-// the performers in their listed order, and works back from the second while that saves walking.
-fn opening(show: Show, layouts: [Layout], turnout: Turnout) -> Scene {
-  require layouts.size > 0
-  claim if succeeds { is_scene_of(result, show, layouts[0], turnout) }
-  claim if fails Unfillable(problem) {
-    layouts.has(problem.layout) and problem.turnout == turnout and is_unfillable(problem, show)
-  }
-
-  layout = layouts[0]
-  listed = Scene { layout, turnout, place_of: List.filled_by(turnout.filled.size, place => place) }
-  var best = change_to(show, listed, layout, turnout)
-  next_layout = layouts.get(1) else return best
-  loop {
-    next = change_to(show, best, next_layout, turnout)
-    worked_back = change_to(show, next, layout, turnout)
-    if total_walk(best, next) - total_walk(worked_back, next) < negligible_walk { return best }
-    best = worked_back
-  }
-}
-
-fn change_to(show: Show, from: Scene, layout: Layout, turnout: Turnout) -> Scene {
-  require layout.places.size == show.performers.size
-  require turnout.filled.size == turnout.present.size
-  claim if succeeds { is_scene_of(result, show, layout, turnout) }
-  claim if succeeds { is_least_walking(show, from, result) }
-  claim if fails {
-    every other: List<Size> { not is_lineup(show, layout.places, turnout, other) }
-  }
-
-  claim if fails Unfillable(problem) {
-    problem.layout == layout and problem.turnout == turnout and is_unfillable(problem, show)
-  }
-
-  costs = walks(show, from, layout.places, turnout)
-  place_of = cheapest(costs, negligible_walk, evenness_unit) catch shortage {
-    fail Unfillable { layout, turnout, shortage }
-  }
-
-  Scene { layout, turnout, place_of }
-}
-
-// How far each of those present would walk to each of the filled places that they're allowed.
-fn walks(show: Show, from: Scene, places: [Place], turnout: Turnout) -> Costs {
+// How far it is from each person's start to each of the filled places that they're allowed.
+fn walks(show: Show, starts: [Point], places: [Place], turnout: Turnout) -> Costs {
   require places.size == show.performers.size
+  require starts.size == turnout.present.size
   require turnout.filled.size == turnout.present.size
   claim result.size == turnout.filled.size
   claim every place in 0..result.size {
     every person in 0..result.size {
       assignment.cost_of(result, place, person)
         == if may_take(show, places, turnout, person, place) {
-          some(Int(distance(spot_in(from, person), spot_of(places, turnout, place))))
+          some(Int(distance(starts[person], spot_of(places, turnout, place))))
         } else {
           none
         }
@@ -247,13 +240,13 @@ fn walks(show: Show, from: Scene, places: [Place], turnout: Turnout) -> Costs {
 
   claim every other: List<Size> {
     if is_lineup(show, places, turnout, other) {
-      walking(from, places, turnout, other) == assignment.total_cost(result, other)
+      walking_from(starts, places, turnout, other) == assignment.total_cost(result, other)
     }
   }
 
   turnout.filled.map(at => List.filled_by(turnout.present.size, person => {
     if admits(show.groups, turnout.stand_ins, places[at].who, turnout.present[person]) {
-      some(Int(distance(from.nth_place(person).at, places[at].at)))
+      some(Int(distance(starts[person], places[at].at)))
     } else {
       none
     }
@@ -263,6 +256,18 @@ fn walks(show: Show, from: Scene, places: [Place], turnout: Turnout) -> Costs {
 // `person` is a position among those who are present.
 fn Scene.nth_place(self, person: Size) -> Place {
   @layout.places[@turnout.filled[@place_of[person]]]
+}
+
+// Where each of those present stands.
+fn Scene.spots(self) -> List<Point> {
+  claim result.size == @place_of.size
+  claim every places: List<Place>, turnout: Turnout, other: List<Size> {
+    if other.size == result.size {
+      walking_from(result, places, turnout, other) == walking(self, places, turnout, other)
+    }
+  }
+
+  List.filled_by(@place_of.size, person => @nth_place(person).at)
 }
 
 pub fn Scene.place(self, performer: Size) -> Place {

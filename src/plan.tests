@@ -123,7 +123,7 @@ test "the least walking is shared most evenly, in any direction" (
 ) {
   turnout = Turnout.whole_group(4)
   from = Scene { layout: layout_near_line(across, deep, starts), turnout, place_of: [0, 1, 2, 3] }
-  to = change_to(quartet(["4 anyone"]), from, layout_near_line(across, deep, ends), turnout)
+  to = whole_group_change(quartet(["4 anyone"]), from, layout_near_line(across, deep, ends))
   places = to.layout.places
   anyone_anywhere = List.filled(4, Word.anyone.allowed)
   lineups = all_ways(anyone_anywhere).sorted_by(lineup => true_walking(from, places, lineup))

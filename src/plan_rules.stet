@@ -22,6 +22,11 @@ spec fn is_scene_of(scene: Scene, show: Show, layout: Layout, turnout: Turnout) 
     and is_lineup(show, layout.places, turnout, scene.place_of)
 }
 
+spec fn is_whole_group_scene(scene: Scene, show: Show, layout: Layout) -> Bool {
+  is_whole_group(scene.turnout, show.performers.size)
+    and is_scene_of(scene, show, layout, scene.turnout)
+}
+
 spec fn spot_of(places: [Place], turnout: Turnout, place: Int) -> Point {
   filled_place(places, turnout, place)?.at else Point { left: 0, back: 0 }
 }
@@ -33,6 +38,16 @@ spec fn spot_in(scene: Scene, person: Int) -> Point {
 spec fn walking(from: Scene, places: [Place], turnout: Turnout, place_of: [Size]) -> Int {
   range_list(0, place_of.size).sum(
     person => distance(spot_in(from, person), spot_of(places, turnout, place_of.get(person) else 0))
+  )
+}
+
+// The same, from a list of where each person starts.
+spec fn walking_from(starts: [Point], places: [Place], turnout: Turnout, place_of: [Size]) -> Int {
+  range_list(0, place_of.size).sum(
+    person => distance(
+      starts.get(person) else Point { left: 0, back: 0 },
+      spot_of(places, turnout, place_of.get(person) else 0),
+    )
   )
 }
 
@@ -244,11 +259,12 @@ spec fn are_counted_in_full(counted: [Size], places: [Place], turnout: Turnout) 
   }
 }
 
-// Whether there's no lineup, for the reason given: these places outnumber all who may stand in
-// them.
+// Whether there's no lineup of the whole group, for the reason given: these places outnumber all
+// who may stand in them.
 spec fn is_unfillable(problem: Unfillable, show: Show) -> Bool {
   Unfillable { layout, turnout, shortage } = problem
   layout.places.size == show.performers.size
+    and is_whole_group(turnout, show.performers.size)
     and (every other: List<Size> { not is_lineup(show, layout.places, turnout, other) })
     and shortage.performers.size < shortage.places.size
     and shortage.places.all_distinct(at => at)
