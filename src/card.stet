@@ -13,8 +13,7 @@ const panel_width = 91.0
 const panel_height = 82.0
 const gutter = 4.0
 
-// `marks` has an entry for each item.
-pub data Card { show: read Show, plan: read Plan, marks: [Marks], performer: Size }
+pub data Card { show: read Show, plan: read Plan, marks: read Marks, performer: Size }
 
 pub fn Card.page_count(self) -> Size { @plan.scenes.size.ceil_div(panels_per_page) }
 
@@ -108,9 +107,9 @@ fn Card.directions(self, at: Size) -> List<Text> {
 
 fn Card.mark_line(self, at: Size) -> Text {
   scene = @plan.scenes[at]
-  marks = @marks[scene.layout.item]
+  item = scene.layout.item
   place = scene.place(@performer)
-  var line = "Mark {marks.name(place.at)}"
+  var line = "Mark {@marks.name(item, place.at)}"
   if place.who is :fixed(leader) {
     line.add(
       if leader == @performer {
@@ -121,7 +120,10 @@ fn Card.mark_line(self, at: Size) -> Text {
     )
   }
 
-  if @plan.moved_from(at, @performer) is some(usual) { line.add(", usually {marks.name(usual)}") }
+  if @plan.moved_from(at, @performer) is some(usual) {
+    line.add(", usually {@marks.name(item, usual)}")
+  }
+
   line
 }
 

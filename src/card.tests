@@ -21,7 +21,7 @@ const sample = """
 fn all_directions(performer: Size, text: Str = sample) -> List<List<Text>> {
   show = read_show(text)
   plan = first_plan(show)
-  marks = [Marks(plan.usual, 0)]
+  marks = Marks(show, plan)
   card = Card { show, plan, marks, performer }
   List.filled_by(3, at => card.directions(at))
 }

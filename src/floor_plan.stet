@@ -6,15 +6,16 @@ import ./drawing {
 import ./layout { Layout }
 import ./length { Point, in_metres, walk_in_metres }
 import ./marks { Marks }
-import ./plan { Scene, total_walk }
-import ./show { Item, Show, Stage, Who }
+import ./plan { Plan, Scene, total_walk }
+import ./show { Item, Show, Who }
 
 const trail_colour = "#a89c92"
 const stage_area = Frame { x: 24.0, y: 33.0, width: 249.0, height: 150.0 }
 const group_colours: List<Text> = ["#b3261e", "#1f5f8b", "#2e7048", "#8a5a00", "#6b3f94", "#0b7075"]
 
-// `marks` are those of the item that scene `at` is in.
-pub fn draw(show: Show, stage: Stage, scenes: [Scene], at: Size, marks: Marks) -> Text {
+// Draws the plan's scene `at`.
+pub fn draw(show: Show, plan: Plan, marks: Marks, at: Size) -> Text {
+  Plan { stage, scenes, .. } = plan
   scene = scenes[at]
   layout = scene.layout
   view = View(stage, stage_area, :tutor)
@@ -32,7 +33,7 @@ pub fn draw(show: Show, stage: Stage, scenes: [Scene], at: Size, marks: Marks) -
 
   for spot in scene.filled_spots() { parts.push(room(view, show.items[layout.item], spot)) }
   for spot in scene.empty_spots() {
-    parts.push(empty_place(view.spot(spot), radius, marks.name(spot)))
+    parts.push(empty_place(view.spot(spot), radius, marks.name(layout.item, spot)))
   }
 
   if at > 0 {
@@ -47,7 +48,7 @@ pub fn draw(show: Show, stage: Stage, scenes: [Scene], at: Size, marks: Marks) -
   for (performer, place) in scene.lineup() {
     name = show.performers[performer]
     spot = view.spot(place.at)
-    parts.push(token(spot, radius, place.who, marks.name(place.at)))
+    parts.push(token(spot, radius, place.who, marks.name(layout.item, place.at)))
     parts.push(name_tag(name, Spot { ..spot, y: spot.y + 2.0 * radius }, name_room, radius))
   }
 

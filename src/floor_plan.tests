@@ -1,4 +1,4 @@
-import ./plan { plan_stage }
+import ./plan { first_plan }
 import ./show_file { read_show }
 
 // The floor plan of a row with a place for each of `words`. Everyone is in all the groups.
@@ -14,8 +14,8 @@ fn plan_of(groups: [Text], words: [Text]) -> Text {
     formation: Line
     row: {words.join(", ")}
     """)
-  scenes = plan_stage(show, show.stages[0])
-  draw(show, show.stages[0], scenes, 0, Marks(scenes, 0))
+  plan = first_plan(show)
+  draw(show, plan, Marks(show, plan), 0)
 }
 
 // How the shapes on these lines of a drawing look, wherever they are and whatever their size.

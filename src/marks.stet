@@ -1,17 +1,22 @@
-// Tape marks: the spots that an item's formations use, with their names and measurements.
+// Tape marks: the spots that each item's formations use, with their names and measurements.
 import unicode
 import ./length { Point, in_metres }
-import ./plan { Scene }
-import ./show { Show, Stage }
+import ./plan { Plan, Scene }
+import ./show { Show }
 
-// One item's marks, from the front row back. `scenes` are the numbers of the formations that use
-// one.
-pub type Marks { by_point: Map<Point, Mark> }
+// All of a stage's marks. Each item has its own, from the front row back.
+pub type Marks { by_item: List<Map<Point, Mark>> }
 
+// `scenes` are the numbers of the formations that use the mark.
 data Mark { name: Text, scenes: List<Int> }
 
+// Marks come from the whole group's scenes, so an absence never changes them.
+pub fn Marks.new(show: Show, plan: Plan) -> Marks {
+  Marks { by_item: List.filled_by(show.items.size, item => item_marks(plan.usual, item)) }
+}
+
 // Rows are lettered from the front, and marks are numbered from the audience's left.
-pub fn Marks.new(scenes: [Scene], item: Size) -> Marks {
+fn item_marks(scenes: [Scene], item: Size) -> Map<Point, Mark> {
   var used = Map<Point, List<Int>>()
   for at, scene in scenes {
     if scene.layout.item != item { continue }
@@ -26,10 +31,10 @@ pub fn Marks.new(scenes: [Scene], item: Size) -> Marks {
     }
   }
 
-  Marks { by_point }
+  by_point
 }
 
-pub fn Marks.name(self, point: Point) -> Str { @by_point[point].name }
+pub fn Marks.name(self, item: Size, point: Point) -> Str { @by_item[item][point].name }
 
 // A to Z, then AA, AB and so on.
 fn row_letters(row: Size) -> Text {
@@ -42,10 +47,10 @@ pub fn from_centre(point: Point) -> Text {
   "{in_metres(point.left.abs())} m {if point.left > 0 { "left" } else { "right" }} of centre"
 }
 
-pub fn tape_sheet(show: Show, stage: Stage, scenes: [Scene]) -> Text {
+pub fn tape_sheet(show: Show, plan: Plan, marks: Marks) -> Text {
   var sheet = """
     {show.title}
-    Tape marks for {stage.name}, {stage.size}
+    Tape marks for {plan.stage.name}, {plan.stage.size}
 
     Run a centre line straight back from the middle of the front edge, and measure from those two.
     Left and right are the performers' own, as they face the audience.
@@ -53,14 +58,14 @@ pub fn tape_sheet(show: Show, stage: Stage, scenes: [Scene]) -> Text {
 
     """
   for index, item in show.items {
-    marks = Marks(scenes, index)
+    by_point = marks.by_item[index]
     var rows: List<List<Text>> = [["Mark", "From the front", "Across", "Formations"]]
-    for point, mark in marks.by_point {
+    for point, mark in by_point {
       numbers = mark.scenes.map(number => "{number}").join(", ")
       rows.push([mark.name, "{in_metres(point.back)} m", from_centre(point), numbers])
     }
 
-    sheet.add("\n{item.name}: {marks.by_point.size.with_noun("mark", "marks")}\n")
+    sheet.add("\n{item.name}: {by_point.size.with_noun("mark", "marks")}\n")
     sheet.add(unicode.format_table(rows, [:left, :right]))
   }
 

@@ -35,7 +35,7 @@ fn absences(show: Show, plan: Plan) -> Text {
   if plan.stage.away.is_empty() { return "" }
 
   var text = "{show.away_line(plan.stage)}\n", changed = Set<Size>()
-  marks = List.filled_by(show.items.size, item => Marks(plan.usual, item))
+  marks = Marks(show, plan)
   for at, scene in plan.scenes {
     for leader, understudy in scene.turnout.stand_ins {
       text.add(
@@ -43,7 +43,7 @@ fn absences(show: Show, plan: Plan) -> Text {
       )
     }
 
-    empty = scene.empty_spots().map(spot => marks[scene.layout.item].name(spot))
+    empty = scene.empty_spots().map(spot => marks.name(scene.layout.item, spot))
     text.add("In {at + 1}, leave empty: {empty.join(", ")}\n")
     changed.extend(scene.turnout.present.filter(each => plan.moved_from(at, each) is not none))
   }

@@ -16,20 +16,19 @@ const max_slug_bytes = 100
 pub fn each_sheet<E>(show: Show, plan: Plan, save: fn(Str, Str) fails E) {
   proved require is_plan_around(plan, show)
 
-  Plan { stage, usual, scenes } = plan
-  tape = tape_sheet(show, stage, usual)
+  marks = Marks(show, plan)
+  tape = tape_sheet(show, plan, marks)
   save("tape-marks.txt", tape)
 
-  marks = List.filled_by(show.items.size, item => Marks(usual, item))
   var pictures = List<Html>()
-  for at, scene in scenes {
+  for at in 0..plan.scenes.size {
     file = "plan-{(at + 1).zero_pad(2)}.svg"
-    save(file, floor_plan.draw(show, stage, scenes, at, marks[scene.layout.item]))
+    save(file, floor_plan.draw(show, plan, marks, at))
     pictures.push("<img class='plan' src='./{file}' alt='Floor plan {at + 1}'>\n")
   }
 
   for performer, name in file_names(show.performers) {
-    if stage.away.has(performer) { continue }
+    if plan.stage.away.has(performer) { continue }
     card = Card { show, plan, marks, performer }
     for page in 0..card.page_count() {
       suffix = if page == 0 { "" } else { ".{page + 1}" }
@@ -39,7 +38,7 @@ pub fn each_sheet<E>(show: Show, plan: Plan, save: fn(Str, Str) fails E) {
     }
   }
 
-  save("print.html", print_page("{show.title}: {stage.name}", tape, pictures).text())
+  save("print.html", print_page("{show.title}: {plan.stage.name}", tape, pictures).text())
 }
 
 // Every sheet in one document, so that they can all be printed at once.
