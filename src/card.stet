@@ -1,17 +1,25 @@
 // A performer's own card, with a panel for each formation. It's drawn and worded as they see the
 // stage, facing the audience.
 import markup
-import ./drawing { Frame, Lettering, Spot, View, arrow, dot, faint_ink, label, mm, red }
+import ./drawing {
+  Frame, Lettering, Paper, Spot, View, arrow, dot, faint_ink, label, mm, page_margin, red,
+}
 import ./length { Point, distance, in_metres, walk_in_metres }
 import ./marks { Marks, from_centre }
 import ./plan { Plan, Scene }
 import ./show { Show }
 
-// An A4 page has two columns of panels.
+const paper = Paper.portrait
+
+// A page has two columns of panels.
 const panels_per_page = 6
 const panel_width = 91.0
 const panel_height = 82.0
 const gutter = 4.0
+
+// The rows of panels close up to make room for who's away, so that the last stays on the paper.
+const away_line_height = 4.0
+const gaps_between_rows = panels_per_page / 2 - 1
 
 pub data Card { show: read Show, plan: read Plan, marks: read Marks, performer: Size }
 
@@ -25,28 +33,27 @@ pub fn Card.draw(self, page: Size) -> Text {
     "The audience is at the top of each picture. Left and right are your own, as you face them."
   small = Lettering { size: 3.5, colour: faint_ink }
   var parts: List<Html> = [
-    label(name, Spot { x: 12.0, y: 19.0 }, 186.0, Lettering { size: 10.0, is_bold: true }),
-    label(about, Spot { x: 12.0, y: 25.5 }, 186.0, small),
-    label(help, Spot { x: 12.0, y: 30.5 }, 186.0, small),
+    paper.line(name, 19.0, Lettering { size: 10.0, is_bold: true }),
+    paper.line(about, 25.5, small),
+    paper.line(help, 30.5, small),
   ]
 
-  // The rows of panels close up to make room for who's away, so that the last stays on the paper.
   var top = 34.0, row_gap = gutter
   if not @plan.stage.away.is_empty() {
     away = @show.away_line(@plan.stage)
-    parts.push(label(away, Spot { x: 12.0, y: 35.5 }, 186.0, Lettering { size: 3.5 }))
-    top += gutter
-    row_gap = gutter / 2.0
+    parts.push(paper.line(away, 35.5, Lettering { size: 3.5 }))
+    top += away_line_height
+    row_gap -= away_line_height / F64(gaps_between_rows)
   }
 
   first = page * panels_per_page
   for panel in 0..min(panels_per_page, @plan.scenes.size - first) {
-    x = 12.0 + F64(panel % 2) * (panel_width + gutter)
+    x = page_margin + F64(panel % 2) * (panel_width + gutter)
     y = top + F64(panel / 2) * (panel_height + row_gap)
     parts.push(@panel(first + panel, Spot { x, y }))
   }
 
-  drawing.page(210, 297, name, parts)
+  paper.page(name, parts)
 }
 
 fn Card.panel(self, at: Size, corner: Spot) -> Html {

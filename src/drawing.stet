@@ -9,6 +9,15 @@ pub const faint_ink = "#6f6661"
 pub const red = "#b3261e"
 pub const floor_colour = "#faf6ee"
 
+// An A4 page, either way up.
+pub table Paper | width: Int | height: Int {
+  portrait      | 210        | 297
+  landscape     | 297        | 210
+}
+
+// This is kept clear at the left and right of a page.
+pub const page_margin = 12.0
+
 pub data Spot { x: F64, y: F64 }
 
 pub data Frame { x: F64, y: F64, width: F64, height: F64 }
@@ -91,11 +100,18 @@ pub fn label(text: Str, at: Spot, room: F64, style: Lettering) -> Html {
     """
 }
 
-pub fn page(width: Int, height: Int, title: Str, parts: [Html]) -> Text {
+pub fn Paper.line_width(self) -> F64 { F64(@width) - 2.0 * page_margin }
+
+// A line of text that starts at the left margin, and may reach the right one.
+pub fn Paper.line(self, text: Str, y: F64, style: Lettering) -> Html {
+  label(text, Spot { x: page_margin, y }, @line_width(), style)
+}
+
+pub fn Paper.page(self, title: Str, parts: [Html]) -> Text {
   svg: Html = """
-    <svg xmlns="http://www.w3.org/2000/svg" width="{width}mm" height="{height}mm" viewBox="0 0 {width} {height}" font-family="Arial, Helvetica, sans-serif">
+    <svg xmlns="http://www.w3.org/2000/svg" width="{@width}mm" height="{@height}mm" viewBox="0 0 {@width} {@height}" font-family="Arial, Helvetica, sans-serif">
     <title>{title}</title>
-    <rect width="{width}" height="{height}" fill="white"/>
+    <rect width="{@width}" height="{@height}" fill="white"/>
     {parts}</svg>
 
     """

@@ -1,7 +1,8 @@
 // A formation as the tutors see it from the audience, to scale on an A4 page.
 import markup
 import ./drawing {
-  Frame, Lettering, Spot, View, arrow, dot, faint_ink, floor_colour, ink, label, mm,
+  Frame, Lettering, Paper, Spot, View, arrow, dot, faint_ink, floor_colour, ink, label, mm,
+  page_margin,
 }
 import ./layout { Layout }
 import ./length { Point, in_metres, walk_in_metres }
@@ -9,6 +10,7 @@ import ./marks { Marks }
 import ./plan { Plan, Scene, total_walk }
 import ./show { Item, Show, Who }
 
+const paper = Paper.landscape
 const trail_colour = "#a89c92"
 const stage_area = Frame { x: 24.0, y: 33.0, width: 249.0, height: 150.0 }
 const group_colours: List<Text> = ["#b3261e", "#1f5f8b", "#2e7048", "#8a5a00", "#6b3f94", "#0b7075"]
@@ -23,7 +25,7 @@ pub fn draw(show: Show, plan: Plan, marks: Marks, at: Size) -> Text {
   heading = "{at + 1}. {show.heading(layout.item, layout.formation)}"
 
   var parts: List<Html> = [
-    label(heading, Spot { x: 12.0, y: 16.0 }, 273.0, Lettering { size: 7.0, is_bold: true }),
+    paper.line(heading, 16.0, Lettering { size: 7.0, is_bold: true }),
     note("{show.title} · {stage.name}, {stage.size}", 22.5),
     note(facts(show, scenes, at), 27.5),
     view.floor(),
@@ -53,11 +55,11 @@ pub fn draw(show: Show, plan: Plan, marks: Marks, at: Size) -> Text {
   }
 
   parts.push(legend(show, layout, has_arrows: at > 0))
-  drawing.page(297, 210, heading, parts)
+  paper.page(heading, parts)
 }
 
 fn note(text: Str, y: F64) -> Html {
-  label(text, Spot { x: 12.0, y }, 273.0, Lettering { size: 3.5, colour: faint_ink })
+  paper.line(text, y, Lettering { size: 3.5, colour: faint_ink })
 }
 
 fn facts(show: Show, scenes: [Scene], at: Size) -> Text {
@@ -186,9 +188,9 @@ fn legend(show: Show, layout: Layout, has_arrows: Bool) -> Html {
   }))
 
   var parts = List<Html>()
-  width = min(36.0, 273.0 / F64(kinds.size))
+  width = min(36.0, paper.line_width() / F64(kinds.size))
   radius = 0.05 * width
-  var x = 12.0
+  var x = page_margin
   for who in kinds {
     name = if who is :fixed(_) { "fixed place" } else { show.name_of(who) }
     parts.push(token(Spot { x: x + 2.0, y: 194.5 }, radius, who, ""))
