@@ -1,7 +1,7 @@
 // These tests run the real main on a simulated machine. This file has those of the command line,
 // and the helpers that the main_*.tests files use for the other subjects.
 import server/scenarios { CommandResult, read_file, run_command, write_file }
-import ./samples { trio }
+import ./samples { example, trio }
 
 // Runs `steps` on a machine that has this text in a file called "show".
 pub fn with_show(text: Str, steps: fn()) {
@@ -124,5 +124,23 @@ test "just the stages that are named get new sheets" (drawn: [StageNumber?; 4]) 
       == CommandResult { stdout: alone.join("\n"), stderr: warnings.join("") }
     expect all.filter(stage => sheet("sheets/{stage}/plan-01.svg").contains(">Away: Mere<"))
       == chosen
+  })
+}
+
+const readme: Str = embed "../README.md"
+const absences_example: Str = embed "../examples/absences.txt"
+
+test "the README's examples run as shown" with scenarios {
+  unindented = readme.replace("\n    ", "\n")
+  expect unindented.contains(absences_example)
+
+  arguments = each(
+    `examples/bracket.txt --stage "Town Hall" --out tmp/sheets`,
+    "examples/absences.txt --out tmp/away",
+  )
+  scenarios.run(main, autostart: false, () => {
+    write_file("examples/bracket.txt", example)
+    write_file("examples/absences.txt", absences_example)
+    expect unindented.contains("$ tmp/main {arguments}\n{run_command(arguments).stdout}\n")
   })
 }
