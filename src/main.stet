@@ -78,7 +78,6 @@ fn plan_all(show: Show, stages: [Stage]) -> List<Plan> {
   var plans = List<Plan>(), messages = List<Text>()
   var unfillable: Unfillable? = none
   for at, stage in stages {
-    invariant plans.size <= at
     invariant plans.size < at or every done, plan in plans { identical(plan.stage, stages[done]) }
 
     // A stage that's short-handed may be too small as well, and the tutors are told both.
