@@ -28,8 +28,8 @@ pub data Scene { layout: Layout, turnout: Turnout, place_of: List<Size> }
 // `scenes` are what's performed on a stage, and `usual` is what would be if nobody were away.
 pub data Plan { stage: Stage, usual: List<Scene>, scenes: List<Scene> }
 
-// The fixed places and groupings of this formation can't all be kept.
-pub data Unfillable { layout: Layout, turnout: Turnout, shortage: Shortage }
+// The fixed places and groupings of this formation can't all be kept, even by the whole group.
+pub data Unfillable { layout: Layout, shortage: Shortage }
 
 // Returns the whole group's scene for each of the show's formations, in order. The failures are
 // listed so that a new kind of refusal can't slip past the claims.
@@ -111,7 +111,7 @@ fn whole_group_change(show: Show, from: Scene, layout: Layout) -> Scene fails Un
   turnout = Turnout.whole_group(show.performers.size)
   costs = walks(show, from.spots(), layout.places, turnout)
   place_of = cheapest(costs, negligible_walk, evenness_unit) catch shortage {
-    fail Unfillable { layout, turnout, shortage }
+    fail Unfillable { layout, shortage }
   }
 
   Scene { layout, turnout, place_of }

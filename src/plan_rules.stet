@@ -262,9 +262,14 @@ spec fn are_counted_in_full(counted: [Size], places: [Place], turnout: Turnout) 
 // Whether there's no lineup of the whole group, for the reason given: these places outnumber all
 // who may stand in them.
 spec fn is_unfillable(problem: Unfillable, show: Show) -> Bool {
-  Unfillable { layout, turnout, shortage } = problem
+  every turnout: Turnout {
+    if is_whole_group(turnout, show.performers.size) { is_unfillable_by(turnout, problem, show) }
+  }
+}
+
+spec fn is_unfillable_by(turnout: Turnout, problem: Unfillable, show: Show) -> Bool {
+  Unfillable { layout, shortage } = problem
   layout.places.size == show.performers.size
-    and is_whole_group(turnout, show.performers.size)
     and (every other: List<Size> { not is_lineup(show, layout.places, turnout, other) })
     and shortage.performers.size < shortage.places.size
     and shortage.places.all_distinct(at => at)

@@ -75,7 +75,7 @@ pub fn why_too_small(show: Show, stage: Stage, problem: TooSmall) -> List<Text> 
 }
 
 pub fn why_unfillable(show: Show, problem: Unfillable) -> Text {
-  Unfillable { layout, shortage, .. } = problem
+  Unfillable { layout, shortage } = problem
   var counts = Map<Text, Int>()
   for place in shortage.places.sorted() { counts.increment(show.name_of(layout.places[place].who)) }
 
