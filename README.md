@@ -90,8 +90,10 @@ This is examples/absences.txt. Its first two groups are the women (wāhine) and 
 - Rows go from front to back, and from left to right as the audience sees them. A performer's name
   is a fixed place, a group's name is a place for any of its members, `anyone` is a free place and
   `gap` is an empty one. A number repeats it. A formation needs just one place for each performer.
-- Rows are centred, so a row of six stands in the windows of a row of seven. A `gap` at one end
-  shifts a row by half a step.
+- Someone who has a fixed place is called a leader, and the places that are kept for a group are called
+  a grouping.
+- Rows are centred, so a row of six stands in the windows of a row of seven, which are the spaces
+  between its people. A `gap` at one end shifts a row by half a step.
 - On a stage that's too narrow for a `row may fold`, every second place steps back into a new row.
   If either half is all gaps, the other stays in the row's own position, and no row is added.
 
